@@ -1,0 +1,20 @@
+# Notes
+
+## Open questions for the owner
+- **Is "never exceeds the ordinary fare" for each operator's ride, or for the whole trip?** The
+  limit is applied to each ride, as a through ticket would be, which also keeps the trip within its
+  fare. Applied only to the whole trip, it would sometimes pay more.
+- **May a second pass raise a claim?** Each uncovered stretch is priced by itself. So a pass that
+  cuts one uncovered stretch in two can add a second minimum fare, up to the ride's ordinary fare.
+- **Is a claim "affected" if its stretches change and its amount doesn't?** It isn't reported.
+
+## Rules that must always hold
+1. I'm paid whole yen, never less than zero and never more than the trip's ordinary fare.
+2. I'm paid nothing for a trip that my passes cover all the way.
+3. A pass counts only for its holder, on its valid dates and along its own route, even if another
+   line joins the same stations.
+4. Every stretch that no pass covers is priced, by its operator and distance. If no pass covers any
+   of my trip, I get the whole ordinary fare.
+5. When a pass or a fare changes, we hear of exactly the claims whose amounts changed, each with its
+   old and new amount.
+6. A change that's refused changes nothing.
