@@ -18,3 +18,7 @@
 5. When a pass or a fare changes, we hear of exactly the claims whose amounts changed, each with its
    old and new amount.
 6. A change that's refused changes nothing.
+
+## Other rules
+- Lines meet only at stations with exactly the same name. Names and ids are compared byte for byte.
+- A leg on a line that isn't a loop may give its direction, and is refused if that's the wrong one.

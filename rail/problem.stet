@@ -1,0 +1,33 @@
+// The reasons for which the library refuses what it's given.
+
+pub type Problem =
+  | duplicate_line(Text)
+  | too_few_stops(Text)
+  | stops_out_of_order(Text, Text)
+  | repeated_station(Text, Text)
+  | empty_route
+  | unknown_line(Text)
+  | not_on_line(Text, Text)
+  | empty_leg(Text)
+  | direction_needed(Text)
+  | wrong_direction(Text)
+  | legs_do_not_join(Text, Text)
+
+Problem is Shown {
+  fn text(self) -> Text {
+    match self {
+      :duplicate_line(line) => "two lines are named {line}"
+      :too_few_stops(line) => "line {line} has too few stops"
+      :stops_out_of_order(line, station) =>
+        "on line {line}, {station} is no further along than the stop before it"
+      :repeated_station(line, station) => "line {line} stops at {station} twice"
+      :empty_route => "the route has no legs"
+      :unknown_line(line) => "there is no line named {line}"
+      :not_on_line(line, station) => "line {line} doesn't stop at {station}"
+      :empty_leg(station) => "a leg starts and ends at {station}"
+      :direction_needed(line) => "line {line} is a loop, so a leg on it needs a direction"
+      :wrong_direction(line) => "a leg on line {line} heads away from its destination"
+      :legs_do_not_join(end, start) => "a leg ends at {end}, but the next one starts at {start}"
+    }
+  }
+}

@@ -1,0 +1,23 @@
+// An invented railway that the tests share. The distances are in kilometers.
+//
+//   main   (East)   Aoba 2 Biwa 3 Chiyo 4 Daigo 5 Ebisu
+//   rapid  (East)          Biwa ---- 6 ---- Daigo
+//   subway (Metro)         Biwa 2 Fuji 2 Daigo 3 Gion
+//   ring   (Metro)  Gion 1 Hino 2 Ise 3 Joto 4 Gion
+
+import ./network { Leg, Line, Stop }
+
+pub fn line(name: Str, operator: Str, stops: [(Str, u32)]) -> Line {
+  Line { name, operator, stops: stops.map(((station, km)) => Stop { station, meters: km * 1000 }) }
+}
+
+pub fn lines() -> List<Line> {
+  [
+    line("main", "East", [("Aoba", 0), ("Biwa", 2), ("Chiyo", 5), ("Daigo", 9), ("Ebisu", 14)]),
+    line("rapid", "East", [("Biwa", 0), ("Daigo", 6)]),
+    line("subway", "Metro", [("Biwa", 0), ("Fuji", 2), ("Daigo", 4), ("Gion", 7)]),
+    line("ring", "Metro", [("Gion", 0), ("Hino", 1), ("Ise", 3), ("Joto", 6), ("Gion", 10)]),
+  ]
+}
+
+pub fn leg(name: Str, from: Str, to: Str) -> Leg { Leg { line: name, from, to } }
