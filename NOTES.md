@@ -22,3 +22,5 @@
 ## Other rules
 - Lines meet only at stations with exactly the same name. Names and ids are compared byte for byte.
 - A leg on a line that isn't a loop may give its direction, and is refused if that's the wrong one.
+- A fare table needs at least one band, and its bands have to be in order of distance. A fare may be
+  zero, or lower than that of a shorter distance.

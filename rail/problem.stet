@@ -1,5 +1,7 @@
 // The reasons for which the library refuses what it's given.
 
+import time { Date }
+
 pub type Problem =
   | duplicate_line(Text)
   | too_few_stops(Text)
@@ -12,6 +14,9 @@ pub type Problem =
   | direction_needed(Text)
   | wrong_direction(Text)
   | legs_do_not_join(Text, Text)
+  | no_bands
+  | bands_out_of_order
+  | unknown_fare_table(Text, Date)
 
 Problem is Shown {
   fn text(self) -> Text {
@@ -28,6 +33,9 @@ Problem is Shown {
       :direction_needed(line) => "line {line} is a loop, so a leg on it needs a direction"
       :wrong_direction(line) => "a leg on line {line} heads away from its destination"
       :legs_do_not_join(end, start) => "a leg ends at {end}, but the next one starts at {start}"
+      :no_bands => "the fare table has no bands"
+      :bands_out_of_order => "each band of a fare table has to reach further than the one before"
+      :unknown_fare_table(operator, date) => "{operator} has no fare table that starts on {date}"
     }
   }
 }

@@ -5,6 +5,8 @@
 //   subway (Metro)         Biwa 2 Fuji 2 Daigo 3 Gion
 //   ring   (Metro)  Gion 1 Hino 2 Ise 3 Joto 4 Gion
 
+import time { Date }
+import ./fares { Band, FareTable }
 import ./network { Leg, Line, Stop }
 
 pub fn line(name: Str, operator: Str, stops: [(Str, u32)]) -> Line {
@@ -21,3 +23,20 @@ pub fn lines() -> List<Line> {
 }
 
 pub fn leg(name: Str, from: Str, to: Str) -> Leg { Leg { line: name, from, to } }
+
+pub fn day(text: Str) -> Date { Date.read(text) else panic("{text} isn't a date") }
+
+// Each band is given as kilometers and yen.
+pub fn fare_table(operator: Str, first_day: Str, bands: [(u32, u32)]) -> FareTable {
+  FareTable {
+    operator,
+    first_day: day(first_day),
+    bands: bands.map(((km, yen)) => Band { up_to_meters: km * 1000, yen }),
+  }
+}
+
+pub fn east_fares() -> FareTable {
+  fare_table("East", "2026-01-01", [(3, 150), (6, 190), (10, 230), (15, 320)])
+}
+
+pub fn metro_fares() -> FareTable { fare_table("Metro", "2026-01-01", [(6, 180), (20, 210)]) }

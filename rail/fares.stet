@@ -1,0 +1,58 @@
+// Each operator's fares by distance, and the dates from which they apply.
+
+import time { Date }
+import ./problem { Problem }
+
+// The fare for any distance up to and including `up_to_meters` that no earlier band reaches.
+pub data Band { up_to_meters: u32, yen: u32 }
+
+// A table applies from its first day until the operator's next table starts.
+pub data FareTable { operator: Text, first_day: Date, bands: List<Band> }
+
+pub type Fares { tables: Map<Text, List<FareTable>> }
+
+pub fn Fares.new() -> Fares { Fares { tables: Map() } }
+
+// Returns these fares with one more table, which replaces any of its operator's that starts on the
+// same day.
+pub fn Fares.with_table(self, table: FareTable) -> Fares fails Problem {
+  if table.bands.is_empty() { fail :no_bands }
+  for at in 1..table.bands.size {
+    if table.bands[at].up_to_meters <= table.bands[at - 1].up_to_meters { fail :bands_out_of_order }
+  }
+
+  var tables = copy @tables
+  edit revisions = tables.get_or_insert(table.operator, [])
+  revisions.retain(other => other.first_day != table.first_day)
+  revisions.push(table)
+  Fares { tables }
+}
+
+pub fn Fares.without_table(self, operator: Str, first_day: Date) -> Fares fails Problem {
+  var tables = copy @tables
+  edit revisions = tables.get(operator) else fail :unknown_fare_table(operator, first_day)
+  at = revisions.find_where(table => table.first_day == first_day)
+    else fail :unknown_fare_table(operator, first_day)
+  _ = revisions.remove(at)
+  Fares { tables }
+}
+
+// Returns the bands of the operator's latest table that has started by `date`. There are none
+// before its first table starts.
+pub fn Fares.bands_on(self, operator: Str, date: Date) -> [Band] {
+  revisions = @tables.get(operator) else return []
+  latest = revisions.max_by(table => (table.first_day <= date, table.first_day)) else return []
+  if latest.first_day <= date { latest.bands } else { [] }
+}
+
+// Returns none for a distance beyond the last band, since any fare for it would be a guess.
+pub fn fare_for(bands: [Band], meters: Int) -> u32? {
+  claim (result is none) == bands.all(band => band.up_to_meters < meters)
+  claim every at, band in bands {
+    if meters <= band.up_to_meters and bands[..at].all(earlier => earlier.up_to_meters < meters) {
+      result == band.yen
+    }
+  }
+
+  bands.first_where(band => meters <= band.up_to_meters)?.yen
+}
