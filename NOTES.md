@@ -24,3 +24,4 @@
 - A leg on a line that isn't a loop may give its direction, and is refused if that's the wrong one.
 - A fare table needs at least one band, and its bands have to be in order of distance. A fare may be
   zero, or lower than that of a shorter distance.
+- A pass may end anywhere, even where it began, and an employee's passes may overlap.

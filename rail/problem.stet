@@ -17,6 +17,7 @@ pub type Problem =
   | no_bands
   | bands_out_of_order
   | unknown_fare_table(Text, Date)
+  | pass_ends_before_start
 
 Problem is Shown {
   fn text(self) -> Text {
@@ -36,6 +37,7 @@ Problem is Shown {
       :no_bands => "the fare table has no bands"
       :bands_out_of_order => "each band of a fare table has to reach further than the one before"
       :unknown_fare_table(operator, date) => "{operator} has no fare table that starts on {date}"
+      :pass_ends_before_start => "the pass ends before it starts"
     }
   }
 }

@@ -7,6 +7,7 @@
 
 import time { Date }
 import ./fares { Band, FareTable }
+import ./coverage { Pass }
 import ./network { Leg, Line, Stop }
 
 pub fn line(name: Str, operator: Str, stops: [(Str, u32)]) -> Line {
@@ -40,3 +41,8 @@ pub fn east_fares() -> FareTable {
 }
 
 pub fn metro_fares() -> FareTable { fare_table("Metro", "2026-01-01", [(6, 180), (20, 210)]) }
+
+// Aoi's pass for the second quarter of 2026.
+pub fn pass(id: Str, route: [Leg]) -> Pass {
+  Pass { employee: "aoi", id, first_day: day("2026-04-01"), last_day: day("2026-06-30"), route }
+}

@@ -1,0 +1,62 @@
+// Decides which parts of a journey an employee's passes cover.
+
+import time { Date }
+import ./network { Leg, Network, SectionId }
+import ./problem { Problem }
+
+// A commuter pass. It's valid in both directions, from its first day through its last.
+pub data Pass { employee: Text, id: Text, first_day: Date, last_day: Date, route: List<Leg> }
+
+// A pass whose route has been traced.
+pub data Coverage { id: Text, first_day: Date, last_day: Date, sections: List<SectionId> }
+
+pub fn Coverage.of(pass: Pass, network: Network) -> Coverage fails Problem {
+  claim if succeeds {
+    result.first_day == pass.first_day and result.last_day == pass.last_day
+  }
+
+  if pass.last_day < pass.first_day { fail :pass_ends_before_start }
+  sections = network.trace(pass.route).map(hop => hop.section)
+  Coverage { id: pass.id, first_day: pass.first_day, last_day: pass.last_day, sections }
+}
+
+pub fn is_covered(section: SectionId, date: Date, passes: [Coverage]) -> Bool {
+  claim result == any pass in passes {
+    not date < pass.first_day and not pass.last_day < date and pass.sections.has(section)
+  }
+
+  passes.any(pass => pass.first_day <= date <= pass.last_day and pass.sections.has(section))
+}
+
+// The hops from `start` up to, but not including, `end`.
+pub data Span { start: Size, end: Size }
+
+// Given whether each hop is covered, returns the unbroken runs of those that aren't.
+pub fn uncovered_spans(covered: [Bool]) -> List<Span> {
+  claim every span in result { is_whole_gap(span, covered) }
+
+  // No gap is left out, and none is listed twice.
+  claim every at in 0..covered.size {
+    covered[at] or any span in result { span.start <= at < span.end }
+  }
+
+  claim every at in 1..result.size { result[at - 1].end < result[at].start }
+
+  var spans = List<Span>(), start: Size = 0
+  for at, is_free in covered {
+    if not is_free { continue }
+    if start < at { spans.push(Span { start, end: at }) }
+    start = at + 1
+  }
+
+  if start < covered.size { spans.push(Span { start, end: covered.size }) }
+  spans
+}
+
+// None of the span is covered, and it can't be made longer at either end.
+pub spec fn is_whole_gap(span: Span, covered: [Bool]) -> Bool {
+  span.start < span.end <= covered.size
+    and (span.start == 0 or covered[span.start - 1])
+    and (span.end == covered.size or covered[span.end])
+    and every at in span.start..span.end { not covered[at] }
+}

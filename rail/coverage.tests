@@ -1,0 +1,41 @@
+import ./sample { day, leg, lines, pass }
+
+// Says for each hop of the route whether Aoi's pass from Biwa to Daigo covers it.
+fn covered_hops(route: Leg, date: Str) -> List<Bool> {
+  network = Network.new(lines())
+  passes = [Coverage.of(pass("p", [leg("main", "Biwa", "Daigo")]), network)]
+  network.trace([route]).map(hop => is_covered(hop.section, day(date), passes))
+}
+
+test "a pass covers its own route, in both directions" {
+  expect covered_hops(leg("main", "Aoba", "Daigo"), "2026-05-01") == [false, true, true]
+  expect covered_hops(leg("main", "Ebisu", "Chiyo"), "2026-05-01") == [false, true]
+}
+
+test "a pass doesn't cover another line between the same stations" {
+  expect covered_hops(leg("rapid", "Biwa", "Daigo"), "2026-05-01") == [false]
+  expect covered_hops(leg("subway", "Biwa", "Daigo"), "2026-05-01") == [false, false]
+}
+
+test "a pass counts on its first and last days, and on none outside them" {
+  route = leg("main", "Biwa", "Chiyo")
+  expect covered_hops(route, each("2026-04-01", "2026-06-30")) == [true]
+  expect covered_hops(route, each("2026-03-31", "2026-07-01", "2027-05-01")) == [false]
+}
+
+test "a pass may last one day, but can't end before it starts" {
+  network = Network.new(lines())
+  quarter = pass("p", [leg("main", "Biwa", "Daigo")])
+  expect Coverage.of(Pass { ..quarter, last_day: day("2026-04-01") }, network).sections.size == 2
+  expect Coverage.of(
+    Pass { ..quarter, last_day: day("2026-03-31") },
+    network,
+  ) fails :pass_ends_before_start
+}
+
+test "neighboring uncovered hops make one span" {
+  expect uncovered_spans([true, true]).is_empty()
+  expect uncovered_spans([false, false]) == [Span { start: 0, end: 2 }]
+  expect uncovered_spans([false, true, true, false, false, true, false])
+    == [Span { start: 0, end: 1 }, Span { start: 3, end: 5 }, Span { start: 6, end: 7 }]
+}
