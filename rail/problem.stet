@@ -18,6 +18,8 @@ pub type Problem =
   | bands_out_of_order
   | unknown_fare_table(Text, Date)
   | pass_ends_before_start
+  | trip_returns_to(Text)
+  | no_fare(Text, Date, Int)
 
 Problem is Shown {
   fn text(self) -> Text {
@@ -38,6 +40,8 @@ Problem is Shown {
       :bands_out_of_order => "each band of a fare table has to reach further than the one before"
       :unknown_fare_table(operator, date) => "{operator} has no fare table that starts on {date}"
       :pass_ends_before_start => "the pass ends before it starts"
+      :trip_returns_to(station) => "the trip returns to {station}, so make each way its own trip"
+      :no_fare(operator, date, meters) => "{operator} has no fare for {meters} m on {date}"
     }
   }
 }

@@ -1,0 +1,26 @@
+import ./sample { day, leg, lines }
+
+fn rides_of(route: [Leg]) -> Text {
+  trip = Trip { employee: "aoi", date: day("2026-05-01"), route }
+  rides = Journey.of(trip, Network.new(lines())).rides
+  rides.map(ride => "{ride.operator} {length_of(ride.hops)}").join(", ")
+}
+
+test "a ride carries on across one operator's lines" {
+  expect rides_of([leg("main", "Aoba", "Biwa"), leg("rapid", "Biwa", "Daigo")]) == "East 8000"
+}
+
+test "each change of operator starts a ride, even back to an earlier one" {
+  route = [
+    leg("main", "Aoba", "Biwa"),
+    leg("subway", "Biwa", "Daigo"),
+    leg("main", "Daigo", "Ebisu"),
+  ]
+  expect rides_of(route) == "East 2000, Metro 4000, East 5000"
+}
+
+test "a trip can't come back to a station, by any line" {
+  out = leg("main", "Biwa", "Daigo")
+  expect rides_of([out, leg("main", "Daigo", "Chiyo")]) fails :trip_returns_to("Chiyo")
+  expect rides_of([out, leg("rapid", "Daigo", "Biwa")]) fails :trip_returns_to("Biwa")
+}

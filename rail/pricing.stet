@@ -1,0 +1,82 @@
+// Works out what the company pays for a journey.
+
+import time { Date }
+import ./coverage { Coverage, Span, is_covered, uncovered_spans }
+import ./fares { Band, Fares, fare_for }
+import ./journey { Journey, Ride, length_of }
+import ./network { Hop }
+import ./problem { Problem }
+
+pub data SpanPrice { span: Span, fare: u32 }
+pub data RidePrice { ordinary_fare: u32, uncovered: List<SpanPrice>, amount: u32 }
+pub data Price { ordinary_fare: Int, rides: List<RidePrice>, amount: Int }
+
+// Returns what the ride costs without a pass, if its operator has a fare for it.
+pub fn ordinary_fare(ride: Ride, date: Date, fares: Fares) -> u32? {
+  fare_for(fares.bands_on(ride.operator, date), length_of(ride.hops))
+}
+
+pub spec fn has_fares(journey: Journey, fares: Fares) -> Bool {
+  every ride in journey.rides { ordinary_fare(ride, journey.date, fares) is not none }
+}
+
+pub fn check_fares(journey: Journey, fares: Fares) fails Problem {
+  claim succeeds == has_fares(journey, fares)
+
+  for ride in journey.rides {
+    if ordinary_fare(ride, journey.date, fares) is none {
+      fail :no_fare(ride.operator, journey.date, length_of(ride.hops))
+    }
+  }
+}
+
+// Call `check_fares` first.
+pub fn price(journey: Journey, passes: [Coverage], fares: Fares) -> Price {
+  claim 0 <= result.amount <= result.ordinary_fare
+  claim if is_fully_covered(journey, passes) { result.amount == 0 }
+  claim if is_fully_uncovered(journey, passes) { result.amount == result.ordinary_fare }
+
+  rides = journey.rides.map(ride => price_ride(ride, journey.date, passes, fares))
+  Price {
+    ordinary_fare: rides.sum(ride => ride.ordinary_fare),
+    rides,
+    amount: rides.sum(ride => ride.amount),
+  }
+}
+
+pub spec fn is_fully_covered(journey: Journey, passes: [Coverage]) -> Bool {
+  every ride in journey.rides {
+    every hop in ride.hops { is_covered(hop.section, journey.date, passes) }
+  }
+}
+
+pub spec fn is_fully_uncovered(journey: Journey, passes: [Coverage]) -> Bool {
+  every ride in journey.rides {
+    ride.hops.size > 0
+      and every hop in ride.hops { not is_covered(hop.section, journey.date, passes) }
+  }
+}
+
+fn price_ride(ride: Ride, date: Date, passes: [Coverage], fares: Fares) -> RidePrice {
+  claim result.ordinary_fare == ordinary_fare(ride, date, fares)
+  claim result.amount == min(result.uncovered.sum(part => part.fare), result.ordinary_fare)
+  claim if ride.hops.all(hop => is_covered(hop.section, date, passes)) { result.amount == 0 }
+  claim if ride.hops.size > 0 and not ride.hops.any(hop => is_covered(hop.section, date, passes)) {
+    result.amount == result.ordinary_fare
+  }
+
+  bands = fares.bands_on(ride.operator, date)
+  whole_fare = fare_of(ride.hops, bands)
+  spans = uncovered_spans(ride.hops.map(hop => is_covered(hop.section, date, passes)))
+  uncovered =
+    spans.map(span => SpanPrice { span, fare: fare_of(ride.hops[span.start..span.end], bands) })
+
+  // Every stretch pays its own minimum fare, so together they can cost more than a through ticket.
+  amount = u32(min(uncovered.sum(part => part.fare), whole_fare))
+  RidePrice { ordinary_fare: whole_fare, uncovered, amount }
+}
+
+fn fare_of(hops: [Hop], bands: [Band]) -> u32 {
+  fare_for(bands, length_of(hops))
+    else panic("a ride that has a fare has one for each of its parts")
+}
