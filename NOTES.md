@@ -25,3 +25,5 @@
 - A fare table needs at least one band, and its bands have to be in order of distance. A fare may be
   zero, or lower than that of a shorter distance.
 - A pass may end anywhere, even where it began, and an employee's passes may overlap.
+- A trip whose operator has no fare for its date or its distance is refused, even if passes cover it.
+- A fare table is refused if its operator runs no line.

@@ -100,6 +100,10 @@ fn direction_of(leg: Leg, is_loop: Bool, ends_further_along: Bool) -> Direction 
   direction
 }
 
+pub fn Network.has_operator(self, operator: Str) -> Bool {
+  @sections.any(section => section.operator == operator)
+}
+
 pub fn Network.operator_of(self, hop: Hop) -> Str { @sections[hop.section].operator }
 
 pub fn Network.start_of(self, hop: Hop) -> Str {

@@ -20,6 +20,8 @@ pub type Problem =
   | pass_ends_before_start
   | trip_returns_to(Text)
   | no_fare(Text, Date, Int)
+  | unknown_operator(Text)
+  | unknown_pass(Text, Text)
 
 Problem is Shown {
   fn text(self) -> Text {
@@ -42,6 +44,8 @@ Problem is Shown {
       :pass_ends_before_start => "the pass ends before it starts"
       :trip_returns_to(station) => "the trip returns to {station}, so make each way its own trip"
       :no_fare(operator, date, meters) => "{operator} has no fare for {meters} m on {date}"
+      :unknown_operator(operator) => "no line is run by {operator}"
+      :unknown_pass(employee, id) => "employee {employee} has no pass {id}"
     }
   }
 }

@@ -8,6 +8,7 @@
 import time { Date }
 import ./fares { Band, FareTable }
 import ./coverage { Pass }
+import ./journey { Trip }
 import ./network { Leg, Line, Stop }
 
 pub fn line(name: Str, operator: Str, stops: [(Str, u32)]) -> Line {
@@ -46,3 +47,5 @@ pub fn metro_fares() -> FareTable { fare_table("Metro", "2026-01-01", [(6, 180),
 pub fn pass(id: Str, route: [Leg]) -> Pass {
   Pass { employee: "aoi", id, first_day: day("2026-04-01"), last_day: day("2026-06-30"), route }
 }
+
+pub fn trip(date: Str, route: [Leg]) -> Trip { Trip { employee: "aoi", date: day(date), route } }

@@ -1,0 +1,71 @@
+import ./rail/sample { day, east_fares, fare_table, leg, lines, metro_fares, pass, trip }
+import ./rail/statement { RideStatement, Stretch }
+
+fn sample_register() -> Register {
+  var register = Register.new(lines())
+  register.put_fares(east_fares())
+  register.put_fares(metro_fares())
+  register
+}
+
+test "a statement names each ride and its uncovered stretches" {
+  var register = sample_register()
+  register.put_pass(pass("spring", [leg("main", "Biwa", "Daigo")]))
+
+  route = [leg("subway", "Gion", "Daigo"), leg("main", "Daigo", "Aoba")]
+  subway = Stretch { from: "Gion", to: "Daigo", meters: 3000, fare: 180 }
+  expect register.quote(trip("2026-05-01", route)) == Statement {
+    amount: 330,
+    ordinary_fare: 410,
+    rides: [
+      RideStatement { operator: "Metro", whole: subway, uncovered: [subway], amount: 180 },
+      RideStatement {
+        operator: "East",
+        whole: Stretch { from: "Daigo", to: "Aoba", meters: 9000, fare: 230 },
+        uncovered: [Stretch { from: "Biwa", to: "Aoba", meters: 2000, fare: 150 }],
+        amount: 150,
+      },
+    ],
+  }
+}
+
+test "a pass counts only for its holder" {
+  var register = sample_register()
+  route = [leg("main", "Aoba", "Daigo")]
+  register.put_pass(pass("spring", route))
+  expect register.quote(trip("2026-05-01", route)).amount == 0
+  expect register.quote(Trip { ..trip("2026-05-01", route), employee: "ben" }).amount == 230
+  expect register.remove_pass("ben", "spring") fails :unknown_pass("ben", "spring")
+}
+
+test "a pass that's replaced or removed no longer counts" {
+  var register = sample_register()
+  visit = trip("2026-05-01", [leg("main", "Aoba", "Daigo")])
+  register.put_pass(pass("spring", visit.route))
+  register.put_pass(pass("spring", [leg("main", "Aoba", "Chiyo")]))
+  expect register.quote(visit).amount == 190
+
+  register.remove_pass("aoi", "spring")
+  expect register.quote(visit).amount == 230
+  expect register.remove_pass("aoi", "spring") fails :unknown_pass("aoi", "spring")
+}
+
+test "a trip can't be priced without fares" {
+  var register = sample_register()
+  register.remove_fares("East", day("2026-01-01"))
+  expect register.quote(trip("2026-05-01", [leg("main", "Aoba", "Daigo")])) fails :no_fare(
+    "East",
+    _,
+    9000,
+  )
+}
+
+test "fares are refused for an operator that runs no line" {
+  var register = sample_register()
+  expect register.put_fares(fare_table("Eats", "2026-01-01", [(9, 100)])) fails :unknown_operator(
+    "Eats"
+  )
+}
+
+expect explain(:no_fare("East", day("2026-05-01"), 9000))
+  == "East has no fare for 9000 m on 2026-05-01"

@@ -1,0 +1,38 @@
+// Shows how a trip's amount was reached, in the names that an employee knows.
+
+import ./journey { Journey, Ride, length_of }
+import ./network { Hop, Network }
+import ./pricing { Price, RidePrice }
+
+// A stretch of track, and the fare for a ticket from one end of it to the other.
+pub data Stretch { from: Text, to: Text, meters: Int, fare: u32 }
+
+// The amount is the sum of the uncovered stretches' fares, or the whole ride's fare if that's less.
+pub data RideStatement { operator: Text, whole: Stretch, uncovered: List<Stretch>, amount: u32 }
+
+// The amount to reimburse and the ordinary fare, in yen, are totals over the rides.
+pub data Statement { amount: Int, ordinary_fare: Int, rides: List<RideStatement> }
+
+pub fn Statement.of(journey: Journey, price: Price, network: Network) -> Statement {
+  claim result.amount == price.amount and result.ordinary_fare == price.ordinary_fare
+
+  rides = List.filled_by(
+    journey.rides.size,
+    at => describe_ride(journey.rides[at], price.rides[at], network),
+  )
+  Statement { amount: price.amount, ordinary_fare: price.ordinary_fare, rides }
+}
+
+fn describe_ride(ride: Ride, price: RidePrice, network: Network) -> RideStatement {
+  whole = describe_stretch(ride.hops, price.ordinary_fare, network)
+  uncovered = price.uncovered.map(
+    part => describe_stretch(ride.hops[part.span.start..part.span.end], part.fare, network)
+  )
+  RideStatement { operator: ride.operator, whole, uncovered, amount: price.amount }
+}
+
+fn describe_stretch(hops: [Hop], fare: u32, network: Network) -> Stretch {
+  from = network.start_of(hops[0])
+  to = network.end_of(hops[hops.size - 1])
+  Stretch { from, to, meters: length_of(hops), fare }
+}
