@@ -27,3 +27,4 @@
 - A pass may end anywhere, even where it began, and an employee's passes may overlap.
 - A trip whose operator has no fare for its date or its distance is refused, even if passes cover it.
 - A fare table is refused if its operator runs no line.
+- A fare change is refused if it would leave a filed claim without a fare.

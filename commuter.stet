@@ -6,54 +6,124 @@ import ./rail/coverage { Coverage, Pass }
 import ./rail/fares { FareTable, Fares }
 import ./rail/journey { Journey, Trip }
 import ./rail/network { Line, Network }
-import ./rail/pricing { check_fares, price }
+import ./rail/pricing { check_fares, has_fares, price }
 import ./rail/problem { Problem }
 import ./rail/statement { Statement }
 
-// The passes are kept by employee.
-pub type Register { network: Network, fares: Fares, passes: Map<Text, List<Coverage>> }
+// One employee's passes, and their claims by id. No amount is stored, so none can be out of date.
+type Account { passes: List<Coverage> = [], claims: Map<Text, Journey> = Map() }
 
-// Starts a register that has no fares or passes.
+pub type Register { network: Network, fares: Fares, accounts: Map<Text, Account> }
+  // Every claim can be priced.
+  claim can_price_all(@accounts, @fares)
+
+spec fn can_price_all(accounts: Map<Text, Account>, fares: Fares) -> Bool {
+  every _, account in accounts {
+    every _, journey in account.claims { has_fares(journey, fares) }
+  }
+}
+
+// Starts a register that has no fares, passes or claims.
 export fn Register.new(lines: [Line]) -> Register fails Problem {
-  Register { network: Network.new(lines), fares: Fares.new(), passes: Map() }
+  Register { network: Network.new(lines), fares: Fares.new(), accounts: Map() }
 }
 
 // Adds a fare table, or replaces the one that has the same operator and first day.
 export fn Register.put_fares(edit self, table: FareTable) fails Problem {
+  claim if fails { identical(self, old self) }
+
   // A misspelled operator would otherwise look like a fare change that affects nobody.
   if not @network.has_operator(table.operator) { fail :unknown_operator(table.operator) }
-  @fares = @fares.with_table(table)
+  @replace_fares(@fares.with_table(table))
 }
 
 export fn Register.remove_fares(edit self, operator: Str, first_day: Date) fails Problem {
-  @fares = @fares.without_table(operator, first_day)
+  claim if fails { identical(self, old self) }
+
+  @replace_fares(@fares.without_table(operator, first_day))
+}
+
+fn Register.replace_fares(edit self, take fares: Fares) fails Problem {
+  for employee, account in @accounts {
+    for id, journey in account.claims {
+      check_fares(journey, fares) catch _ { fail Problem.claim_needs_fare(employee, id) }
+    }
+  }
+
+  @fares = fares
 }
 
 // Adds a pass, or replaces the employee's pass that has the same id.
 export fn Register.put_pass(edit self, pass: Pass) fails Problem {
+  claim if fails { identical(self, old self) }
+
   coverage = Coverage.of(pass, @network)
   var passes = @passes_of(pass.employee).filter(other => other.id != pass.id)
   passes.push(coverage)
-  @passes[pass.employee] = passes
+  @replace_passes(pass.employee, passes)
 }
 
 export fn Register.remove_pass(edit self, employee: Str, id: Str) fails Problem {
+  claim if fails { identical(self, old self) }
+
   if not @passes_of(employee).any(pass => pass.id == id) { fail :unknown_pass(employee, id) }
-  @passes[employee] = @passes_of(employee).filter(pass => pass.id != id)
+  @replace_passes(employee, @passes_of(employee).filter(pass => pass.id != id))
 }
 
-// Returns what would be paid for a trip.
+fn Register.replace_passes(edit self, employee: Str, take passes: List<Coverage>) {
+  @accounts.get_or_insert(employee, Account {}).passes = passes
+}
+
+// Returns what would be paid for a trip, without filing a claim.
 export fn Register.quote(self, trip: Trip) -> Statement fails Problem {
   claim if succeeds { 0 <= result.amount <= result.ordinary_fare }
 
-  journey = Journey.of(trip, @network)
-  check_fares(journey, @fares)
-  Statement.of(journey, price(journey, @passes_of(trip.employee), @fares), @network)
+  @statement_for(trip.employee, @journey_of(trip))
 }
 
-fn Register.passes_of(self, employee: Str) -> [Coverage] {
-  if @passes.get(employee) is some(passes) { passes } else { [] }
+// Files a claim for a trip, or replaces the employee's claim that has the same id.
+export fn Register.put_claim(edit self, id: Str, trip: Trip) -> Statement fails Problem {
+  claim if fails { identical(self, old self) }
+  claim if succeeds { 0 <= result.amount <= result.ordinary_fare }
+
+  journey = @journey_of(trip)
+  statement = @statement_for(trip.employee, journey)
+  @accounts.get_or_insert(trip.employee, Account {}).claims[id] = journey
+  statement
+}
+
+export fn Register.remove_claim(edit self, employee: Str, id: Str) fails Problem {
+  claim if fails { identical(self, old self) }
+
+  if @filed(employee, id) is none { fail :unknown_claim(employee, id) }
+  @accounts[employee].claims.swap_remove(id)
+}
+
+// Returns what a claim is worth under the passes and fares that the register has now.
+export fn Register.statement(self, employee: Str, id: Str) -> Statement fails Problem {
+  claim if succeeds { 0 <= result.amount <= result.ordinary_fare }
+
+  journey = @filed(employee, id) else fail :unknown_claim(employee, id)
+  @statement_for(employee, journey)
 }
 
 // Says in a sentence why something was refused.
 export fn explain(problem: Problem) -> Text { problem.text() }
+
+fn Register.journey_of(self, trip: Trip) -> Journey fails Problem {
+  journey = Journey.of(trip, @network)
+  check_fares(journey, @fares)
+  journey
+}
+
+fn Register.statement_for(self, employee: Str, journey: Journey) -> Statement {
+  Statement.of(journey, price(journey, @passes_of(employee), @fares), @network)
+}
+
+fn Register.passes_of(self, employee: Str) -> [Coverage] {
+  if @accounts.get(employee) is some(account) { account.passes } else { [] }
+}
+
+fn Register.filed(self, employee: Str, id: Str) -> read Journey? {
+  (try @accounts.get(employee)).claims.get(id)
+}

@@ -67,5 +67,40 @@ test "fares are refused for an operator that runs no line" {
   )
 }
 
+test "a claim is kept under its employee and id until it's replaced or removed" {
+  var register = sample_register()
+  short = trip("2026-05-01", [leg("main", "Aoba", "Biwa")])
+  long = trip("2026-05-01", [leg("main", "Aoba", "Ebisu")])
+  expect register.put_claim("c1", short) == register.quote(short)
+  expect register.put_claim("c1", Trip { ..short, employee: "ben" }).amount == 150
+  expect register.put_claim("c1", long).amount == 320
+  expect register.statement("aoi", "c1") == register.quote(long)
+
+  register.remove_claim("aoi", "c1")
+  expect register.statement("aoi", "c1") fails :unknown_claim("aoi", "c1")
+  expect register.remove_claim("aoi", "c1") fails :unknown_claim("aoi", "c1")
+  expect register.statement("ben", "c1").amount == 150
+}
+
+test "a refused correction leaves the claim as it was" {
+  var register = sample_register()
+  filed = register.put_claim("c1", trip("2026-05-01", [leg("main", "Aoba", "Biwa")]))
+  expect register.put_claim("c1", trip("2025-05-01", [
+    leg("main", "Aoba", "Ebisu"),
+  ])) fails :no_fare("East", _, _)
+  expect register.statement("aoi", "c1") == filed
+}
+
+test "a fare change that would leave a claim without a fare is refused" {
+  var register = sample_register()
+  filed = register.put_claim("c1", trip("2026-05-01", [leg("main", "Aoba", "Ebisu")]))
+  expect register.remove_fares("East", day("2026-01-01")) fails :claim_needs_fare("aoi", "c1")
+  expect register.put_fares(fare_table("East", "2026-04-01", [(10, 100)])) fails :claim_needs_fare(
+    "aoi",
+    "c1",
+  )
+  expect register.statement("aoi", "c1") == filed
+}
+
 expect explain(:no_fare("East", day("2026-05-01"), 9000))
   == "East has no fare for 9000 m on 2026-05-01"

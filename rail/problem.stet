@@ -22,6 +22,8 @@ pub type Problem =
   | no_fare(Text, Date, Int)
   | unknown_operator(Text)
   | unknown_pass(Text, Text)
+  | unknown_claim(Text, Text)
+  | claim_needs_fare(Text, Text)
 
 Problem is Shown {
   fn text(self) -> Text {
@@ -46,6 +48,8 @@ Problem is Shown {
       :no_fare(operator, date, meters) => "{operator} has no fare for {meters} m on {date}"
       :unknown_operator(operator) => "no line is run by {operator}"
       :unknown_pass(employee, id) => "employee {employee} has no pass {id}"
+      :unknown_claim(employee, id) => "employee {employee} has no claim {id}"
+      :claim_needs_fare(employee, id) => "claim {id} of employee {employee} would have no fare"
     }
   }
 }
