@@ -1,7 +1,11 @@
 // A register of employees' rail passes, which deducts the stretches that they cover from business
 // trips.
+//
+// Each call that changes a pass or a fare returns the claims whose amounts it changed, in order of
+// employee and claim id.
 
 import time { Date }
+import ./rail/account { Account, Change, sort_changes }
 import ./rail/coverage { Coverage, Pass }
 import ./rail/fares { FareTable, Fares }
 import ./rail/journey { Journey, Trip }
@@ -9,9 +13,6 @@ import ./rail/network { Line, Network }
 import ./rail/pricing { check_fares, has_fares, price }
 import ./rail/problem { Problem }
 import ./rail/statement { Statement }
-
-// One employee's passes, and their claims by id. No amount is stored, so none can be out of date.
-type Account { passes: List<Coverage> = [], claims: Map<Text, Journey> = Map() }
 
 pub type Register { network: Network, fares: Fares, accounts: Map<Text, Account> }
   // Every claim can be priced.
@@ -29,7 +30,7 @@ export fn Register.new(lines: [Line]) -> Register fails Problem {
 }
 
 // Adds a fare table, or replaces the one that has the same operator and first day.
-export fn Register.put_fares(edit self, table: FareTable) fails Problem {
+export fn Register.put_fares(edit self, table: FareTable) -> List<Change> fails Problem {
   claim if fails { identical(self, old self) }
 
   // A misspelled operator would otherwise look like a fare change that affects nobody.
@@ -37,24 +38,30 @@ export fn Register.put_fares(edit self, table: FareTable) fails Problem {
   @replace_fares(@fares.with_table(table))
 }
 
-export fn Register.remove_fares(edit self, operator: Str, first_day: Date) fails Problem {
+export fn Register.remove_fares(edit self, operator: Str, first_day: Date) -> List<Change>
+    fails Problem {
   claim if fails { identical(self, old self) }
 
   @replace_fares(@fares.without_table(operator, first_day))
 }
 
-fn Register.replace_fares(edit self, take fares: Fares) fails Problem {
+fn Register.replace_fares(edit self, take fares: Fares) -> List<Change> fails Problem {
+  var changes = List<Change>()
   for employee, account in @accounts {
     for id, journey in account.claims {
       check_fares(journey, fares) catch _ { fail Problem.claim_needs_fare(employee, id) }
     }
+
+    changes.append(account.changes(employee, @fares, account.passes, fares))
   }
 
   @fares = fares
+  sort_changes(edit changes)
+  changes
 }
 
 // Adds a pass, or replaces the employee's pass that has the same id.
-export fn Register.put_pass(edit self, pass: Pass) fails Problem {
+export fn Register.put_pass(edit self, pass: Pass) -> List<Change> fails Problem {
   claim if fails { identical(self, old self) }
 
   coverage = Coverage.of(pass, @network)
@@ -63,15 +70,19 @@ export fn Register.put_pass(edit self, pass: Pass) fails Problem {
   @replace_passes(pass.employee, passes)
 }
 
-export fn Register.remove_pass(edit self, employee: Str, id: Str) fails Problem {
+export fn Register.remove_pass(edit self, employee: Str, id: Str) -> List<Change> fails Problem {
   claim if fails { identical(self, old self) }
 
   if not @passes_of(employee).any(pass => pass.id == id) { fail :unknown_pass(employee, id) }
   @replace_passes(employee, @passes_of(employee).filter(pass => pass.id != id))
 }
 
-fn Register.replace_passes(edit self, employee: Str, take passes: List<Coverage>) {
-  @accounts.get_or_insert(employee, Account {}).passes = passes
+fn Register.replace_passes(edit self, employee: Str, take passes: List<Coverage>) -> List<Change> {
+  edit account = @accounts.get_or_insert(employee, Account {})
+  var changes = account.changes(employee, @fares, passes, @fares)
+  account.passes = passes
+  sort_changes(edit changes)
+  changes
 }
 
 // Returns what would be paid for a trip, without filing a claim.

@@ -1,16 +1,17 @@
+import ./rail/network { Leg }
 import ./rail/sample { day, east_fares, fare_table, leg, lines, metro_fares, pass, trip }
 import ./rail/statement { RideStatement, Stretch }
 
 fn sample_register() -> Register {
   var register = Register.new(lines())
-  register.put_fares(east_fares())
-  register.put_fares(metro_fares())
+  _ = register.put_fares(east_fares())
+  _ = register.put_fares(metro_fares())
   register
 }
 
 test "a statement names each ride and its uncovered stretches" {
   var register = sample_register()
-  register.put_pass(pass("spring", [leg("main", "Biwa", "Daigo")]))
+  _ = register.put_pass(pass("spring", [leg("main", "Biwa", "Daigo")]))
 
   route = [leg("subway", "Gion", "Daigo"), leg("main", "Daigo", "Aoba")]
   subway = Stretch { from: "Gion", to: "Daigo", meters: 3000, fare: 180 }
@@ -32,7 +33,7 @@ test "a statement names each ride and its uncovered stretches" {
 test "a pass counts only for its holder" {
   var register = sample_register()
   route = [leg("main", "Aoba", "Daigo")]
-  register.put_pass(pass("spring", route))
+  _ = register.put_pass(pass("spring", route))
   expect register.quote(trip("2026-05-01", route)).amount == 0
   expect register.quote(Trip { ..trip("2026-05-01", route), employee: "ben" }).amount == 230
   expect register.remove_pass("ben", "spring") fails :unknown_pass("ben", "spring")
@@ -41,18 +42,18 @@ test "a pass counts only for its holder" {
 test "a pass that's replaced or removed no longer counts" {
   var register = sample_register()
   visit = trip("2026-05-01", [leg("main", "Aoba", "Daigo")])
-  register.put_pass(pass("spring", visit.route))
-  register.put_pass(pass("spring", [leg("main", "Aoba", "Chiyo")]))
+  _ = register.put_pass(pass("spring", visit.route))
+  _ = register.put_pass(pass("spring", [leg("main", "Aoba", "Chiyo")]))
   expect register.quote(visit).amount == 190
 
-  register.remove_pass("aoi", "spring")
+  _ = register.remove_pass("aoi", "spring")
   expect register.quote(visit).amount == 230
   expect register.remove_pass("aoi", "spring") fails :unknown_pass("aoi", "spring")
 }
 
 test "a trip can't be priced without fares" {
   var register = sample_register()
-  register.remove_fares("East", day("2026-01-01"))
+  _ = register.remove_fares("East", day("2026-01-01"))
   expect register.quote(trip("2026-05-01", [leg("main", "Aoba", "Daigo")])) fails :no_fare(
     "East",
     _,
@@ -100,6 +101,76 @@ test "a fare change that would leave a claim without a fare is refused" {
     "c1",
   )
   expect register.statement("aoi", "c1") == filed
+}
+
+fn change(employee: Str, claim_id: Str, old_amount: Int, new_amount: Int) -> Change {
+  Change { employee, claim_id, old_amount, new_amount }
+}
+
+// The claims are filed out of order. Each costs 230 yen without a pass, except "subway".
+fn register_with_claims() -> Register {
+  var register = sample_register()
+  route = [leg("main", "Aoba", "Daigo")]
+  _ = register.put_claim("may", Trip { ..trip("2026-05-01", route), employee: "ben" })
+  _ = register.put_claim("may", trip("2026-05-01", route))
+  _ = register.put_claim("june", trip("2026-06-30", route))
+  _ = register.put_claim("july", trip("2026-07-01", route))
+  _ = register.put_claim("subway", trip("2026-05-01", [leg("subway", "Biwa", "Daigo")]))
+  register
+}
+
+test "a pass that's added or removed changes its holder's claims on its dates and route" {
+  var register = register_with_claims()
+  expect register.put_pass(pass("spring", [leg("main", "Biwa", "Daigo")]))
+    == [change("aoi", "june", 230, 150), change("aoi", "may", 230, 150)]
+  expect register.statement("aoi", "june").amount == 150
+  expect register.remove_pass("aoi", "spring")
+    == [change("aoi", "june", 150, 230), change("aoi", "may", 150, 230)]
+}
+
+test "a corrected pass changes the claims that it leaves, and those that it reaches" {
+  var register = register_with_claims()
+  spring = pass("spring", [leg("main", "Aoba", "Daigo")])
+  _ = register.put_pass(spring)
+  expect register.put_pass(spring).is_empty()
+
+  later = Pass { ..spring, first_day: day("2026-05-02"), last_day: day("2026-07-01") }
+  expect register.put_pass(later) == [change("aoi", "july", 230, 0), change("aoi", "may", 0, 230)]
+}
+
+test "a claim isn't reported if its stretches change and its amount doesn't" {
+  var register = register_with_claims()
+  expect register.put_pass(pass("spring", [leg("main", "Aoba", "Biwa")])).is_empty()
+  expect register.statement("aoi", "may").rides[0].uncovered[0].from == "Biwa"
+}
+
+test "a second pass that cuts an uncovered stretch in two can raise a claim" {
+  var register = sample_register()
+  _ = register.put_fares(fare_table("Metro", "2026-01-01", [(3, 180), (6, 200), (20, 400)]))
+  ring = Leg { ..leg("ring", "Gion", "Ise"), direction: :forward }
+  _ = register.put_pass(pass("first", [leg("subway", "Biwa", "Daigo")]))
+  _ = register.put_claim("c1", trip("2026-05-01", [leg("subway", "Biwa", "Gion"), ring]))
+  expect register.put_pass(pass("second", [Leg { ..ring, to: "Hino" }]))
+    == [change("aoi", "c1", 200, 360)]
+}
+
+test "a fare revision changes everyone's claims with that operator, from its first day" {
+  var register = register_with_claims()
+  _ = register.put_pass(Pass {
+    ..pass("june", [leg("main", "Aoba", "Daigo")]),
+    first_day: day("2026-06-01"),
+  })
+
+  expect register.put_fares(fare_table("East", "2026-05-01", [(15, 250)])) == [
+    change("aoi", "july", 230, 250),
+    change("aoi", "may", 230, 250),
+    change("ben", "may", 230, 250),
+  ]
+
+  expect register.put_fares(fare_table("East", "2026-05-02", [(15, 260)]))
+    == [change("aoi", "july", 250, 260)]
+  expect register.remove_fares("East", day("2026-05-01"))
+    == [change("aoi", "may", 250, 230), change("ben", "may", 250, 230)]
 }
 
 expect explain(:no_fare("East", day("2026-05-01"), 9000))

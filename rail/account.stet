@@ -1,0 +1,49 @@
+// One employee's passes and claims, and what a change would do to those claims.
+
+import ./coverage { Coverage }
+import ./fares { Fares }
+import ./journey { Journey }
+import ./pricing { price }
+
+// The claims are kept by id. No amount is stored, so none can be out of date.
+pub data Account { passes: List<Coverage> = [], claims: Map<Text, Journey> = Map() }
+
+// A claim whose amount, in yen, was changed by a pass or a fare.
+pub data Change { employee: Text, claim_id: Text, old_amount: Int, new_amount: Int }
+
+// Returns the claims whose amounts would differ under the new passes and fares.
+pub fn Account.changes(
+  self,
+  employee: Str,
+  old_fares: Fares,
+  new_passes: [Coverage],
+  new_fares: Fares,
+) -> List<Change> {
+  claim every change in result {
+    change.employee == employee
+      and change.old_amount != change.new_amount
+      and @claims.get(change.claim_id) is some(journey)
+      and change.old_amount == price(journey, @passes, old_fares).amount
+      and change.new_amount == price(journey, new_passes, new_fares).amount
+  }
+
+  claim every id, journey in @claims {
+    price(journey, @passes, old_fares).amount == price(journey, new_passes, new_fares).amount
+      or any change in result { change.claim_id == id }
+  }
+
+  var changes = List<Change>()
+  for claim_id, journey in @claims {
+    old_amount = price(journey, @passes, old_fares).amount
+    new_amount = price(journey, new_passes, new_fares).amount
+    if old_amount != new_amount {
+      changes.push(Change { employee, claim_id, old_amount, new_amount })
+    }
+  }
+
+  changes
+}
+
+pub fn sort_changes(edit changes: List<Change>) {
+  changes.sort_by(change => (change.employee[..], change.claim_id[..]))
+}
