@@ -24,6 +24,29 @@ spec fn can_price_all(accounts: Map<Text, Account>, fares: Fares) -> Bool {
   }
 }
 
+// What a claim is worth, which is the amount on its statement.
+spec fn Register.amount(self, employee: Str, id: Str) -> Int? {
+  amount_in(@accounts, @fares, employee, id)
+}
+
+spec fn amount_in(accounts: Map<Text, Account>, fares: Fares, employee: Str, id: Str) -> Int? {
+  account = try accounts.get(employee)
+  price(try account.claims.get(id), account.passes, fares).amount
+}
+
+// The changes name exactly the claims whose amounts differ between the two registers.
+spec fn is_report(changes: [Change], before: Register, after: Register) -> Bool {
+  (every change in changes {
+    change.old_amount != change.new_amount
+      and before.amount(change.employee, change.claim_id) == change.old_amount
+      and after.amount(change.employee, change.claim_id) == change.new_amount
+  })
+    and every employee: Text, id: Text {
+      before.amount(employee, id) == after.amount(employee, id)
+        or any change in changes { change.employee == employee and change.claim_id == id }
+    }
+}
+
 // Starts a register that has no fares, passes or claims.
 export fn Register.new(lines: [Line]) -> Register fails Problem {
   Register { network: Network.new(lines), fares: Fares.new(), accounts: Map() }
@@ -31,7 +54,7 @@ export fn Register.new(lines: [Line]) -> Register fails Problem {
 
 // Adds a fare table, or replaces the one that has the same operator and first day.
 export fn Register.put_fares(edit self, table: FareTable) -> List<Change> fails Problem {
-  claim if fails { identical(self, old self) }
+  claim if fails { identical(self, old self) } else { is_report(result, old self, self) }
 
   // A misspelled operator would otherwise look like a fare change that affects nobody.
   if not @network.has_operator(table.operator) { fail :unknown_operator(table.operator) }
@@ -40,14 +63,28 @@ export fn Register.put_fares(edit self, table: FareTable) -> List<Change> fails 
 
 export fn Register.remove_fares(edit self, operator: Str, first_day: Date) -> List<Change>
     fails Problem {
-  claim if fails { identical(self, old self) }
+  claim if fails { identical(self, old self) } else { is_report(result, old self, self) }
 
   @replace_fares(@fares.without_table(operator, first_day))
 }
 
 fn Register.replace_fares(edit self, take fares: Fares) -> List<Change> fails Problem {
+  claim if fails { identical(self, old self) } else { is_report(result, old self, self) }
+
   var changes = List<Change>()
   for employee, account in @accounts {
+    invariant every change in changes {
+      change.old_amount != change.new_amount
+        and @amount(change.employee, change.claim_id) == change.old_amount
+        and amount_in(@accounts, fares, change.employee, change.claim_id) == change.new_amount
+    }
+
+    invariant every other: Text, id: Text {
+      _rest.has(other)
+        or @amount(other, id) == amount_in(@accounts, fares, other, id)
+        or any change in changes { change.employee == other and change.claim_id == id }
+    }
+
     for id, journey in account.claims {
       check_fares(journey, fares) catch _ { fail Problem.claim_needs_fare(employee, id) }
     }
@@ -62,7 +99,10 @@ fn Register.replace_fares(edit self, take fares: Fares) -> List<Change> fails Pr
 
 // Adds a pass, or replaces the employee's pass that has the same id.
 export fn Register.put_pass(edit self, pass: Pass) -> List<Change> fails Problem {
-  claim if fails { identical(self, old self) }
+  claim if fails { identical(self, old self) } else { is_report(result, old self, self) }
+  claim if succeeds {
+    every change in result { change.employee == pass.employee }
+  }
 
   coverage = Coverage.of(pass, @network)
   var passes = @passes_of(pass.employee).filter(other => other.id != pass.id)
@@ -71,7 +111,10 @@ export fn Register.put_pass(edit self, pass: Pass) -> List<Change> fails Problem
 }
 
 export fn Register.remove_pass(edit self, employee: Str, id: Str) -> List<Change> fails Problem {
-  claim if fails { identical(self, old self) }
+  claim if fails { identical(self, old self) } else { is_report(result, old self, self) }
+  claim if succeeds {
+    every change in result { change.employee == employee }
+  }
 
   if not @passes_of(employee).any(pass => pass.id == id) { fail :unknown_pass(employee, id) }
   @replace_passes(employee, @passes_of(employee).filter(pass => pass.id != id))
@@ -96,6 +139,7 @@ export fn Register.quote(self, trip: Trip) -> Statement fails Problem {
 export fn Register.put_claim(edit self, id: Str, trip: Trip) -> Statement fails Problem {
   claim if fails { identical(self, old self) }
   claim if succeeds { 0 <= result.amount <= result.ordinary_fare }
+  claim if succeeds { @amount(trip.employee, id) == result.amount }
 
   journey = @journey_of(trip)
   statement = @statement_for(trip.employee, journey)
@@ -113,6 +157,7 @@ export fn Register.remove_claim(edit self, employee: Str, id: Str) fails Problem
 // Returns what a claim is worth under the passes and fares that the register has now.
 export fn Register.statement(self, employee: Str, id: Str) -> Statement fails Problem {
   claim if succeeds { 0 <= result.amount <= result.ordinary_fare }
+  claim @amount(employee, id) == if succeeds { result.amount } else { none }
 
   journey = @filed(employee, id) else fail :unknown_claim(employee, id)
   @statement_for(employee, journey)
