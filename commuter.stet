@@ -131,6 +131,9 @@ fn Register.replace_passes(edit self, employee: Str, take passes: List<Coverage>
 // Returns what would be paid for a trip, without filing a claim.
 export fn Register.quote(self, trip: Trip) -> Statement fails Problem {
   claim if succeeds { 0 <= result.amount <= result.ordinary_fare }
+  claim if succeeds {
+    result.amount == price(Journey.of(trip, @network), @passes_of(trip.employee), @fares).amount
+  }
 
   @statement_for(trip.employee, @journey_of(trip))
 }

@@ -40,9 +40,25 @@ pub fn Fares.without_table(self, operator: Str, first_day: Date) -> Fares fails 
 // Returns the bands of the operator's latest table that has started by `date`. There are none
 // before its first table starts.
 pub fn Fares.bands_on(self, operator: Str, date: Date) -> [Band] {
-  revisions = @tables.get(operator) else return []
-  latest = revisions.max_by(table => (table.first_day <= date, table.first_day)) else return []
+  spec tables = @tables_of(operator)
+
+  claim if tables.all(table => date < table.first_day) {
+    result.is_empty()
+  } else {
+    any table in tables {
+      table.bands == result
+        and table.first_day <= date
+        and tables.all(other => other.first_day <= table.first_day or date < other.first_day)
+    }
+  }
+
+  latest =
+    @tables_of(operator).max_by(table => (table.first_day <= date, table.first_day)) else return []
   if latest.first_day <= date { latest.bands } else { [] }
+}
+
+fn Fares.tables_of(self, operator: Str) -> [FareTable] {
+  if @tables.get(operator) is some(revisions) { revisions } else { [] }
 }
 
 // Returns none for a distance beyond the last band, since any fare for it would be a guess.

@@ -35,6 +35,9 @@ pub fn price(journey: Journey, passes: [Coverage], fares: Fares) -> Price {
   claim 0 <= result.amount <= result.ordinary_fare
   claim if is_fully_covered(journey, passes) { result.amount == 0 }
   claim if is_fully_uncovered(journey, passes) { result.amount == result.ordinary_fare }
+  claim result.rides == journey.rides.map(ride => price_ride(ride, journey.date, passes, fares))
+  claim result.amount == result.rides.sum(ride => ride.amount)
+  claim result.ordinary_fare == result.rides.sum(ride => ride.ordinary_fare)
 
   rides = journey.rides.map(ride => price_ride(ride, journey.date, passes, fares))
   Price {
@@ -59,6 +62,13 @@ pub spec fn is_fully_uncovered(journey: Journey, passes: [Coverage]) -> Bool {
 
 fn price_ride(ride: Ride, date: Date, passes: [Coverage], fares: Fares) -> RidePrice {
   claim result.ordinary_fare == ordinary_fare(ride, date, fares)
+  claim result.uncovered.map(part => part.span)
+    == uncovered_spans(ride.hops.map(hop => is_covered(hop.section, date, passes)))
+  claim every part in result.uncovered {
+    hops = ride.hops[part.span.start..part.span.end]
+    part.fare == fare_for(fares.bands_on(ride.operator, date), length_of(hops))
+  }
+
   claim result.amount == min(result.uncovered.sum(part => part.fare), result.ordinary_fare)
   claim if ride.hops.all(hop => is_covered(hop.section, date, passes)) { result.amount == 0 }
   claim if ride.hops.size > 0 and not ride.hops.any(hop => is_covered(hop.section, date, passes)) {
