@@ -28,3 +28,4 @@
 - A trip whose operator has no fare for its date or its distance is refused, even if passes cover it.
 - A fare table is refused if its operator runs no line.
 - A fare change is refused if it would leave a filed claim without a fare.
+- Filing, replacing or removing a claim changes no other claim, and reports no changes.

@@ -1,0 +1,248 @@
+// Compares the register with a slow model that's written from SPEC.md and NOTES.md, and that calls
+// none of the library's code.
+
+import time { Date }
+import ../commuter { Register }
+import ../rail/account { Change }
+import ../rail/coverage { Pass }
+import ../rail/fares { Band, FareTable }
+import ../rail/journey { Trip }
+import ../rail/network { Direction, Leg }
+import ../rail/sample { lines }
+
+// There are few of each of these, so that steps often meet.
+type Employee = aoi | ben
+type Id = first | second
+type Operator = east | metro
+type Day = Int where 1 <= it <= 4
+type Km = Int where 1 <= it <= 12
+
+// A route, given as a choice of track at each station.
+data Walk { choices: [u8; 6], length: Length }
+type Length = Int where 1 <= it <= 6
+
+type Step =
+  | put_pass(Employee, Id, Day, Day, Walk)
+  | remove_pass(Employee, Id)
+  | put_claim(Employee, Id, Day, Walk)
+  | remove_claim(Employee, Id)
+  | put_fares(Operator, Day, [(Km, u8); 3])
+  | remove_fares(Operator, Day)
+
+data Track { line: Text, operator: Text, from: Text, to: Text, meters: Int, direction: Direction }
+
+fn all_tracks() -> List<Track> {
+  var tracks = List<Track>()
+  for line in lines() {
+    for at in 1..line.stops.size {
+      (a, b) = (line.stops[at - 1], line.stops[at])
+      track = Track {
+        line: line.name,
+        operator: line.operator,
+        from: a.station,
+        to: b.station,
+        meters: b.meters - a.meters,
+        direction: :forward,
+      }
+
+      tracks.push(track)
+      tracks.push(Track { ..track, from: b.station, to: a.station, direction: :backward })
+    }
+  }
+
+  tracks
+}
+
+// A walk never comes back to a station, and stops early at a dead end.
+fn Walk.tracks(self) -> List<Track> {
+  var route = List<Track>(), options = all_tracks()
+  for choice in @choices[..@length] {
+    if options.is_empty() { break }
+    chosen = options[Int(choice) % options.size]
+    route.push(chosen)
+    options = all_tracks()
+      .filter(next => next.from == chosen.to and route.all(past => past.from != next.to))
+  }
+
+  route
+}
+
+fn legs_of(tracks: [Track]) -> List<Leg> {
+  tracks.chunks_by(track => track.line[..]).map(run => Leg {
+    line: run[0].line,
+    from: run[0].from,
+    to: run[run.size - 1].to,
+    direction: run[0].direction,
+  })
+}
+
+data ModelPass { first_day: Day, last_day: Day, tracks: List<Track> }
+data ModelClaim { day: Day, tracks: List<Track> }
+
+data Model {
+  passes: Map<(Employee, Id), ModelPass> = Map(),
+  claims: Map<(Employee, Id), ModelClaim> = Map(),
+  tables: Map<(Text, Int), List<Band>> = Map(),
+}
+
+fn Model.fare(self, operator: Text, day: Day, meters: Int) -> Int? {
+  for first_day in reverse 1..=day {
+    bands = @tables.get((operator, first_day)) else continue
+    for band in bands {
+      if band.up_to_meters >= meters { return Int(band.yen) }
+    }
+
+    return none
+  }
+
+  none
+}
+
+fn Model.is_free(self, employee: Employee, day: Day, track: Track) -> Bool {
+  @passes.any(
+    ((holder, _), pass) => holder == employee
+      and pass.first_day <= day
+      and day <= pass.last_day
+      and pass.tracks.any(
+        own => own.line == track.line
+          and [own.from, own.to].sorted() == [track.from, track.to].sorted()
+      )
+  )
+}
+
+// Returns none if a ride has no fare.
+fn Model.amount(self, employee: Employee, filed: ModelClaim) -> Int? {
+  var total = 0
+  for ride in filed.tracks.chunks_by(track => track.operator[..]) {
+    through_ticket = try @fare(ride[0].operator, filed.day, ride.sum(track => track.meters))
+    var tickets = 0
+    for part in ride.chunks_by(track => @is_free(employee, filed.day, track)) {
+      if @is_free(employee, filed.day, part[0]) { continue }
+      tickets += try @fare(ride[0].operator, filed.day, part.sum(track => track.meters))
+    }
+
+    total += min(tickets, through_ticket)
+  }
+
+  total
+}
+
+// Returns the model after a step, or none if the step should be refused.
+fn Model.after(self, step: Step) -> Model? {
+  var next = copy self
+  match step {
+    :put_pass(employee, id, first_day, last_day, walk) => {
+      if first_day > last_day { return none }
+      next.passes[(employee, id)] = ModelPass { first_day, last_day, tracks: walk.tracks() }
+    }
+    :remove_pass(employee, id) => _ = try next.passes.swap_remove((employee, id))
+    :put_claim(employee, id, day, walk) => next.claims[(employee, id)] = ModelClaim {
+      day,
+      tracks: walk.tracks(),
+    }
+    :remove_claim(employee, id) => _ = try next.claims.swap_remove((employee, id))
+    :put_fares(operator, day, widths) => next.tables[(name_of(operator), day)] = bands_of(widths)
+    :remove_fares(operator, day) => _ = try next.tables.swap_remove((name_of(operator), day))
+  }
+
+  for (employee, _), filed in next.claims { _ = try next.amount(employee, filed) }
+  next
+}
+
+// Filing or removing a claim isn't reported as a change.
+fn changes_between(before: Model, after: Model) -> List<Change> {
+  var changes = List<Change>()
+  for employee in Employee.all {
+    for id in Id.all {
+      filed = before.claims.get((employee, id)) else continue
+      old_amount = before.amount(employee, filed) else panic("a filed claim has a fare")
+      if after.claims.get((employee, id)) != filed { continue }
+      new_amount = after.amount(employee, filed) else panic("a filed claim has a fare")
+      if old_amount == new_amount { continue }
+      changes.push(Change { employee: employee.name, claim_id: id.name, old_amount, new_amount })
+    }
+  }
+
+  changes
+}
+
+fn name_of(operator: Operator) -> Text {
+  if operator is :east { "East" } else { "Metro" }
+}
+
+fn date_of(day: Day) -> Date { Date { year: 2026, month: 5, day } }
+
+fn bands_of(widths: [(Km, u8)]) -> List<Band> {
+  var bands = List<Band>(), reach = 0
+  for (km, yen) in widths {
+    reach += km * 1000
+    bands.push(Band { up_to_meters: u32(reach), yen })
+  }
+
+  bands
+}
+
+fn apply(edit register: Register, step: Step) -> List<Change> {
+  match step {
+    :put_pass(employee, id, first_day, last_day, walk) => register.put_pass(Pass {
+      employee: employee.name,
+      id: id.name,
+      first_day: date_of(first_day),
+      last_day: date_of(last_day),
+      route: legs_of(walk.tracks()),
+    })
+    :remove_pass(employee, id) => register.remove_pass(employee.name, id.name)
+    :put_claim(employee, id, day, walk) => {
+      trip = Trip { employee: employee.name, date: date_of(day), route: legs_of(walk.tracks()) }
+      _ = register.put_claim(id.name, trip)
+      []
+    }
+    :remove_claim(employee, id) => {
+      register.remove_claim(employee.name, id.name)
+      []
+    }
+    :put_fares(operator, day, widths) => register.put_fares(FareTable {
+      operator: name_of(operator),
+      first_day: date_of(day),
+      bands: bands_of(widths),
+    })
+    :remove_fares(operator, day) => register.remove_fares(name_of(operator), date_of(day))
+  }
+}
+
+fn changes_unless_refused(edit register: Register, step: Step) -> List<Change>? {
+  apply(edit register, step) catch _ { return none }
+}
+
+fn amount_if_filed(register: Register, employee: Employee, id: Id) -> Int? {
+  statement = register.statement(employee.name, id.name) catch _ { return none }
+  statement.amount
+}
+
+// Starting with fares lets most of the generated claims be filed.
+const opening_steps: List<Step> = [
+  :put_fares(:east, 1, [(3, 150), (4, 190), (12, 250)]),
+  :put_fares(:metro, 1, [(2, 90), (4, 200), (12, 210)]),
+]
+
+test "the register agrees with the model after every step" (steps: List<Step>) {
+  var register = Register.new(lines()), model = Model {}
+  for step in opening_steps + steps {
+    next = model.after(step)
+    expected = next.map(changed => changes_between(model, changed))
+    expect changes_unless_refused(edit register, step) == expected
+    if next is some(changed) { model = changed }
+
+    for employee in Employee.all {
+      for id in Id.all {
+        amount = if model.claims.get((employee, id)) is some(filed) {
+          model.amount(employee, filed)
+        } else {
+          none
+        }
+
+        expect amount_if_filed(register, employee, id) == amount
+      }
+    }
+  }
+}
