@@ -1,0 +1,3 @@
+module commuter
+
+go 1.24

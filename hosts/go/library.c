@@ -1,0 +1,2 @@
+#include "lib/commuter_rt.c"
+#include "lib/commuter_try.c"

@@ -1,0 +1,125 @@
+package commuter
+
+import (
+	"errors"
+	"math"
+	"reflect"
+	"testing"
+)
+
+var (
+	newYear = Date{2026, 1, 1}
+	lines   = []Line{
+		{"本線", "East", []Stop{{"青葉", 0}, {"琵琶", 2000}, {"千代", 5000}, {"醍醐", 9000}}},
+		{"環状線", "Metro", []Stop{{"醍醐", 0}, {"日野", 1000}, {"伊勢", 3000}, {"醍醐", 10000}}},
+	}
+	eastFares  = FareTable{"East", newYear, []Band{{3000, 150}, {6000, 190}, {10000, 230}}}
+	metroFares = FareTable{"Metro", newYear, []Band{{6000, 180}, {10000, 210}}}
+	springPass = Pass{"aoi", "spring", Date{2026, 4, 1}, Date{2026, 6, 30}, mainLine("琵琶", "醍醐")}
+	mayTrip    = Trip{"aoi", Date{2026, 5, 1}, mainLine("青葉", "醍醐")}
+)
+
+func mainLine(from, to string) []Leg { return []Leg{{Line: "本線", From: from, To: to}} }
+
+func must[T any](value T, err error) T {
+	if err != nil {
+		panic(err)
+	}
+	return value
+}
+
+func errorOf[T any](_ T, err error) error { return err }
+
+func sampleRegister(t *testing.T) *Register {
+	register := must(New(lines))
+	t.Cleanup(register.Close)
+	must(register.PutFares(eastFares))
+	must(register.PutFares(metroFares))
+	return register
+}
+
+func expectEqual[T any](t *testing.T, got, want T) {
+	t.Helper()
+	if !reflect.DeepEqual(got, want) {
+		t.Errorf("got %+v, want %+v", got, want)
+	}
+}
+
+func expectError(t *testing.T, err, want error) {
+	t.Helper()
+	if !errors.Is(err, want) {
+		t.Errorf("got %v, want %v", err, want)
+	}
+}
+
+func expectRefusal(t *testing.T, err error, reason Reason, message string) {
+	t.Helper()
+	expectEqual[error](t, err, &Refusal{reason, message})
+}
+
+func TestAStatementArrivesWhole(t *testing.T) {
+	register := sampleRegister(t)
+	must(register.PutPass(springPass))
+
+	trip := mayTrip
+	trip.Route = append(mainLine("青葉", "醍醐"), Leg{"環状線", "醍醐", "伊勢", Backward})
+	ring := Stretch{"醍醐", "伊勢", 7000, 210}
+	expectEqual(t, must(register.Quote(trip)), Statement{360, 440, []Ride{
+		{"East", Stretch{"青葉", "醍醐", 9000, 230}, []Stretch{{"青葉", "琵琶", 2000, 150}}, 150},
+		{"Metro", ring, []Stretch{ring}, 210},
+	}})
+
+	trip.Route[1].Direction = Forward
+	expectEqual(t, must(register.Quote(trip)).Amount, 330)
+	trip.Route = springPass.Route
+	expectEqual(t, must(register.Quote(trip)),
+		Statement{0, 230, []Ride{{"East", Stretch{"琵琶", "醍醐", 7000, 230}, nil, 0}}})
+}
+
+func TestARefusalHasAReasonAndAMessage(t *testing.T) {
+	register := sampleRegister(t)
+	expectRefusal(t, errorOf(New([]Line{lines[0], lines[0]})), DuplicateLine, "two lines are named 本線")
+	expectRefusal(t, errorOf(register.Quote(Trip{"aoi", newYear, mainLine("青葉", "日野")})),
+		NotOnLine, "line 本線 doesn't stop at 日野")
+}
+
+func TestEmptyValuesCrossSafely(t *testing.T) {
+	register := sampleRegister(t)
+	must(New(nil)).Close()
+	expectRefusal(t, errorOf(New([]Line{{}})), TooFewStops, "line  has too few stops")
+	expectRefusal(t, errorOf(register.Quote(Trip{Date: newYear})), EmptyRoute, "the route has no legs")
+	expectRefusal(t, errorOf(register.PutFares(FareTable{"East", newYear, nil})),
+		NoBands, "the fare table has no bands")
+}
+
+func TestAnInvalidArgumentLeavesTheRegisterOpen(t *testing.T) {
+	register := sampleRegister(t)
+	for _, date := range []Date{{}, {2026, 2, 29}, {2026, 13, 1}, {10000, 1, 1}, {-1, 1, 1}, {math.MaxInt, 1, 1}} {
+		expectError(t, errorOf(register.PutFares(FareTable{"East", date, eastFares.Bands})), ErrInvalid)
+	}
+	for _, route := range [][]Leg{mainLine("青葉", "\xff"), {{"本線", "青葉", "醍醐", 3}}} {
+		expectError(t, errorOf(register.PutPass(Pass{"aoi", "p", newYear, newYear, route})), ErrInvalid)
+	}
+	expectError(t, errorOf(New([]Line{{Name: "\xff"}})), ErrInvalid)
+	expectEqual(t, must(register.Quote(Trip{"aoi", Date{2028, 2, 29}, mayTrip.Route})).Amount, 230)
+}
+
+func TestTheLargestFaresAndDistancesAddUpExactly(t *testing.T) {
+	const most = math.MaxUint32
+	register := must(New([]Line{
+		{"a", "A", []Stop{{"x", 0}, {"y", most}}},
+		{"b", "B", []Stop{{"y", 0}, {"z", most}}},
+	}))
+	defer register.Close()
+	must(register.PutFares(FareTable{"A", newYear, []Band{{most, most}}}))
+	must(register.PutFares(FareTable{"B", newYear, []Band{{most, most}}}))
+	trip := Trip{"aoi", Date{9999, 12, 31}, []Leg{{"a", "x", "y", Implied}, {"b", "y", "z", Implied}}}
+	expectEqual(t, must(register.Quote(trip)).Amount, 2*most)
+}
+
+func TestAClosedRegisterRefusesCalls(t *testing.T) {
+	register := sampleRegister(t)
+	register.Close()
+	expectError(t, errorOf(register.Quote(mayTrip)), ErrClosed)
+	expectError(t, errorOf(register.PutPass(springPass)), ErrClosed)
+}

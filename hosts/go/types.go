@@ -1,0 +1,98 @@
+package commuter
+
+import "time"
+
+// Date is a calendar day, with no time or zone.
+type Date struct {
+	Year  int
+	Month time.Month
+	Day   int
+}
+
+// Stop is a station on a line, and how far along the line it is.
+type Stop struct {
+	Station string
+	Meters  uint32
+}
+
+// Line is one operator's line. Lines meet at stations that have the same name, and a line whose
+// last stop is its first is a loop.
+type Line struct {
+	Name     string
+	Operator string
+	Stops    []Stop
+}
+
+// Direction is the way that a leg runs along its line.
+type Direction int
+
+const (
+	Implied  Direction = iota // by the leg's stations, which isn't enough on a loop
+	Forward                   // in the order of the line's stops
+	Backward                  // against that order
+)
+
+// Leg is a part of a route that stays on one line.
+type Leg struct {
+	Line      string
+	From, To  string
+	Direction Direction
+}
+
+// Band is the fare for any distance up to and including UpToMeters that no earlier band reaches.
+type Band struct {
+	UpToMeters uint32
+	Yen        uint32
+}
+
+// FareTable applies from its first day until the operator's next table starts.
+type FareTable struct {
+	Operator string
+	FirstDay Date
+	Bands    []Band
+}
+
+// Pass is a commuter pass. It's valid in both directions, from its first day through its last.
+type Pass struct {
+	Employee          string
+	ID                string
+	FirstDay, LastDay Date
+	Route             []Leg
+}
+
+// Trip is a one-way business trip. The way back is another trip.
+type Trip struct {
+	Employee string
+	Date     Date
+	Route    []Leg
+}
+
+// Stretch is a stretch of track, and the fare in yen for a ticket from one end to the other.
+type Stretch struct {
+	From, To string
+	Meters   int64
+	Fare     int64
+}
+
+// Ride is an unbroken part of a trip with one operator. Its amount is the sum of the uncovered
+// stretches' fares, or the whole ride's fare if that's less.
+type Ride struct {
+	Operator  string
+	Whole     Stretch
+	Uncovered []Stretch
+	Amount    int64
+}
+
+// Statement has the amount to reimburse and the ordinary fare, in yen, as totals over the rides.
+type Statement struct {
+	Amount       int64
+	OrdinaryFare int64
+	Rides        []Ride
+}
+
+// Change is a claim whose amount, in yen, was changed by a pass or a fare.
+type Change struct {
+	Employee             string
+	ClaimID              string
+	OldAmount, NewAmount int64
+}

@@ -1,0 +1,8 @@
+#!/bin/sh
+# Builds the library for Go, and runs the Go package's tests.
+set -eu
+
+stet build --lib c commuter.stet -o hosts/go/lib
+cd hosts/go
+go vet ./...
+go test -count=1 -race ./...
