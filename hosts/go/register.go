@@ -69,12 +69,31 @@ func (r *Register) PutFares(table FareTable) ([]Change, error) {
 	})
 }
 
+// RemoveFares removes a fare table, so that the one before it applies for longer.
+func (r *Register) RemoveFares(operator string, firstDay Date) ([]Change, error) {
+	var args arguments
+	lentOperator, lentDay := args.str(operator), args.date(firstDay)
+	return r.change(&args, func(result *C.commuter_ChangeListOrProblem) status {
+		return C.commuter_try_Register_remove_fares(nil, r.handle, lentOperator, &lentDay, result)
+	})
+}
+
 // PutPass adds a pass, or replaces the employee's pass that has the same ID.
 func (r *Register) PutPass(pass Pass) ([]Change, error) {
 	var args arguments
 	lent := args.pass(pass)
 	return r.change(&args, func(result *C.commuter_ChangeListOrProblem) status {
 		return C.commuter_try_Register_put_pass(nil, r.handle, &lent, result)
+	})
+}
+
+// RemovePass removes a pass as if it had never been held. To end one early, put it again with an
+// earlier last day.
+func (r *Register) RemovePass(employee, id string) ([]Change, error) {
+	var args arguments
+	lentEmployee, lentID := args.str(employee), args.str(id)
+	return r.change(&args, func(result *C.commuter_ChangeListOrProblem) status {
+		return C.commuter_try_Register_remove_pass(nil, r.handle, lentEmployee, lentID, result)
 	})
 }
 
@@ -85,6 +104,51 @@ func (r *Register) Quote(trip Trip) (Statement, error) {
 	lent := args.trip(trip)
 	err := r.read(&args, func() status {
 		return C.commuter_try_Register_quote(nil, r.handle, &lent, &result)
+	})
+	if err != nil {
+		return Statement{}, err
+	}
+	return takeStatement(&result)
+}
+
+// PutClaim files a claim for a trip, or replaces the employee's claim that has the same ID.
+func (r *Register) PutClaim(id string, trip Trip) (Statement, error) {
+	var args arguments
+	var result C.commuter_StatementOrProblem
+	lentID, lentTrip := args.str(id), args.trip(trip)
+	err := r.edit(&args, func() status {
+		return C.commuter_try_Register_put_claim(nil, r.handle, lentID, &lentTrip, &result)
+	})
+	if err != nil {
+		return Statement{}, err
+	}
+	return takeStatement(&result)
+}
+
+// RemoveClaim withdraws a claim, so that later changes no longer report it.
+func (r *Register) RemoveClaim(employee, id string) error {
+	var args arguments
+	var result C.commuter_NothingOrProblem
+	lentEmployee, lentID := args.str(employee), args.str(id)
+	err := r.edit(&args, func() status {
+		return C.commuter_try_Register_remove_claim(nil, r.handle, lentEmployee, lentID, &result)
+	})
+	if err != nil {
+		return err
+	}
+	if result.kind != C.commuter_NothingOrProblem_ok {
+		return takeRefusal(unsafe.Pointer(&result.anon0))
+	}
+	return nil
+}
+
+// Statement returns what a claim is worth under the passes and fares that the register has now.
+func (r *Register) Statement(employee, id string) (Statement, error) {
+	var args arguments
+	var result C.commuter_StatementOrProblem
+	lentEmployee, lentID := args.str(employee), args.str(id)
+	err := r.read(&args, func() status {
+		return C.commuter_try_Register_statement(nil, r.handle, lentEmployee, lentID, &result)
 	})
 	if err != nil {
 		return Statement{}, err
