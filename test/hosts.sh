@@ -6,3 +6,6 @@ stet build --lib c commuter.stet -o hosts/go/lib
 cd hosts/go
 go vet ./...
 go test -count=1 -race ./...
+
+# The race detector is too slow for the large test, which is left out above.
+go test -count=1 -run TestALargeCompany -v .

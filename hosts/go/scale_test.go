@@ -1,0 +1,73 @@
+//go:build !race
+
+package commuter
+
+import (
+	"fmt"
+	"testing"
+	"time"
+)
+
+// A large company's year, on 100 lines of 30 stops. Line n ends where line n+1 starts, and
+// neighboring lines have different operators. Every section is 1 km long, at 10 yen a kilometer.
+func TestALargeCompany(t *testing.T) {
+	const lineCount, sections, operators = 100, 29, 10
+	const employees, claimsEach = 10_000, 50
+	name := func(kind string, n int) string { return fmt.Sprint(kind, n) }
+	leg := func(line, from, to int) Leg {
+		first := line * sections
+		return Leg{Line: name("line", line), From: name("station", first+from), To: name("station", first+to)}
+	}
+	fares := func(operator int, firstDay Date, yenPerKm uint32) FareTable {
+		table := FareTable{Operator: name("operator", operator), FirstDay: firstDay}
+		for km := uint32(1); km <= sections; km++ {
+			table.Bands = append(table.Bands, Band{km * 1000, km * yenPerKm})
+		}
+		return table
+	}
+	timed := func(what string, work func()) {
+		start := time.Now()
+		work()
+		t.Logf("%s: %v", what, time.Since(start))
+	}
+
+	network := make([]Line, lineCount)
+	for n := range network {
+		network[n] = Line{Name: name("line", n), Operator: name("operator", n%operators)}
+		for km := range sections + 1 {
+			network[n].Stops = append(network[n].Stops, Stop{name("station", n*sections+km), uint32(km * 1000)})
+		}
+	}
+	register := must(New(network))
+	defer register.Close()
+	for operator := range operators {
+		must(register.PutFares(fares(operator, newYear, 10)))
+	}
+
+	// Each trip has 10 km on the employee's home line, and 5 km on the next.
+	homeLine := func(employee int) int { return employee % (lineCount / 2) }
+	timed("filing every claim", func() {
+		for employee := range employees {
+			route := []Leg{leg(homeLine(employee), 19, 29), leg(homeLine(employee)+1, 0, 5)}
+			for n := range claimsEach {
+				trip := Trip{name("employee", employee), Date{2026, time.Month(1 + n%10), 1 + n/10}, route}
+				expectEqual(t, must(register.PutClaim(name("claim", n), trip)).Amount, 150)
+			}
+		}
+	})
+
+	timed("a half-year pass for everyone", func() {
+		for employee := range employees {
+			route := []Leg{leg(homeLine(employee), 21, 25)}
+			pass := Pass{name("employee", employee), "p", newYear, Date{2026, 6, 30}, route}
+			changes := must(register.PutPass(pass))
+			expectEqual(t, len(changes), claimsEach*6/10)
+			expectEqual(t, changes[0], Change{pass.Employee, "claim0", 150, 110})
+		}
+	})
+
+	timed("one operator's fare revision", func() {
+		changes := must(register.PutFares(fares(0, Date{2026, 4, 1}, 11)))
+		expectEqual(t, len(changes), employees*2/operators*claimsEach*7/10)
+	})
+}
