@@ -29,3 +29,8 @@
 - A fare table is refused if its operator runs no line.
 - A fare change is refused if it would leave a filed claim without a fare.
 - Filing, replacing or removing a claim changes no other claim, and reports no changes.
+- An employee needs no registering, and one whom the register doesn't know has no passes. The ids of
+  passes and claims only have to be unique for one employee.
+- Distances are whole meters. A stop's position, a band's limit and a fare each fit in 32 bits, and
+  a date's year is from 0 to 9999.
+- The network is fixed for the life of a register.

@@ -1,4 +1,101 @@
 # Commuter pass coverage register
 
 A library for a Go expense system. It deducts the stretches that an employee's rail passes cover
-from a business trip, and finds the claims that a changed pass or fare affects.
+from a business trip, and when a pass or a fare changes, it returns the affected claims with their
+old and new amounts. It's written in Stet, and hosts/go is the Go package that calls it.
+
+## Build it and run the demo
+You need Go 1.24 or later, and a C compiler for cgo.
+
+```sh
+stet release commuter.stet --lib c -o hosts/go/lib
+cd hosts/go
+go run ./cmd/demo
+go test ./...
+```
+
+To use it from your own module, run
+`go mod edit -require commuter@v0.0.0 -replace commuter=PATH/hosts/go`.
+
+```go
+package main
+
+import (
+	"fmt"
+	"log"
+
+	"commuter"
+)
+
+func main() {
+	register, err := commuter.New([]commuter.Line{{Name: "Main", Operator: "East", Stops: []commuter.Stop{
+		{Station: "Aoba", Meters: 0}, {Station: "Biwa", Meters: 2000}, {Station: "Chiyo", Meters: 5000},
+	}}})
+	check(err)
+	defer register.Close()
+
+	april := func(day int) commuter.Date { return commuter.Date{Year: 2026, Month: 4, Day: day} }
+	_, err = register.PutFares(commuter.FareTable{Operator: "East", FirstDay: april(1),
+		Bands: []commuter.Band{{UpToMeters: 3000, Yen: 150}, {UpToMeters: 6000, Yen: 190}}})
+	check(err)
+
+	statement, err := register.PutClaim("C-1", commuter.Trip{Employee: "Sato", Date: april(10),
+		Route: []commuter.Leg{{Line: "Main", From: "Aoba", To: "Chiyo"}}})
+	check(err)
+	fmt.Println(statement.Amount) // 190
+
+	changes, err := register.PutPass(commuter.Pass{Employee: "Sato", ID: "P-1",
+		FirstDay: april(1), LastDay: april(30),
+		Route: []commuter.Leg{{Line: "Main", From: "Aoba", To: "Biwa"}}})
+	check(err)
+	fmt.Printf("%+v\n", changes) // [{Employee:Sato ClaimID:C-1 OldAmount:190 NewAmount:150}]
+}
+
+func check(err error) {
+	if err != nil {
+		log.Fatal(err)
+	}
+}
+```
+
+| Call | What it does |
+|-|-|
+| `New`, `Close` | Start a register for a network, and free it |
+| `PutFares`, `RemoveFares` | Add, replace or remove an operator's dated table, and return the changed claims |
+| `PutPass`, `RemovePass` | Add, replace or remove a pass, and return the changed claims |
+| `Quote` | Price a trip, with its uncovered stretches |
+| `PutClaim`, `Statement`, `RemoveClaim` | File or correct a claim, see what it's worth now, or withdraw it |
+
+A call that breaks a rule returns a `*Refusal`, which has a reason and a message. Goroutines may
+share a register. It saves nothing, so at start-up put the fares, then the passes, and then the
+claims. An old amount is the one just before that call, whatever has been paid.
+
+## How a trip is priced
+- A route is a list of legs, each on one line. A leg on a loop line gives its direction.
+- A trip goes one way. One that comes back to a station is refused, so file each way by itself.
+- A *ride* is an unbroken part of a trip with one operator, across any of its lines. Its ordinary
+  fare is for its whole distance, from that operator's latest table on the trip's date.
+- A pass covers the track of its own route in both directions, from its first day through its last.
+- Each uncovered stretch of a ride is priced by its own distance. The ride is paid the sum of those
+  fares, or its ordinary fare if that's less.
+
+## What's proved
+These hold for every call that returns.
+- An amount is whole yen, at least zero and at most the trip's ordinary fare.
+- A section of track is covered exactly when one of the passes being applied is valid on that date
+  and has that section. A fully covered trip is paid nothing, and one with no cover its whole fare.
+- Every uncovered section is in exactly one stretch. Each stretch has the fare of the first band
+  that reaches its distance, in the operator's latest table that has started.
+- A change of pass or fare returns every claim whose amount it changed and no other, with the
+  amounts on their statements before and after. A pass changes only its holder's claims.
+- Every filed claim has a fare, and a refused change leaves the register as it was.
+
+## What's only tested
+- Turning lines and routes into sections and rides, which is what tells parallel lines apart.
+- That a put or a removal stores or removes the right thing, and which inputs are refused.
+- That changes come in order, once each, and the details that a statement gives for each ride.
+- The Go package, with several goroutines at once. In its largest test, 10,000 employees file 500,000
+  claims in about 4 s and 300 MB. A pass change then takes 50 µs, and a fare change 0.4 s.
+
+tests/model.tests compares the register with a slow model, on generated histories. Indexes and sums
+are checked at run time, and if one failed, Go would get `ErrStopped`.
