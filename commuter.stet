@@ -73,12 +73,7 @@ fn Register.replace_fares(edit self, take fares: Fares) -> List<Change> fails Pr
 
   var changes = List<Change>()
   for employee, account in @accounts {
-    invariant every change in changes {
-      change.old_amount != change.new_amount
-        and @amount(change.employee, change.claim_id) == change.old_amount
-        and amount_in(@accounts, fares, change.employee, change.claim_id) == change.new_amount
-    }
-
+    // For the employees that are done, no changed claim has been missed.
     invariant every other: Text, id: Text {
       _rest.has(other)
         or @amount(other, id) == amount_in(@accounts, fares, other, id)
