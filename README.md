@@ -92,6 +92,7 @@ These hold for every call that returns.
 
 ## What's only tested
 - Turning lines and routes into sections and rides, which is what tells parallel lines apart.
+- Adding up a stretch's distance, and looking up an operator's tables and an employee's passes.
 - That a put or a removal stores or removes the right thing, and which inputs are refused.
 - That changes come in order, once each, and the details that a statement gives for each ride.
 - The Go package, with several goroutines at once. In its largest test, 10,000 employees file 500,000
