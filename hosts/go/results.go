@@ -14,7 +14,8 @@ func takeRefusal(union unsafe.Pointer) error {
 	var message C.commuter_Text
 	err := attempt(func() status { return C.commuter_try_explain(nil, problem, &message) })
 	if err != nil {
-		return err
+		// This mustn't wrap ErrStopped, which would tell the caller that the register is closed.
+		return &Refusal{Reason(problem.kind), "the call was refused, but its message couldn't be made"}
 	}
 	defer C.commuter_drop_Text(&message)
 	return &Refusal{Reason(problem.kind), copyText(message)}

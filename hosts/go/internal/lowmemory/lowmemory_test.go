@@ -1,0 +1,187 @@
+package lowmemory
+
+import (
+	"errors"
+	"reflect"
+	"sync"
+	"testing"
+
+	. "commuter"
+)
+
+var (
+	today = Date{Year: 2026, Month: 5, Day: 1}
+	lines = []Line{{Name: "Main", Operator: "East", Stops: []Stop{
+		{Station: "Aoba", Meters: 0}, {Station: "Biwa", Meters: 2000}, {Station: "Chiyo", Meters: 5000},
+	}}}
+	pass = Pass{Employee: "aoi", ID: "p1", FirstDay: today, LastDay: today,
+		Route: []Leg{{Line: "Main", From: "Aoba", To: "Biwa"}}}
+	trip = Trip{Employee: "aoi", Date: today, Route: []Leg{{Line: "Main", From: "Aoba", To: "Chiyo"}}}
+)
+
+func fares(firstDay Date, yen uint32) FareTable {
+	return FareTable{Operator: "East", FirstDay: firstDay,
+		Bands: []Band{{UpToMeters: 3000, Yen: yen}, {UpToMeters: 6000, Yen: yen + 40}}}
+}
+
+func must[T any](value T, err error) T {
+	if err != nil {
+		panic(err)
+	}
+	return value
+}
+
+func errorOf[T any](_ T, err error) error { return err }
+
+func registerWithClaim(t *testing.T) (*Register, Statement) {
+	register := must(New(lines))
+	t.Cleanup(register.Close)
+	must(register.PutFares(fares(Date{Year: 2026, Month: 1, Day: 1}, 140)))
+	must(register.PutFares(fares(today, 150)))
+	must(register.PutPass(pass))
+	return register, must(register.PutClaim("c1", trip))
+}
+
+func expectStopped(t *testing.T, err error) {
+	t.Helper()
+	if !errors.Is(err, ErrStopped) || err.Error() != "commuter: the library stopped: Memory" {
+		t.Errorf("got %v, want a stop for lack of memory", err)
+	}
+}
+
+func expectUnchanged(t *testing.T, register *Register, filed Statement) {
+	t.Helper()
+	if got, err := register.Statement("aoi", "c1"); err != nil || !reflect.DeepEqual(got, filed) {
+		t.Errorf("got %+v and %v, want %+v", got, err, filed)
+	}
+}
+
+func expectClosed(t *testing.T, err error) {
+	t.Helper()
+	if !errors.Is(err, ErrClosed) {
+		t.Errorf("got %v, want %v", err, ErrClosed)
+	}
+}
+
+type calls map[string]func(*Register) error
+
+// failEachAllocation makes each call on a new register once for every allocation that it needs,
+// failing that one, and passes the outcome to check.
+func (c calls) failEachAllocation(t *testing.T, check func(*testing.T, *Register, Statement, error)) {
+	for name, call := range c {
+		t.Run(name, func(t *testing.T) {
+			for count := 0; ; count++ {
+				register, filed := registerWithClaim(t)
+				var err error
+				if !failAfter(count, func() { err = call(register) }) {
+					if count == 0 {
+						t.Error("the call allocates nothing, so it never stopped")
+					}
+					return
+				}
+				check(t, register, filed, err)
+			}
+		})
+	}
+}
+
+func TestAStoppedReadLeavesTheRegisterOpen(t *testing.T) {
+	calls{
+		"Quote":     func(r *Register) error { return errorOf(r.Quote(trip)) },
+		"Statement": func(r *Register) error { return errorOf(r.Statement("aoi", "c1")) },
+	}.failEachAllocation(t, func(t *testing.T, register *Register, filed Statement, err error) {
+		expectStopped(t, err)
+		expectUnchanged(t, register, filed)
+	})
+}
+
+func TestAStoppedChangeClosesOnlyItsOwnRegister(t *testing.T) {
+	bystander, _ := registerWithClaim(t)
+	calls{
+		"PutFares":    func(r *Register) error { return errorOf(r.PutFares(fares(today, 160))) },
+		"RemoveFares": func(r *Register) error { return errorOf(r.RemoveFares("East", today)) },
+		"PutPass":     func(r *Register) error { return errorOf(r.PutPass(pass)) },
+		"RemovePass":  func(r *Register) error { return errorOf(r.RemovePass("aoi", "p1")) },
+		"PutClaim":    func(r *Register) error { return errorOf(r.PutClaim("c2", trip)) },
+	}.failEachAllocation(t, func(t *testing.T, register *Register, filed Statement, err error) {
+		expectStopped(t, err)
+		expectClosed(t, errorOf(register.Quote(trip)))
+		expectClosed(t, errorOf(register.PutPass(pass)))
+		expectUnchanged(t, bystander, filed)
+	})
+}
+
+func TestAStoppedStartGivesNoRegister(t *testing.T) {
+	var register *Register
+	var err error
+	count := 0
+	for ; failAfter(count, func() { register, err = New(lines) }); count++ {
+		expectStopped(t, err)
+		if register != nil {
+			t.Error("got a register that was never finished")
+		}
+	}
+	must(register, err).Close()
+	if count == 0 {
+		t.Error("the call allocates nothing, so it never stopped")
+	}
+}
+
+// Memory can run out in the change itself, or afterward, while its refusal is put into words. Either
+// way, the error has to tell the caller truly whether the register is still open.
+func TestARefusedChangeIsOnlyStoppedIfItClosedTheRegister(t *testing.T) {
+	backward := pass
+	backward.FirstDay.Day++
+	early := trip
+	early.Date.Year--
+	for reason, refused := range map[Reason]calls{
+		PassEndsBeforeStart: {"PutPass": func(r *Register) error { return errorOf(r.PutPass(backward)) }},
+		NoFare:              {"PutClaim": func(r *Register) error { return errorOf(r.PutClaim("c1", early)) }},
+		UnknownClaim:        {"RemoveClaim": func(r *Register) error { return r.RemoveClaim("aoi", "c2") }},
+	} {
+		refused.failEachAllocation(t, func(t *testing.T, register *Register, filed Statement, err error) {
+			var refusal *Refusal
+			if errors.As(err, &refusal) && refusal.Reason == reason {
+				expectUnchanged(t, register, filed)
+			} else {
+				expectStopped(t, err)
+				expectClosed(t, errorOf(register.Quote(trip)))
+			}
+		})
+	}
+}
+
+func TestGoroutinesNeverSeeAHalfMadeChange(t *testing.T) {
+	const clerks = 4
+	for count := range 100 {
+		register, _ := registerWithClaim(t)
+		var lastErrors [clerks]error
+		failAfter(count, func() {
+			var group sync.WaitGroup
+			for clerk := range clerks {
+				group.Add(1)
+				go func() {
+					defer group.Done()
+					for lastErrors[clerk] == nil {
+						var changes []Change
+						if changes, lastErrors[clerk] = register.PutPass(pass); changes != nil {
+							t.Errorf("putting the same pass again changed %+v", changes)
+						}
+					}
+				}()
+			}
+			group.Wait()
+		})
+
+		stops := 0
+		for _, err := range lastErrors {
+			if !errors.Is(err, ErrClosed) {
+				expectStopped(t, err)
+				stops++
+			}
+		}
+		if stops != 1 {
+			t.Errorf("got %v, want one stop and the rest closed", lastErrors)
+		}
+	}
+}
