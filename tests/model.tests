@@ -9,6 +9,7 @@ import ../rail/fares { Band, FareTable }
 import ../rail/journey { Trip }
 import ../rail/network { Direction, Leg }
 import ../rail/sample { lines }
+import ../rail/statement { RideStatement, Statement, Stretch }
 
 // There are few of each of these, so that steps often meet.
 type Employee = aoi | ben
@@ -110,21 +111,34 @@ fn Model.is_free(self, employee: Employee, day: Day, track: Track) -> Bool {
   )
 }
 
+fn Model.ticket(self, day: Day, tracks: [Track]) -> Stretch? {
+  meters = tracks.sum(track => track.meters)
+  fare = u32(try @fare(tracks[0].operator, day, meters))
+  Stretch { from: tracks[0].from, to: tracks[tracks.size - 1].to, meters, fare }
+}
+
 // Returns none if a ride has no fare.
-fn Model.amount(self, employee: Employee, filed: ModelClaim) -> Int? {
-  var total = 0
+fn Model.statement(self, employee: Employee, filed: ModelClaim) -> Statement? {
+  var statement = Statement { amount: 0, ordinary_fare: 0, rides: [] }
   for ride in filed.tracks.chunks_by(track => track.operator[..]) {
-    through_ticket = try @fare(ride[0].operator, filed.day, ride.sum(track => track.meters))
-    var tickets = 0
+    whole = try @ticket(filed.day, ride)
+    var uncovered = List<Stretch>()
     for part in ride.chunks_by(track => @is_free(employee, filed.day, track)) {
       if @is_free(employee, filed.day, part[0]) { continue }
-      tickets += try @fare(ride[0].operator, filed.day, part.sum(track => track.meters))
+      uncovered.push(try @ticket(filed.day, part))
     }
 
-    total += min(tickets, through_ticket)
+    amount = u32(min(uncovered.sum(ticket => ticket.fare), whole.fare))
+    statement.amount += amount
+    statement.ordinary_fare += whole.fare
+    statement.rides.push(RideStatement { operator: ride[0].operator, whole, uncovered, amount })
   }
 
-  total
+  statement
+}
+
+fn Model.amount(self, employee: Employee, filed: ModelClaim) -> Int? {
+  @statement(employee, filed)?.amount
 }
 
 // Returns the model after a step, or none if the step should be refused.
@@ -194,7 +208,9 @@ fn apply(edit register: Register, step: Step) -> List<Change> {
     :remove_pass(employee, id) => register.remove_pass(employee.name, id.name)
     :put_claim(employee, id, day, walk) => {
       trip = Trip { employee: employee.name, date: date_of(day), route: legs_of(walk.tracks()) }
-      _ = register.put_claim(id.name, trip)
+      filed = register.put_claim(id.name, trip)
+      expect statement_if_filed(register, employee, id) == filed
+      expect register.quote(trip) returns quoted and quoted == filed
       []
     }
     :remove_claim(employee, id) => {
@@ -214,9 +230,8 @@ fn changes_unless_refused(edit register: Register, step: Step) -> List<Change>? 
   apply(edit register, step) catch _ { return none }
 }
 
-fn amount_if_filed(register: Register, employee: Employee, id: Id) -> Int? {
-  statement = register.statement(employee.name, id.name) catch _ { return none }
-  statement.amount
+fn statement_if_filed(register: Register, employee: Employee, id: Id) -> Statement? {
+  register.statement(employee.name, id.name) catch _ { return none }
 }
 
 // Starting with fares lets most of the generated claims be filed.
@@ -235,13 +250,13 @@ test "the register agrees with the model after every step" (steps: List<Step>) {
 
     for employee in Employee.all {
       for id in Id.all {
-        amount = if model.claims.get((employee, id)) is some(filed) {
-          model.amount(employee, filed)
+        statement = if model.claims.get((employee, id)) is some(filed) {
+          model.statement(employee, filed)
         } else {
           none
         }
 
-        expect amount_if_filed(register, employee, id) == amount
+        expect statement_if_filed(register, employee, id) == statement
       }
     }
   }
