@@ -1,4 +1,4 @@
-import ./sample { day, leg, lines, pass }
+import ./sample { day, leg, line, lines, pass }
 
 // Says for each hop of the route whether Aoi's pass from Biwa to Daigo covers it.
 fn covered_hops(route: Leg, date: Str) -> List<Bool> {
@@ -15,6 +15,14 @@ test "a pass covers its own route, in both directions" {
 test "a pass doesn't cover another line between the same stations" {
   expect covered_hops(leg("rapid", "Biwa", "Daigo"), "2026-05-01") == [false]
   expect covered_hops(leg("subway", "Biwa", "Daigo"), "2026-05-01") == [false, false]
+}
+
+test "a pass for one half of a two-station loop doesn't cover the other" {
+  network = Network.new([line("oval", "East", [("Aoba", 0), ("Biwa", 1), ("Aoba", 4)])])
+  out = Leg { line: "oval", from: "Aoba", to: "Biwa", direction: :forward }
+  passes = [Coverage.of(pass("p", [out]), network)]
+  hops = network.trace([out, Leg { ..out, from: "Biwa", to: "Aoba" }])
+  expect hops.map(hop => is_covered(hop.section, day("2026-05-01"), passes)) == [true, false]
 }
 
 test "a pass counts on its first and last days, and on none outside them" {

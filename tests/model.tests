@@ -7,8 +7,8 @@ import ../rail/account { Change }
 import ../rail/coverage { Pass }
 import ../rail/fares { Band, FareTable }
 import ../rail/journey { Trip }
-import ../rail/network { Direction, Leg }
-import ../rail/sample { lines }
+import ../rail/network { Direction, Leg, Line, Stop }
+import ../rail/sample
 import ../rail/statement { RideStatement, Statement, Stretch }
 
 // There are few of each of these, so that steps often meet.
@@ -17,6 +17,38 @@ type Id = first | second
 type Operator = east | metro
 type Day = Int where 1 <= it <= 4
 type Km = Int where 1 <= it <= 12
+
+// A line, given as its stations and the distance from each to the next. With so few stations, lines
+// often run side by side.
+data LinePlan { operator: Operator, stops: [(Station, Gap); 6], is_loop: Bool }
+type Station = aoba | biwa | chiyo | daigo | ebisu | fuji
+
+// Bands end at whole kilometers, so these add up to distances on either side of a band's limit.
+table Gap    | meters: u32 {
+  tiny       | 1
+  just_under | 999
+  one_km     | 1000
+  three_km   | 3000
+}
+
+// A plan's repeated stations are skipped, and so is a plan that's left with only one.
+fn lines_of(plans: [LinePlan]) -> List<Line> {
+  var lines = List<Line>()
+  for number, plan in plans {
+    var stops = List<Stop>(), meters = u32(number * 500)
+    for (station, gap) in plan.stops {
+      if stops.any(stop => stop.station == station.name) { continue }
+      stops.push(Stop { station: station.name, meters })
+      meters += gap.meters
+    }
+
+    if stops.size < 2 { continue }
+    if plan.is_loop { stops.push(Stop { station: stops[0].station, meters }) }
+    lines.push(Line { name: "line {number}", operator: name_of(plan.operator), stops })
+  }
+
+  lines
+}
 
 // A route, given as a choice of track at each station.
 data Walk { choices: [u8; 6], length: Length }
@@ -30,15 +62,25 @@ type Step =
   | put_fares(Operator, Day, [(Km, u8); 3])
   | remove_fares(Operator, Day)
 
-data Track { line: Text, operator: Text, from: Text, to: Text, meters: Int, direction: Direction }
+// Its stations don't identify a track, since both halves of a two-station loop have the same ones.
+data Track {
+  line: Text,
+  position: Int,
+  operator: Text,
+  from: Text,
+  to: Text,
+  meters: Int,
+  direction: Direction,
+}
 
-fn all_tracks() -> List<Track> {
+fn all_tracks(lines: [Line]) -> List<Track> {
   var tracks = List<Track>()
-  for line in lines() {
+  for line in lines {
     for at in 1..line.stops.size {
       (a, b) = (line.stops[at - 1], line.stops[at])
       track = Track {
         line: line.name,
+        position: at,
         operator: line.operator,
         from: a.station,
         to: b.station,
@@ -55,13 +97,13 @@ fn all_tracks() -> List<Track> {
 }
 
 // A walk never comes back to a station, and stops early at a dead end.
-fn Walk.tracks(self) -> List<Track> {
-  var route = List<Track>(), options = all_tracks()
+fn Walk.tracks(self, lines: [Line]) -> List<Track> {
+  var route = List<Track>(), options = all_tracks(lines)
   for choice in @choices[..@length] {
     if options.is_empty() { break }
     chosen = options[Int(choice) % options.size]
     route.push(chosen)
-    options = all_tracks()
+    options = all_tracks(lines)
       .filter(next => next.from == chosen.to and route.all(past => past.from != next.to))
   }
 
@@ -81,6 +123,7 @@ data ModelPass { first_day: Day, last_day: Day, tracks: List<Track> }
 data ModelClaim { day: Day, tracks: List<Track> }
 
 data Model {
+  lines: List<Line>,
   passes: Map<(Employee, Id), ModelPass> = Map(),
   claims: Map<(Employee, Id), ModelClaim> = Map(),
   tables: Map<(Text, Int), List<Band>> = Map(),
@@ -104,10 +147,7 @@ fn Model.is_free(self, employee: Employee, day: Day, track: Track) -> Bool {
     ((holder, _), pass) => holder == employee
       and pass.first_day <= day
       and day <= pass.last_day
-      and pass.tracks.any(
-        own => own.line == track.line
-          and [own.from, own.to].sorted() == [track.from, track.to].sorted()
-      )
+      and pass.tracks.any(own => own.line == track.line and own.position == track.position)
   )
 }
 
@@ -147,15 +187,18 @@ fn Model.after(self, step: Step) -> Model? {
   match step {
     :put_pass(employee, id, first_day, last_day, walk) => {
       if first_day > last_day { return none }
-      next.passes[(employee, id)] = ModelPass { first_day, last_day, tracks: walk.tracks() }
+      next.passes[(employee, id)] = ModelPass { first_day, last_day, tracks: walk.tracks(@lines) }
     }
     :remove_pass(employee, id) => _ = try next.passes.swap_remove((employee, id))
     :put_claim(employee, id, day, walk) => next.claims[(employee, id)] = ModelClaim {
       day,
-      tracks: walk.tracks(),
+      tracks: walk.tracks(@lines),
     }
     :remove_claim(employee, id) => _ = try next.claims.swap_remove((employee, id))
-    :put_fares(operator, day, widths) => next.tables[(name_of(operator), day)] = bands_of(widths)
+    :put_fares(operator, day, widths) => {
+      if not @lines.any(line => line.operator == name_of(operator)) { return none }
+      next.tables[(name_of(operator), day)] = bands_of(widths)
+    }
     :remove_fares(operator, day) => _ = try next.tables.swap_remove((name_of(operator), day))
   }
 
@@ -196,18 +239,23 @@ fn bands_of(widths: [(Km, u8)]) -> List<Band> {
   bands
 }
 
-fn apply(edit register: Register, step: Step) -> List<Change> {
+fn apply(edit register: Register, lines: [Line], step: Step) -> List<Change> {
   match step {
     :put_pass(employee, id, first_day, last_day, walk) => register.put_pass(Pass {
       employee: employee.name,
       id: id.name,
       first_day: date_of(first_day),
       last_day: date_of(last_day),
-      route: legs_of(walk.tracks()),
+      route: legs_of(walk.tracks(lines)),
     })
     :remove_pass(employee, id) => register.remove_pass(employee.name, id.name)
     :put_claim(employee, id, day, walk) => {
-      trip = Trip { employee: employee.name, date: date_of(day), route: legs_of(walk.tracks()) }
+      trip = Trip {
+        employee: employee.name,
+        date: date_of(day),
+        route: legs_of(walk.tracks(lines)),
+      }
+
       filed = register.put_claim(id.name, trip)
       expect statement_if_filed(register, employee, id) == filed
       expect register.quote(trip) returns quoted and quoted == filed
@@ -226,8 +274,8 @@ fn apply(edit register: Register, step: Step) -> List<Change> {
   }
 }
 
-fn changes_unless_refused(edit register: Register, step: Step) -> List<Change>? {
-  apply(edit register, step) catch _ { return none }
+fn changes_unless_refused(edit register: Register, lines: [Line], step: Step) -> List<Change>? {
+  apply(edit register, lines, step) catch _ { return none }
 }
 
 fn statement_if_filed(register: Register, employee: Employee, id: Id) -> Statement? {
@@ -240,12 +288,12 @@ const opening_steps: List<Step> = [
   :put_fares(:metro, 1, [(2, 90), (4, 200), (12, 210)]),
 ]
 
-test "the register agrees with the model after every step" (steps: List<Step>) {
-  var register = Register.new(lines()), model = Model {}
+fn expect_agreement(lines: [Line], steps: [Step]) {
+  var register = Register.new(lines), model = Model { lines }
   for step in opening_steps + steps {
     next = model.after(step)
     expected = next.map(changed => changes_between(model, changed))
-    expect changes_unless_refused(edit register, step) == expected
+    expect changes_unless_refused(edit register, lines, step) == expected
     if next is some(changed) { model = changed }
 
     for employee in Employee.all {
@@ -260,4 +308,35 @@ test "the register agrees with the model after every step" (steps: List<Step>) {
       }
     }
   }
+}
+
+test "the register agrees with the model after every step" (steps: List<Step>) {
+  expect_agreement(sample.lines(), steps)
+}
+
+test "they agree on generated networks too" (plans: [LinePlan; 4], steps: List<Step>) {
+  lines = lines_of(plans)
+  if lines.is_empty() { return }
+  expect_agreement(lines, steps)
+}
+
+// Generated steps seldom cut one ride into several stretches, so this does it on purpose.
+test "they agree wherever two short passes cut a trip around a loop" {
+  stops: [(Str, u32)] = [("A", 0), ("B", 1), ("C", 3), ("D", 6), ("E", 7), ("F", 9), ("A", 13)]
+  lines = [sample.line("ring", "Metro", stops)]
+  tracks = all_tracks(lines)
+  trip = Walk { choices: [u8(each(0..12)); 6], length: 5 }
+
+  // These fares let two short stretches cost less than a through ticket, and three cost more.
+  var steps: List<Step> = [
+    :put_fares(:metro, 1, [(2, 90), (4, 120), (12, 250)]),
+    :put_claim(:aoi, :first, 1, trip),
+  ]
+
+  for id in Id.all {
+    start = tracks.find(trip.tracks(lines)[each(0..5)]) else panic("a walk stays on the tracks")
+    steps.push(:put_pass(:aoi, id, 1, 1, Walk { choices: [u8(start); 6], length: each(1, 2) }))
+  }
+
+  expect_agreement(lines, steps)
 }
