@@ -17,6 +17,7 @@ import ./rail/statement { Statement }
 pub type Register { network: Network, fares: Fares, accounts: Map<Text, Account> }
   // Every claim can be priced.
   claim can_price_all(@accounts, @fares)
+  claim every method { identical(@network, old @network) }
 
 spec fn can_price_all(accounts: Map<Text, Account>, fares: Fares) -> Bool {
   every _, account in accounts {
@@ -55,6 +56,15 @@ export fn Register.new(lines: [Line]) -> Register fails Problem {
 // Adds a fare table, or replaces the one that has the same operator and first day.
 export fn Register.put_fares(edit self, table: FareTable) -> List<Change> fails Problem {
   claim if fails { identical(self, old self) } else { is_report(result, old self, self) }
+  claim succeeds
+    == (@network.has_operator(table.operator)
+      and (old @fares).with_table(table) returns fares
+      and can_price_all(@accounts, fares))
+
+  // The table is stored, and nothing else changes.
+  claim if succeeds { @fares.has(table) }
+  claim @fares.matches_except(old @fares, table.operator, table.first_day)
+  claim identical(@accounts, old @accounts)
 
   // A misspelled operator would otherwise look like a fare change that affects nobody.
   if not @network.has_operator(table.operator) { fail :unknown_operator(table.operator) }
@@ -64,12 +74,23 @@ export fn Register.put_fares(edit self, table: FareTable) -> List<Change> fails 
 export fn Register.remove_fares(edit self, operator: Str, first_day: Date) -> List<Change>
     fails Problem {
   claim if fails { identical(self, old self) } else { is_report(result, old self, self) }
+  claim succeeds
+    == ((old @fares).without_table(operator, first_day) returns fares
+      and can_price_all(@accounts, fares))
+
+  // The table is gone, and nothing else changes.
+  claim if succeeds { not @fares.has_table_from(operator, first_day) }
+  claim @fares.matches_except(old @fares, operator, first_day)
+  claim identical(@accounts, old @accounts)
 
   @replace_fares(@fares.without_table(operator, first_day))
 }
 
 fn Register.replace_fares(edit self, take fares: Fares) -> List<Change> fails Problem {
   claim if fails { identical(self, old self) } else { is_report(result, old self, self) }
+  claim succeeds == can_price_all(@accounts, fares)
+  claim if succeeds { identical(@fares, fares) }
+  claim identical(@accounts, old @accounts)
 
   var changes = List<Change>()
   for employee, account in @accounts {

@@ -9,13 +9,52 @@ pub data Band { up_to_meters: u32, yen: u32 }
 // A table applies from its first day until the operator's next table starts.
 pub data FareTable { operator: Text, first_day: Date, bands: List<Band> }
 
-pub type Fares { tables: Map<Text, List<FareTable>> }
+pub spec fn FareTable.is_valid(self) -> Bool {
+  @bands.size > 0
+    and every at in 1..@bands.size { @bands[at - 1].up_to_meters < @bands[at].up_to_meters }
+}
 
-pub fn Fares.new() -> Fares { Fares { tables: Map() } }
+pub type Fares { tables: Map<Text, List<FareTable>> }
+  claim every operator, revisions in @tables {
+    every table in revisions { table.operator == operator }
+  }
+  // No two of an operator's tables start on the same day.
+  claim every _, revisions in @tables {
+    every later in 0..revisions.size {
+      every earlier in 0..later { revisions[earlier].first_day != revisions[later].first_day }
+    }
+  }
+
+pub spec fn Fares.has(self, table: FareTable) -> Bool {
+  @tables.get(table.operator) is some(revisions) and revisions.has(table)
+}
+
+pub spec fn Fares.has_table_from(self, operator: Str, first_day: Date) -> Bool {
+  @tables.get(operator) is some(revisions)
+    and any table in revisions { table.first_day == first_day }
+}
+
+// The two have the same tables, apart from the operator's one that starts on that day.
+pub spec fn Fares.matches_except(self, other: Fares, operator: Str, first_day: Date) -> Bool {
+  every table: FareTable {
+    (table.operator == operator and table.first_day == first_day) or @has(table) == other.has(table)
+  }
+}
+
+pub fn Fares.new() -> Fares {
+  claim every table: FareTable { not result.has(table) }
+
+  Fares { tables: Map() }
+}
 
 // Returns these fares with one more table, which replaces any of its operator's that starts on the
 // same day.
 pub fn Fares.with_table(self, table: FareTable) -> Fares fails Problem {
+  claim succeeds == table.is_valid()
+  claim if succeeds {
+    result.has(table) and result.matches_except(self, table.operator, table.first_day)
+  }
+
   if table.bands.is_empty() { fail :no_bands }
   for at in 1..table.bands.size {
     if table.bands[at].up_to_meters <= table.bands[at - 1].up_to_meters { fail :bands_out_of_order }
@@ -29,6 +68,12 @@ pub fn Fares.with_table(self, table: FareTable) -> Fares fails Problem {
 }
 
 pub fn Fares.without_table(self, operator: Str, first_day: Date) -> Fares fails Problem {
+  claim succeeds == @has_table_from(operator, first_day)
+  claim if succeeds {
+    not result.has_table_from(operator, first_day)
+      and result.matches_except(self, operator, first_day)
+  }
+
   var tables = copy @tables
   edit revisions = tables.get(operator) else fail :unknown_fare_table(operator, first_day)
   at = revisions.find_where(table => table.first_day == first_day)
@@ -58,6 +103,10 @@ pub fn Fares.bands_on(self, operator: Str, date: Date) -> [Band] {
 }
 
 fn Fares.tables_of(self, operator: Str) -> [FareTable] {
+  claim every table: FareTable {
+    result.has(table) == (table.operator == operator and @has(table))
+  }
+
   if @tables.get(operator) is some(revisions) { revisions } else { [] }
 }
 
