@@ -9,7 +9,7 @@ import ./rail/account { Account, Change, sort_changes }
 import ./rail/coverage { Coverage, Pass }
 import ./rail/fares { FareTable, Fares }
 import ./rail/journey { Journey, Trip }
-import ./rail/network { Line, Network }
+import ./rail/network { Line, Network, are_valid_lines }
 import ./rail/pricing { check_fares, has_fares, price }
 import ./rail/problem { Problem }
 import ./rail/statement { Statement }
@@ -50,6 +50,15 @@ spec fn is_report(changes: [Change], before: Register, after: Register) -> Bool 
 
 // Starts a register that has no fares, passes or claims.
 export fn Register.new(lines: [Line]) -> Register fails Problem {
+  claim succeeds == are_valid_lines(lines)
+  claim if succeeds {
+    result.network.is_made_of(lines) and result.accounts.is_empty()
+  }
+
+  claim if succeeds {
+    every table: FareTable { not result.fares.has(table) }
+  }
+
   Register { network: Network.new(lines), fares: Fares.new(), accounts: Map() }
 }
 

@@ -8,6 +8,24 @@ pub data Stop { station: Text, meters: u32 }
 // Lines meet at stations that have the same name. A line whose last stop is its first is a loop.
 pub data Line { name: Text, operator: Text, stops: List<Stop> }
 
+pub spec fn Line.is_loop(self) -> Bool {
+  @stops.size > 0 and @stops[0].station == @stops[@stops.size - 1].station
+}
+
+// The line's stops, without the one that closes a loop.
+pub spec fn Line.stations(self) -> [Stop] {
+  if @is_loop() { @stops[..@stops.size - 1] } else { @stops }
+}
+
+pub spec fn Line.is_valid(self) -> Bool {
+  stations = @stations()
+  stations.size >= 2
+    and (every at in 1..@stops.size { @stops[at - 1].meters < @stops[at].meters })
+    and every later in 0..stations.size {
+      every earlier in 0..later { stations[earlier].station != stations[later].station }
+    }
+}
+
 // Forward is the order of a line's stops.
 pub type Direction = forward | backward
 
@@ -18,23 +36,98 @@ pub data Leg { line: Text, from: Text, to: Text, direction: Direction? = none }
 // different sections, which is why a pass for one of them is no good on the other.
 pub type SectionId = index of Network.sections
 
-type Section { operator: Text, from: Text, to: Text, meters: u32 }
+// For proofs, a section also knows its line's name, and the position of the stop where it starts.
+type Section {
+  operator: Text,
+  from: Text,
+  to: Text,
+  meters: u32,
+  line: ProofOnly<Text>,
+  position: ProofOnly<Size>,
+}
+
+spec fn Section.is_part_of(self, line: Line, position: Int) -> Bool {
+  @line == line.name
+    and @position == position
+    and @operator == line.operator
+    and line.stops.get(@position) is some(from)
+    and line.stops.get(@position + 1) is some(to)
+    and @from == from.station
+    and @to == to.station
+    and @meters == to.meters - from.meters
+}
 
 // One passage over a section.
 pub data Hop { section: SectionId, direction: Direction, meters: u32 }
 
 // A line's sections are numbered consecutively, and the one at position n starts at stop n.
-type Layout { first_section: Size, positions: Map<Text, Size>, is_loop: Bool }
+type Layout {
+  first_section: Size,
+  positions: Map<Text, Size>,
+  is_loop: Bool,
+  line: ProofOnly<Line>,
+}
+  claim @line.is_valid() and @is_loop == @line.is_loop()
+  claim is_index_of(@positions, @line.stations())
+
+spec fn is_index_of(positions: Map<Text, Size>, stops: [Stop]) -> Bool {
+  positions.size == stops.size
+    and (every position, stop in stops { positions.get(stop.station) == position })
+    and every station, position in positions {
+      position < stops.size and stops[position].station == station
+    }
+}
 
 pub type Network { sections: List<Section>, layouts: Map<Text, Layout> }
+  // Each line has a section of its own for every two neighboring stops.
+  claim every name, layout in @layouts {
+    end = layout.first_section + layout.line.stops.size - 1
+    layout.line.name == name
+      and end <= @sections.size
+      and every at in layout.first_section..end { @sections[at].line == name }
+  }
+  // Each section is as its line describes it, and there are no others.
+  claim every at, section in @sections {
+    @layouts.get(section.line) is some(layout)
+      and section.is_part_of(layout.line, at - layout.first_section)
+  }
+
+pub spec fn Network.line_named(self, name: Str) -> Line? { (try @layouts.get(name)).line }
+
+// The network has these lines, and no others.
+pub spec fn Network.is_made_of(self, lines: [Line]) -> Bool {
+  (every line in lines { @line_named(line.name) == line }) and every name, _ in @layouts {
+    any line in lines { line.name == name }
+  }
+}
+
+pub spec fn are_valid_lines(lines: [Line]) -> Bool {
+  every later, line in lines {
+    line.is_valid() and every earlier in 0..later { lines[earlier].name != line.name }
+  }
+}
 
 pub fn Network.new(lines: [Line]) -> Network fails Problem {
+  claim succeeds == are_valid_lines(lines)
+  claim if succeeds { result.is_made_of(lines) }
+
   var network = Network { sections: [], layouts: Map() }
-  for line in lines { network.add_line(line) }
+  for at, line in lines {
+    invariant are_valid_lines(lines[..at]) and network.is_made_of(lines[..at])
+
+    network.add_line(line)
+  }
+
   network
 }
 
 fn Network.add_line(edit self, line: Line) fails Problem {
+  claim succeeds == (line.is_valid() and not (old @layouts).has(line.name))
+  claim every name: Text {
+    @line_named(name)
+      == if succeeds and name == line.name { line } else { (old self).line_named(name) }
+  }
+
   if @layouts.has(line.name) { fail :duplicate_line(line.name) }
   if line.stops.size < 2 { fail :too_few_stops(line.name) }
 
@@ -44,18 +137,39 @@ fn Network.add_line(edit self, line: Line) fails Problem {
 
   var positions = Map<Text, Size>()
   for position, stop in line.stops[..station_count] {
+    invariant is_index_of(positions, line.stops[..position])
+
     if positions.has(stop.station) { fail :repeated_station(line.name, stop.station) }
     positions[stop.station] = position
   }
 
-  @layouts[line.name] = Layout { first_section: @sections.size, positions, is_loop }
+  var sections = List<Section>()
   for position in 1..line.stops.size {
+    invariant sections.size == position - 1
+    invariant every at, section in sections { section.is_part_of(line, at) }
+
     from = line.stops[position - 1]
     to = line.stops[position]
     if to.meters <= from.meters { fail :stops_out_of_order(line.name, to.station) }
     meters = to.meters - from.meters
-    @sections.push(Section { operator: line.operator, from: from.station, to: to.station, meters })
+    sections.push(Section {
+      operator: line.operator,
+      from: from.station,
+      to: to.station,
+      meters,
+      line: proof_only(line.name),
+      position: proof_only(position - 1),
+    })
   }
+
+  @layouts[line.name] = Layout {
+    first_section: @sections.size,
+    positions,
+    is_loop,
+    line: proof_only(line),
+  }
+
+  @sections.append(sections)
 }
 
 // Returns the hops of a route, in the order of travel.
@@ -101,6 +215,8 @@ fn direction_of(leg: Leg, is_loop: Bool, ends_further_along: Bool) -> Direction 
 }
 
 pub fn Network.has_operator(self, operator: Str) -> Bool {
+  claim result == any _, layout in @layouts { layout.line.operator == operator }
+
   @sections.any(section => section.operator == operator)
 }
 
