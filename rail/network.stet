@@ -17,6 +17,10 @@ pub spec fn Line.stations(self) -> [Stop] {
   if @is_loop() { @stops[..@stops.size - 1] } else { @stops }
 }
 
+spec fn Line.position_of(self, station: Str) -> Int? {
+  @stations().find_where(stop => stop.station == station)
+}
+
 pub spec fn Line.is_valid(self) -> Bool {
   stations = @stations()
   stations.size >= 2
@@ -31,6 +35,26 @@ pub type Direction = forward | backward
 
 // A part of a route that stays on one line. Only a leg on a loop needs its direction.
 pub data Leg { line: Text, from: Text, to: Text, direction: Direction? = none }
+
+// Whether the leg sets off away from its destination, given the positions of its ends. On a loop,
+// it still gets there, by the other way around.
+spec fn Leg.heads_away(self, from: Int, to: Int) -> Bool {
+  @direction is some(direction) and (direction is :forward) != (from < to)
+}
+
+spec fn Leg.is_valid_on(self, line: Line) -> Bool {
+  line.position_of(@from) is some(from)
+    and line.position_of(@to) is some(to)
+    and from != to
+    and if line.is_loop() { @direction is not none } else { not @heads_away(from, to) }
+}
+
+// Whether the leg uses the track between the stop at `position` and the next one.
+spec fn Leg.passes_over(self, line: Line, position: Int) -> Bool {
+  line.position_of(@from) is some(from)
+    and line.position_of(@to) is some(to)
+    and (min(from, to) <= position < max(from, to)) != @heads_away(from, to)
+}
 
 // The track between two neighboring stops of one line. Two lines that join the same stations have
 // different sections, which is why a pass for one of them is no good on the other.
@@ -172,12 +196,67 @@ fn Network.add_line(edit self, line: Line) fails Problem {
   @sections.append(sections)
 }
 
+spec fn Network.is_valid_leg(self, leg: Leg) -> Bool {
+  @line_named(leg.line) is some(line) and leg.is_valid_on(line)
+}
+
+pub spec fn Network.is_valid_route(self, route: [Leg]) -> Bool {
+  route.size > 0 and every at, leg in route {
+    @is_valid_leg(leg) and (at == 0 or route[at - 1].to == leg.from)
+  }
+}
+
+spec fn Network.is_on_leg(self, id: SectionId, leg: Leg) -> Bool {
+  @sections.get(Int(id)) is some(section)
+    and section.line == leg.line
+    and @line_named(leg.line) is some(line)
+    and leg.passes_over(line, section.position)
+}
+
+pub spec fn Network.is_on_route(self, section: SectionId, route: [Leg]) -> Bool {
+  any leg in route { @is_on_leg(section, leg) }
+}
+
+pub spec fn has_section(hops: [Hop], section: SectionId) -> Bool {
+  any hop in hops { hop.section == section }
+}
+
+// The hop is over one of this network's sections, and is as long as that section.
+pub spec fn Network.has_hop(self, hop: Hop) -> Bool {
+  @sections.get(Int(hop.section)) is some(section) and hop.meters == section.meters
+}
+
+// The hops lead from one station to the other, each starting where the one before it ended.
+pub spec fn Network.is_path(self, hops: [Hop], from: Str, to: Str) -> Bool {
+  hops.size > 0
+    and (every hop in hops { @has_hop(hop) })
+    and @start_of(hops[0]) == from
+    and @end_of(hops[hops.size - 1]) == to
+    and every at in 1..hops.size { @end_of(hops[at - 1]) == @start_of(hops[at]) }
+}
+
 // Returns the hops of a route, in the order of travel.
 pub fn Network.trace(self, route: [Leg]) -> List<Hop> fails Problem {
+  claim succeeds == @is_valid_route(route)
+  claim if succeeds { @is_path(result, route[0].from, route[route.size - 1].to) }
+  claim if succeeds {
+    every section: SectionId { has_section(result, section) == @is_on_route(section, route) }
+  }
+
   if route.is_empty() { fail :empty_route }
 
   var hops = List<Hop>()
   for at, leg in route {
+    invariant if at == 0 {
+      hops.is_empty()
+    } else {
+      @is_path(hops, route[0].from, route[at - 1].to)
+    }
+
+    invariant every section: SectionId {
+      has_section(hops, section) == @is_on_route(section, route[..at])
+    }
+
     if at > 0 and route[at - 1].to != leg.from {
       fail :legs_do_not_join(route[at - 1].to, leg.from)
     }
@@ -189,7 +268,22 @@ pub fn Network.trace(self, route: [Leg]) -> List<Hop> fails Problem {
 }
 
 fn Network.trace_leg(self, leg: Leg) -> List<Hop> fails Problem {
+  claim succeeds == @is_valid_leg(leg)
+  claim if succeeds { @is_path(result, leg.from, leg.to) }
+  claim if succeeds {
+    every section: SectionId { has_section(result, section) == @is_on_leg(section, leg) }
+  }
+
+  // A leg never doubles back, or goes around a loop twice.
+  claim if succeeds {
+    every later, hop in result {
+      every earlier in 0..later { result[earlier].section != hop.section }
+    }
+  }
+
   layout = @layouts.get(leg.line) else fail :unknown_line(leg.line)
+  prove layout.line.position_of(leg.from) == layout.positions.get(leg.from)
+  prove layout.line.position_of(leg.to) == layout.positions.get(leg.to)
   from = layout.positions.get(leg.from) else fail :not_on_line(leg.line, leg.from)
   to = layout.positions.get(leg.to) else fail :not_on_line(leg.line, leg.to)
   if from == to { fail :empty_leg(leg.from) }
@@ -197,12 +291,36 @@ fn Network.trace_leg(self, leg: Leg) -> List<Hop> fails Problem {
   // Positions wrap around, which only a leg on a loop can make them do.
   station_count = layout.positions.size
   direction = direction_of(leg, layout.is_loop, from < to)
-  hop_count = (if direction is :forward { to - from } else { from - to }).floor_mod(station_count)
-  List.filled_by(hop_count, step => {
+  hop_count = wrap(if direction is :forward { to - from } else { from - to }, station_count)
+  hops = List.filled_by(hop_count, step => {
     position = if direction is :forward { from + step } else { from - step - 1 }
-    section = SectionId.at(@sections, layout.first_section + position.floor_mod(station_count))
+    section = SectionId.at(@sections, layout.first_section + wrap(position, station_count))
     Hop { section, direction, meters: @sections[section].meters }
   })
+
+  prove every step, hop in hops {
+    start = if direction is :forward { from + step } else { from - step }
+    @start_of(hop) == layout.line.stops[wrap(start, station_count)].station
+  }
+
+  prove every step, hop in hops {
+    end = if direction is :forward { from + step + 1 } else { from - step - 1 }
+    @end_of(hop) == layout.line.stops[wrap(end, station_count)].station
+  }
+
+  prove every section: SectionId {
+    position = Int(section) - layout.first_section
+    step = if direction is :forward { position - from } else { from - position - 1 }
+    if @is_on_leg(section, leg) { hops[wrap(step, station_count)].section == section }
+  }
+
+  hops
+}
+
+// Brings back a position that has run off either end of a loop, by less than a lap.
+fn wrap(position: Int, station_count: Size) -> Int {
+  if position < 0 { return position + station_count }
+  if position < station_count { position } else { position - station_count }
 }
 
 fn direction_of(leg: Leg, is_loop: Bool, ends_further_along: Bool) -> Direction fails Problem {
