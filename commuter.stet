@@ -6,7 +6,7 @@
 
 import time { Date }
 import ./rail/account { Account, Change, sort_changes }
-import ./rail/coverage { Coverage, Pass }
+import ./rail/coverage { Coverage, Pass, are_passes_of, includes, without_pass }
 import ./rail/fares { FareTable, Fares }
 import ./rail/journey { Journey, Trip }
 import ./rail/network { Line, Network, are_valid_lines }
@@ -17,12 +17,22 @@ import ./rail/statement { Statement }
 pub type Register { network: Network, fares: Fares, accounts: Map<Text, Account> }
   // Every claim can be priced.
   claim can_price_all(@accounts, @fares)
+  // Each pass is kept under its holder, and covers just its own route.
+  claim every employee, account in @accounts { are_passes_of(account.passes, employee, @network) }
   claim every method { identical(@network, old @network) }
 
 spec fn can_price_all(accounts: Map<Text, Account>, fares: Fares) -> Bool {
   every _, account in accounts {
     every _, journey in account.claims { has_fares(journey, fares) }
   }
+}
+
+spec fn Register.has_pass(self, pass: Pass) -> Bool {
+  @accounts.get(pass.employee) is some(account) and includes(account.passes, pass)
+}
+
+spec fn Register.has_same_claims(self, other: Register) -> Bool {
+  every employee: Text, id: Text { identical(@filed(employee, id), other.filed(employee, id)) }
 }
 
 // What a claim is worth, which is the amount on its statement.
@@ -129,8 +139,18 @@ export fn Register.put_pass(edit self, pass: Pass) -> List<Change> fails Problem
     every change in result { change.employee == pass.employee }
   }
 
+  claim succeeds == (pass.first_day <= pass.last_day and @network.is_valid_route(pass.route))
+
+  // It's now the only pass under its employee and id, and nothing else changes.
+  claim every other: Pass {
+    is_replaced = succeeds and other.employee == pass.employee and other.id == pass.id
+    @has_pass(other) == if is_replaced { other == pass } else { (old self).has_pass(other) }
+  }
+
+  claim identical(@fares, old @fares) and @has_same_claims(old self)
+
   coverage = Coverage.of(pass, @network)
-  var passes = @passes_of(pass.employee).filter(other => other.id != pass.id)
+  var passes = without_pass(@passes_of(pass.employee), pass.id)
   passes.push(coverage)
   @replace_passes(pass.employee, passes)
 }
@@ -141,11 +161,39 @@ export fn Register.remove_pass(edit self, employee: Str, id: Str) -> List<Change
     every change in result { change.employee == employee }
   }
 
+  claim succeeds == any pass: Pass {
+    (old self).has_pass(pass) and pass.employee == employee and pass.id == id
+  }
+
+  // The pass is gone, and nothing else changes.
+  claim every pass: Pass {
+    @has_pass(pass)
+      == ((old self).has_pass(pass) and not (pass.employee == employee and pass.id == id))
+  }
+
+  claim identical(@fares, old @fares) and @has_same_claims(old self)
+
+  prove every coverage in @passes_of(employee) {
+    @has_pass(coverage.pass)
+      and coverage.pass.employee == employee
+      and coverage.pass.id == coverage.id
+  }
+
   if not @passes_of(employee).any(pass => pass.id == id) { fail :unknown_pass(employee, id) }
-  @replace_passes(employee, @passes_of(employee).filter(pass => pass.id != id))
+  @replace_passes(employee, without_pass(@passes_of(employee), id))
 }
 
 fn Register.replace_passes(edit self, employee: Str, take passes: List<Coverage>) -> List<Change> {
+  proved require are_passes_of(passes, employee, @network)
+  claim is_report(result, old self, self)
+  claim every change in result { change.employee == employee }
+  claim every pass: Pass {
+    @has_pass(pass)
+      == if pass.employee == employee { includes(passes, pass) } else { (old self).has_pass(pass) }
+  }
+
+  claim identical(@fares, old @fares) and @has_same_claims(old self)
+
   edit account = @accounts.get_or_insert(employee, Account {})
   var changes = account.changes(employee, @fares, passes, @fares)
   account.passes = passes
@@ -205,6 +253,10 @@ fn Register.statement_for(self, employee: Str, journey: Journey) -> Statement {
 }
 
 fn Register.passes_of(self, employee: Str) -> [Coverage] {
+  claim every pass: Pass {
+    includes(result, pass) == (pass.employee == employee and @has_pass(pass))
+  }
+
   if @accounts.get(employee) is some(account) { account.passes } else { [] }
 }
 

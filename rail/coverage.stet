@@ -8,16 +8,56 @@ import ./problem { Problem }
 pub data Pass { employee: Text, id: Text, first_day: Date, last_day: Date, route: List<Leg> }
 
 // A pass whose route has been traced.
-pub data Coverage { id: Text, first_day: Date, last_day: Date, sections: List<SectionId> }
+pub data Coverage {
+  id: Text,
+  first_day: Date,
+  last_day: Date,
+  sections: List<SectionId>,
+  pass: ProofOnly<Pass>,
+}
+
+// It has its pass's dates, and exactly the sections of its pass's route.
+pub spec fn Coverage.is_traced_on(self, network: Network) -> Bool {
+  @id == @pass.id
+    and @first_day == @pass.first_day
+    and @last_day == @pass.last_day
+    and every section: SectionId {
+      @sections.has(section) == network.is_on_route(section, @pass.route)
+    }
+}
+
+pub spec fn are_passes_of(passes: [Coverage], employee: Str, network: Network) -> Bool {
+  every coverage in passes {
+    coverage.pass.employee == employee and coverage.is_traced_on(network)
+  }
+}
+
+pub spec fn includes(passes: [Coverage], pass: Pass) -> Bool {
+  any coverage in passes { coverage.pass == pass }
+}
 
 pub fn Coverage.of(pass: Pass, network: Network) -> Coverage fails Problem {
-  claim if succeeds {
-    result.first_day == pass.first_day and result.last_day == pass.last_day
-  }
+  claim succeeds == (pass.first_day <= pass.last_day and network.is_valid_route(pass.route))
+  claim if succeeds { result.pass == pass and result.is_traced_on(network) }
 
   if pass.last_day < pass.first_day { fail :pass_ends_before_start }
   sections = network.trace(pass.route).map(hop => hop.section)
-  Coverage { id: pass.id, first_day: pass.first_day, last_day: pass.last_day, sections }
+  Coverage {
+    id: pass.id,
+    first_day: pass.first_day,
+    last_day: pass.last_day,
+    sections,
+    pass: proof_only(pass),
+  }
+}
+
+pub fn without_pass(passes: [Coverage], id: Str) -> List<Coverage> {
+  proved require every coverage in passes { coverage.id == coverage.pass.id }
+  claim every pass: Pass {
+    includes(result, pass) == (includes(passes, pass) and pass.id != id)
+  }
+
+  passes.filter(coverage => coverage.id != id)
 }
 
 pub fn is_covered(section: SectionId, date: Date, passes: [Coverage]) -> Bool {
