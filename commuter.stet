@@ -45,6 +45,18 @@ spec fn amount_in(accounts: Map<Text, Account>, fares: Fares, employee: Str, id:
   price(try account.claims.get(id), account.passes, fares).amount
 }
 
+// The two have the same fares and passes, and every other claim has the same trip and amount.
+spec fn Register.matches_except_claim(self, other: Register, claimant: Str, claim_id: Str) -> Bool {
+  identical(@fares, other.fares)
+    and (every pass: Pass { @has_pass(pass) == other.has_pass(pass) })
+    and every employee: Text, id: Text {
+      if employee != claimant or id != claim_id {
+        identical(@filed(employee, id), other.filed(employee, id))
+          and @amount(employee, id) == other.amount(employee, id)
+      }
+    }
+}
+
 // The changes name exactly the claims whose amounts differ between the two registers.
 spec fn is_report(changes: [Change], before: Register, after: Register) -> Bool {
   (every change in changes {
@@ -217,6 +229,13 @@ export fn Register.put_claim(edit self, id: Str, trip: Trip) -> Statement fails 
   claim if succeeds { 0 <= result.amount <= result.ordinary_fare }
   claim if succeeds { @amount(trip.employee, id) == result.amount }
 
+  // The trip that's filed is the one given, and nothing else changes.
+  claim if succeeds {
+    @filed(trip.employee, id) is some(filed) and filed == Journey.of(trip, @network)
+  }
+
+  claim @matches_except_claim(old self, trip.employee, id)
+
   journey = @journey_of(trip)
   statement = @statement_for(trip.employee, journey)
   @accounts.get_or_insert(trip.employee, Account {}).claims[id] = journey
@@ -225,6 +244,11 @@ export fn Register.put_claim(edit self, id: Str, trip: Trip) -> Statement fails 
 
 export fn Register.remove_claim(edit self, employee: Str, id: Str) fails Problem {
   claim if fails { identical(self, old self) }
+  claim succeeds == ((old self).filed(employee, id) is not none)
+
+  // The claim is gone, and nothing else changes.
+  claim @filed(employee, id) is none
+  claim @matches_except_claim(old self, employee, id)
 
   if @filed(employee, id) is none { fail :unknown_claim(employee, id) }
   @accounts[employee].claims.swap_remove(id)
