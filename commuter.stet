@@ -5,7 +5,7 @@
 // employee and claim id.
 
 import time { Date }
-import ./rail/account { Account, Change, sort_changes }
+import ./rail/account { Account, Change, is_in_order, names_no_claim_twice, sort_changes }
 import ./rail/coverage { Coverage, Pass, are_passes_of, includes, without_pass }
 import ./rail/fares { FareTable, Fares }
 import ./rail/journey { Journey, Trip }
@@ -57,13 +57,16 @@ spec fn Register.matches_except_claim(self, other: Register, claimant: Str, clai
     }
 }
 
-// The changes name exactly the claims whose amounts differ between the two registers.
+// The changes name exactly the claims whose amounts differ between the two registers. Payroll
+// settles each one, so none may be listed twice.
 spec fn is_report(changes: [Change], before: Register, after: Register) -> Bool {
-  (every change in changes {
-    change.old_amount != change.new_amount
-      and before.amount(change.employee, change.claim_id) == change.old_amount
-      and after.amount(change.employee, change.claim_id) == change.new_amount
-  })
+  names_no_claim_twice(changes)
+    and is_in_order(changes)
+    and (every change in changes {
+      change.old_amount != change.new_amount
+        and before.amount(change.employee, change.claim_id) == change.old_amount
+        and after.amount(change.employee, change.claim_id) == change.new_amount
+    })
     and every employee: Text, id: Text {
       before.amount(employee, id) == after.amount(employee, id)
         or any change in changes { change.employee == employee and change.claim_id == id }
@@ -125,6 +128,9 @@ fn Register.replace_fares(edit self, take fares: Fares) -> List<Change> fails Pr
 
   var changes = List<Change>()
   for employee, account in @accounts {
+    invariant names_no_claim_twice(changes)
+    invariant every change in changes { not _rest.has(change.employee) }
+
     // For the employees that are done, no changed claim has been missed.
     invariant every other: Text, id: Text {
       _rest.has(other)

@@ -11,6 +11,26 @@ pub data Account { passes: List<Coverage> = [], claims: Map<Text, Journey> = Map
 // A claim whose amount, in yen, was changed by a pass or a fare.
 pub data Change { employee: Text, claim_id: Text, old_amount: Int, new_amount: Int }
 
+pub spec fn names_no_claim_twice(changes: [Change]) -> Bool {
+  every later in 0..changes.size {
+    every earlier in 0..later {
+      changes[earlier].employee != changes[later].employee
+        or changes[earlier].claim_id != changes[later].claim_id
+    }
+  }
+}
+
+pub spec fn is_in_order(changes: [Change]) -> Bool {
+  every at in 1..changes.size {
+    (first, next) = (changes[at - 1], changes[at])
+    if first.employee == next.employee {
+      first.claim_id <= next.claim_id
+    } else {
+      first.employee < next.employee
+    }
+  }
+}
+
 // Returns the claims whose amounts would differ under the new passes and fares.
 pub fn Account.changes(
   self,
@@ -32,8 +52,12 @@ pub fn Account.changes(
       or any change in result { change.claim_id == id }
   }
 
+  claim names_no_claim_twice(result)
+
   var changes = List<Change>()
   for claim_id, journey in @claims {
+    invariant every change in changes { not _rest.has(change.claim_id) }
+
     old_amount = price(journey, @passes, old_fares).amount
     new_amount = price(journey, new_passes, new_fares).amount
     if old_amount != new_amount {
@@ -45,5 +69,8 @@ pub fn Account.changes(
 }
 
 pub fn sort_changes(edit changes: List<Change>) {
+  claim is_permutation(changes, old changes) and is_in_order(changes)
+  claim if names_no_claim_twice(old changes) { names_no_claim_twice(changes) }
+
   changes.sort_by(change => (change.employee[..], change.claim_id[..]))
 }
