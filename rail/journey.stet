@@ -13,22 +13,84 @@ pub data Ride { operator: Text, hops: List<Hop> }
 // A trip whose route has been traced.
 pub data Journey { date: Date, rides: List<Ride> }
 
+// The ride has at least one hop, and all of them are on its operator's track.
+pub spec fn Ride.is_on(self, network: Network) -> Bool {
+  @hops.size > 0 and every hop in @hops {
+    network.has_hop(hop) and network.operator_of(hop) == @operator
+  }
+}
+
+// The rides hold each of the hops once, in order, and under its own operator. A ride only ends
+// where the operator changes, since splitting one would pay a second minimum fare.
+spec fn are_rides_over(rides: [Ride], hops: [Hop], network: Network) -> Bool {
+  rides.flat_map(ride => ride.hops) == hops
+    and (every ride in rides { ride.is_on(network) })
+    and every at in 1..rides.size { rides[at - 1].operator != rides[at].operator }
+}
+
+// The route can be traveled, and never comes back to a station.
+pub spec fn is_one_way(route: [Leg], network: Network) -> Bool {
+  route.size > 0
+    and network.trace(route) returns hops
+    and never_returns(hops, route[0].from, network)
+}
+
+spec fn never_returns(hops: [Hop], start: Str, network: Network) -> Bool {
+  (every hop in hops { network.has_hop(hop) }) and every later, hop in hops {
+    network.end_of(hop) != start
+      and every earlier in 0..later { network.end_of(hops[earlier]) != network.end_of(hop) }
+  }
+}
+
 pub fn Journey.of(trip: Trip, network: Network) -> Journey fails Problem {
+  claim succeeds == is_one_way(trip.route, network)
   claim if succeeds { result.date == trip.date }
+  claim if succeeds {
+    are_rides_over(result.rides, network.trace(trip.route), network)
+  }
 
   hops = network.trace(trip.route)
 
   // Priced as one long ride, a trip there and back would be paid less than its two tickets cost.
   var visited = Set.of([trip.route[0].from[..]])
-  for hop in hops {
+  for at, hop in hops {
+    invariant never_returns(hops[..at], trip.route[0].from, network)
+    invariant every name: Text {
+      visited.has(name)
+        == (name == trip.route[0].from
+          or any earlier in 0..at { network.end_of(hops[earlier]) == name })
+    }
+
     station = network.end_of(hop)
     if visited.has(station) { fail :trip_returns_to(station) }
     visited.add(station)
   }
 
+  Journey { date: trip.date, rides: rides_over(hops, network) }
+}
+
+fn rides_over(hops: [Hop], network: Network) -> List<Ride> {
+  proved require every hop in hops { network.has_hop(hop) }
+  claim are_rides_over(result, hops, network)
+
   runs = hops.chunks_by(hop => network.operator_of(hop))
   rides = runs.map(run => Ride { operator: network.operator_of(run[0]), hops: run })
-  Journey { date: trip.date, rides }
+  prove runs.flat_map(run => run) == hops
+  proof flat_map_same(rides, ride => ride.hops, runs, run => run)
+  proof neighboring_runs_differ(hops, network)
+  rides
+}
+
+proof fn neighboring_runs_differ(hops: [Hop], network: Network) {
+  require every hop in hops { network.has_hop(hop) }
+  decreases hops.size
+
+  spec runs = hops.chunks_by(hop => network.operator_of(hop))
+  claim every at in 1..runs.size {
+    network.operator_of(runs[at - 1][0]) != network.operator_of(runs[at][0])
+  }
+
+  if runs.size > 0 { neighboring_runs_differ(hops[runs[0].size..], network) }
 }
 
 pub fn length_of(hops: [Hop]) -> Int { hops.sum(hop => hop.meters) }

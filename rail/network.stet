@@ -338,7 +338,11 @@ pub fn Network.has_operator(self, operator: Str) -> Bool {
   @sections.any(section => section.operator == operator)
 }
 
-pub fn Network.operator_of(self, hop: Hop) -> Str { @sections[hop.section].operator }
+pub fn Network.operator_of(self, hop: Hop) -> Str {
+  claim @line_named(@sections[hop.section].line) is some(line) and result == line.operator
+
+  @sections[hop.section].operator
+}
 
 pub fn Network.start_of(self, hop: Hop) -> Str {
   if hop.direction is :forward { @sections[hop.section].from } else { @sections[hop.section].to }
