@@ -1,7 +1,7 @@
 // Divides a business trip into rides, each of which would need its own ticket.
 
 import time { Date }
-import ./network { Hop, Leg, Network }
+import ./network { Hop, Leg, Network, total_meters }
 import ./problem { Problem }
 
 // A one-way business trip. The way back is another trip.
@@ -93,4 +93,8 @@ proof fn neighboring_runs_differ(hops: [Hop], network: Network) {
   if runs.size > 0 { neighboring_runs_differ(hops[runs[0].size..], network) }
 }
 
-pub fn length_of(hops: [Hop]) -> Int { hops.sum(hop => hop.meters) }
+pub fn length_of(hops: [Hop]) -> Int {
+  claim result == total_meters(hops)
+
+  hops.sum(hop => hop.meters)
+}

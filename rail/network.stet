@@ -1,5 +1,7 @@
 // The rail network, and the sections of it that a route passes over.
 
+part proofs/network
+
 import ./problem { Problem }
 
 // A station on a line, and how far along the line it is.
@@ -54,6 +56,15 @@ spec fn Leg.passes_over(self, line: Line, position: Int) -> Bool {
   line.position_of(@from) is some(from)
     and line.position_of(@to) is some(to)
     and (min(from, to) <= position < max(from, to)) != @heads_away(from, to)
+}
+
+// How far the leg goes, by the positions that the line gives for its stops.
+spec fn Leg.meters_on(self, line: Line) -> Int? {
+  from = try line.position_of(@from)
+  to = try line.position_of(@to)
+  between = (Int(line.stops[to].meters) - line.stops[from].meters).abs()
+  lap = Int(line.stops[line.stops.size - 1].meters) - line.stops[0].meters
+  if @heads_away(from, to) { lap - between } else { between }
 }
 
 // The track between two neighboring stops of one line. Two lines that join the same stations have
@@ -217,6 +228,15 @@ pub spec fn Network.is_on_route(self, section: SectionId, route: [Leg]) -> Bool 
   any leg in route { @is_on_leg(section, leg) }
 }
 
+spec fn Network.leg_meters(self, leg: Leg) -> Int {
+  line = @line_named(leg.line) else return 0
+  leg.meters_on(line) else 0
+}
+
+pub spec fn Network.route_meters(self, route: [Leg]) -> Int { route.sum(leg => @leg_meters(leg)) }
+
+pub spec fn total_meters(hops: [Hop]) -> Int { hops.sum(hop => hop.meters) }
+
 pub spec fn has_section(hops: [Hop], section: SectionId) -> Bool {
   any hop in hops { hop.section == section }
 }
@@ -243,6 +263,8 @@ pub fn Network.trace(self, route: [Leg]) -> List<Hop> fails Problem {
     every section: SectionId { has_section(result, section) == @is_on_route(section, route) }
   }
 
+  claim if succeeds { total_meters(result) == @route_meters(route) }
+
   if route.is_empty() { fail :empty_route }
 
   var hops = List<Hop>()
@@ -256,6 +278,8 @@ pub fn Network.trace(self, route: [Leg]) -> List<Hop> fails Problem {
     invariant every section: SectionId {
       has_section(hops, section) == @is_on_route(section, route[..at])
     }
+
+    invariant total_meters(hops) == @route_meters(route[..at])
 
     if at > 0 and route[at - 1].to != leg.from {
       fail :legs_do_not_join(route[at - 1].to, leg.from)
@@ -273,6 +297,8 @@ fn Network.trace_leg(self, leg: Leg) -> List<Hop> fails Problem {
   claim if succeeds {
     every section: SectionId { has_section(result, section) == @is_on_leg(section, leg) }
   }
+
+  claim if succeeds { total_meters(result) == @leg_meters(leg) }
 
   // A leg never doubles back, or goes around a loop twice.
   claim if succeeds {
@@ -298,22 +324,11 @@ fn Network.trace_leg(self, leg: Leg) -> List<Hop> fails Problem {
     Hop { section, direction, meters: @sections[section].meters }
   })
 
-  prove every step, hop in hops {
-    start = if direction is :forward { from + step } else { from - step }
-    @start_of(hop) == layout.line.stops[wrap(start, station_count)].station
-  }
-
-  prove every step, hop in hops {
-    end = if direction is :forward { from + step + 1 } else { from - step - 1 }
-    @end_of(hop) == layout.line.stops[wrap(end, station_count)].station
-  }
-
-  prove every section: SectionId {
-    position = Int(section) - layout.first_section
-    step = if direction is :forward { position - from } else { from - position - 1 }
-    if @is_on_leg(section, leg) { hops[wrap(step, station_count)].section == section }
-  }
-
+  spec course = Course { leg, layout, from, to, direction }
+  prove course.is_on(self) and course.is_followed_by(hops, self)
+  proof course_is_a_path(course, hops, self)
+  proof course_has_its_legs_sections(course, hops, self)
+  proof course_is_as_long_as_its_leg(course, hops, self)
   hops
 }
 
