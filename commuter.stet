@@ -6,11 +6,11 @@
 
 import time { Date }
 import ./rail/account { Account, Change, is_in_order, names_no_claim_twice, sort_changes }
-import ./rail/coverage { Coverage, Pass, are_passes_of, includes, without_pass }
+import ./rail/coverage { Coverage, Pass, are_passes_of, includes, is_covered, without_pass }
 import ./rail/fares { FareTable, Fares }
 import ./rail/journey { Journey, Trip }
-import ./rail/network { Line, Network, are_valid_lines }
-import ./rail/pricing { check_fares, has_fares, price }
+import ./rail/network { Line, Network, SectionId, are_valid_lines }
+import ./rail/pricing { check_fares, has_fares, is_fully_covered, is_fully_uncovered, price }
 import ./rail/problem { Problem }
 import ./rail/statement { Statement }
 
@@ -29,6 +29,34 @@ spec fn can_price_all(accounts: Map<Text, Account>, fares: Fares) -> Bool {
 
 spec fn Register.has_pass(self, pass: Pass) -> Bool {
   @accounts.get(pass.employee) is some(account) and includes(account.passes, pass)
+}
+
+// The employee has a pass that's valid on that date, and whose own route passes over the section.
+spec fn Register.covers(self, employee: Str, date: Date, section: SectionId) -> Bool {
+  any pass: Pass {
+    @has_pass(pass)
+      and pass.employee == employee
+      and pass.first_day <= date <= pass.last_day
+      and @network.is_on_route(section, pass.route)
+  }
+}
+
+spec fn Register.covers_all_of(self, trip: Trip) -> Bool {
+  every section: SectionId {
+    if @network.is_on_route(section, trip.route) { @covers(trip.employee, trip.date, section) }
+  }
+}
+
+spec fn Register.covers_some_of(self, trip: Trip) -> Bool {
+  any section: SectionId {
+    @network.is_on_route(section, trip.route) and @covers(trip.employee, trip.date, section)
+  }
+}
+
+spec fn Register.has_pass_for_line(self, employee: Str, line: Str) -> Bool {
+  any pass: Pass {
+    @has_pass(pass) and pass.employee == employee and any leg in pass.route { leg.line == line }
+  }
 }
 
 spec fn Register.has_same_claims(self, other: Register) -> Bool {
@@ -226,7 +254,21 @@ export fn Register.quote(self, trip: Trip) -> Statement fails Problem {
     result.amount == price(Journey.of(trip, @network), @passes_of(trip.employee), @fares).amount
   }
 
-  @statement_for(trip.employee, @journey_of(trip))
+  claim succeeds == (Journey.of(trip, @network) returns traced and has_fares(traced, @fares))
+  claim if succeeds and @covers_all_of(trip) { result.amount == 0 }
+  claim if succeeds and not @covers_some_of(trip) { result.amount == result.ordinary_fare }
+
+  // Passes for other lines never cost the employee a yen, whichever stations those lines join.
+  claim if succeeds
+      and every leg in trip.route { not @has_pass_for_line(trip.employee, leg.line) } {
+    result.amount == result.ordinary_fare
+  }
+
+  journey = @journey_of(trip)
+  proof a_pass_counts_on_its_own_dates_and_route(self, trip.employee, trip.date)
+  prove if @covers_all_of(trip) { is_fully_covered(journey, @passes_of(trip.employee)) }
+  prove if not @covers_some_of(trip) { is_fully_uncovered(journey, @passes_of(trip.employee)) }
+  @statement_for(trip.employee, journey)
 }
 
 // Files a claim for a trip, or replaces the employee's claim that has the same id.
@@ -234,6 +276,7 @@ export fn Register.put_claim(edit self, id: Str, trip: Trip) -> Statement fails 
   claim if fails { identical(self, old self) }
   claim if succeeds { 0 <= result.amount <= result.ordinary_fare }
   claim if succeeds { @amount(trip.employee, id) == result.amount }
+  claim if succeeds { result == (old self).quote(trip) } else { (old self).quote(trip) fails _ }
 
   // The trip that's filed is the one given, and nothing else changes.
   claim if succeeds {
@@ -267,6 +310,43 @@ export fn Register.statement(self, employee: Str, id: Str) -> Statement fails Pr
 
   journey = @filed(employee, id) else fail :unknown_claim(employee, id)
   @statement_for(employee, journey)
+}
+
+// Pricing treats a section as free exactly when the register covers it.
+pub proof fn a_pass_counts_on_its_own_dates_and_route(
+  register: Register,
+  employee: Str,
+  date: Date,
+) {
+  claim every section: SectionId {
+    is_covered(section, date, register.passes_of(employee))
+      == register.covers(employee, date, section)
+  }
+
+  prove every coverage in register.passes_of(employee) {
+    register.has_pass(coverage.pass)
+      and coverage.pass.employee == employee
+      and coverage.is_traced_on(register.network)
+  }
+
+  prove every coverage in register.passes_of(employee) {
+    every section in coverage.sections {
+      if coverage.first_day <= date <= coverage.last_day {
+        register.covers(employee, date, section)
+      }
+    }
+  }
+}
+
+// So all that's proved of a quote also holds of a filed claim, however the register has changed.
+pub proof fn a_claim_is_worth_its_trips_quote(register: Register, id: Str, trip: Trip) {
+  require Journey.of(trip, register.network) returns journey
+    and register.filed(trip.employee, id) is some(filed)
+    and filed == journey
+  claim if register.statement(trip.employee, id) returns stated
+      and register.quote(trip) returns quoted {
+    stated == quoted
+  }
 }
 
 // Says in a sentence why something was refused.

@@ -49,6 +49,12 @@ pub fn Journey.of(trip: Trip, network: Network) -> Journey fails Problem {
     are_rides_over(result.rides, network.trace(trip.route), network)
   }
 
+  claim if succeeds {
+    every ride in result.rides {
+      every hop in ride.hops { network.is_on_route(hop.section, trip.route) }
+    }
+  }
+
   hops = network.trace(trip.route)
 
   // Priced as one long ride, a trip there and back would be paid less than its two tickets cost.
@@ -72,6 +78,9 @@ pub fn Journey.of(trip: Trip, network: Network) -> Journey fails Problem {
 fn rides_over(hops: [Hop], network: Network) -> List<Ride> {
   proved require every hop in hops { network.has_hop(hop) }
   claim are_rides_over(result, hops, network)
+  claim every ride in result {
+    every hop in ride.hops { hops.has(hop) }
+  }
 
   runs = hops.chunks_by(hop => network.operator_of(hop))
   rides = runs.map(run => Ride { operator: network.operator_of(run[0]), hops: run })

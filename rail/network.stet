@@ -218,6 +218,7 @@ pub spec fn Network.is_valid_route(self, route: [Leg]) -> Bool {
 }
 
 spec fn Network.is_on_leg(self, id: SectionId, leg: Leg) -> Bool {
+  opaque
   @sections.get(Int(id)) is some(section)
     and section.line == leg.line
     and @line_named(leg.line) is some(line)
