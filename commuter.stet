@@ -9,7 +9,7 @@ import ./rail/account { Account, Change, is_in_order, names_no_claim_twice, sort
 import ./rail/coverage { Coverage, Pass, are_passes_of, includes, is_covered, without_pass }
 import ./rail/fares { FareTable, Fares }
 import ./rail/journey { Journey, Trip }
-import ./rail/network { Line, Network, SectionId, are_valid_lines }
+import ./rail/network { Line, Network, SectionId, are_valid_lines, total_meters }
 import ./rail/pricing { check_fares, has_fares, is_fully_covered, is_fully_uncovered, price }
 import ./rail/problem { Problem }
 import ./rail/statement { Statement }
@@ -251,7 +251,17 @@ fn Register.replace_passes(edit self, employee: Str, take passes: List<Coverage>
 export fn Register.quote(self, trip: Trip) -> Statement fails Problem {
   claim if succeeds { 0 <= result.amount <= result.ordinary_fare }
   claim if succeeds {
-    result.amount == price(Journey.of(trip, @network), @passes_of(trip.employee), @fares).amount
+    priced = price(Journey.of(trip, @network), @passes_of(trip.employee), @fares)
+    result.amount == priced.amount and result.ordinary_fare == priced.ordinary_fare
+  }
+
+  claim if succeeds {
+    traced = Journey.of(trip, @network)
+    result.shows(traced, price(traced, @passes_of(trip.employee), @fares), @network)
+  }
+
+  claim if succeeds {
+    result.rides.sum(ride => ride.whole.meters) == @network.route_meters(trip.route)
   }
 
   claim succeeds == (Journey.of(trip, @network) returns traced and has_fares(traced, @fares))
@@ -268,7 +278,12 @@ export fn Register.quote(self, trip: Trip) -> Statement fails Problem {
   proof a_pass_counts_on_its_own_dates_and_route(self, trip.employee, trip.date)
   prove if @covers_all_of(trip) { is_fully_covered(journey, @passes_of(trip.employee)) }
   prove if not @covers_some_of(trip) { is_fully_uncovered(journey, @passes_of(trip.employee)) }
-  @statement_for(trip.employee, journey)
+  statement = @statement_for(trip.employee, journey)
+  prove statement.rides.size == journey.rides.size and every at, ride in statement.rides {
+    ride.whole.meters == total_meters(journey.rides[at].hops)
+  }
+
+  statement
 }
 
 // Files a claim for a trip, or replaces the employee's claim that has the same id.

@@ -46,6 +46,10 @@ pub fn Journey.of(trip: Trip, network: Network) -> Journey fails Problem {
   claim succeeds == is_one_way(trip.route, network)
   claim if succeeds { result.date == trip.date }
   claim if succeeds {
+    result.rides.sum(ride => total_meters(ride.hops)) == network.route_meters(trip.route)
+  }
+
+  claim if succeeds {
     are_rides_over(result.rides, network.trace(trip.route), network)
   }
 
@@ -78,6 +82,7 @@ pub fn Journey.of(trip: Trip, network: Network) -> Journey fails Problem {
 fn rides_over(hops: [Hop], network: Network) -> List<Ride> {
   proved require every hop in hops { network.has_hop(hop) }
   claim are_rides_over(result, hops, network)
+  claim result.sum(ride => total_meters(ride.hops)) == total_meters(hops)
   claim every ride in result {
     every hop in ride.hops { hops.has(hop) }
   }
@@ -86,6 +91,7 @@ fn rides_over(hops: [Hop], network: Network) -> List<Ride> {
   rides = runs.map(run => Ride { operator: network.operator_of(run[0]), hops: run })
   prove runs.flat_map(run => run) == hops
   proof flat_map_same(rides, ride => ride.hops, runs, run => run)
+  proof sum_by_pieces(hops, runs, hop => hop.meters)
   proof neighboring_runs_differ(hops, network)
   rides
 }

@@ -247,12 +247,19 @@ pub spec fn Network.has_hop(self, hop: Hop) -> Bool {
   @sections.get(Int(hop.section)) is some(section) and hop.meters == section.meters
 }
 
+pub spec fn Network.has_ends(self, hops: [Hop], from: Str, to: Str) -> Bool {
+  hops.first() is some(first)
+    and hops.last() is some(last)
+    and Int(first.section) < @sections.size
+    and Int(last.section) < @sections.size
+    and @start_of(first) == from
+    and @end_of(last) == to
+}
+
 // The hops lead from one station to the other, each starting where the one before it ended.
 pub spec fn Network.is_path(self, hops: [Hop], from: Str, to: Str) -> Bool {
-  hops.size > 0
+  @has_ends(hops, from, to)
     and (every hop in hops { @has_hop(hop) })
-    and @start_of(hops[0]) == from
-    and @end_of(hops[hops.size - 1]) == to
     and every at in 1..hops.size { @end_of(hops[at - 1]) == @start_of(hops[at]) }
 }
 

@@ -1,7 +1,7 @@
 // Shows how a trip's amount was reached, in the names that an employee knows.
 
 import ./journey { Journey, Ride, length_of }
-import ./network { Hop, Network }
+import ./network { Hop, Network, total_meters }
 import ./pricing { Price, RidePrice }
 
 // A stretch of track, and the fare for a ticket from one end of it to the other.
@@ -13,8 +13,31 @@ pub data RideStatement { operator: Text, whole: Stretch, uncovered: List<Stretch
 // The amount to reimburse and the ordinary fare, in yen, are totals over the rides.
 pub data Statement { amount: Int, ordinary_fare: Int, rides: List<RideStatement> }
 
+// The statement has each ride and uncovered stretch, with its own stations, distance and fare.
+pub spec fn Statement.shows(self, journey: Journey, price: Price, network: Network) -> Bool {
+  @rides.size == journey.rides.size and every at, ride in @rides {
+    price.rides.get(at) is some(priced) and ride.shows(journey.rides[at], priced, network)
+  }
+}
+
+spec fn RideStatement.shows(self, ride: Ride, price: RidePrice, network: Network) -> Bool {
+  @operator == ride.operator
+    and @amount == price.amount
+    and @whole.shows(ride.hops, price.ordinary_fare, network)
+    and @uncovered.size == price.uncovered.size
+    and every at, part in price.uncovered {
+      part.span.start <= part.span.end <= ride.hops.size
+        and @uncovered[at].shows(ride.hops[part.span.start..part.span.end], part.fare, network)
+    }
+}
+
+spec fn Stretch.shows(self, hops: [Hop], fare: u32, network: Network) -> Bool {
+  network.has_ends(hops, @from, @to) and @meters == total_meters(hops) and @fare == fare
+}
+
 pub fn Statement.of(journey: Journey, price: Price, network: Network) -> Statement {
   claim result.amount == price.amount and result.ordinary_fare == price.ordinary_fare
+  claim result.shows(journey, price, network)
 
   rides = List.filled_by(
     journey.rides.size,
@@ -24,6 +47,8 @@ pub fn Statement.of(journey: Journey, price: Price, network: Network) -> Stateme
 }
 
 fn describe_ride(ride: Ride, price: RidePrice, network: Network) -> RideStatement {
+  claim result.shows(ride, price, network)
+
   whole = describe_stretch(ride.hops, price.ordinary_fare, network)
   uncovered = price.uncovered.map(
     part => describe_stretch(ride.hops[part.span.start..part.span.end], part.fare, network)
@@ -32,6 +57,8 @@ fn describe_ride(ride: Ride, price: RidePrice, network: Network) -> RideStatemen
 }
 
 fn describe_stretch(hops: [Hop], fare: u32, network: Network) -> Stretch {
+  claim result.shows(hops, fare, network)
+
   from = network.start_of(hops[0])
   to = network.end_of(hops[hops.size - 1])
   Stretch { from, to, meters: length_of(hops), fare }
