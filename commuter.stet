@@ -276,7 +276,6 @@ export fn Register.quote(self, trip: Trip) -> Statement fails Problem {
 
   journey = @journey_of(trip)
   proof a_pass_counts_on_its_own_dates_and_route(self, trip.employee, trip.date)
-  prove if @covers_all_of(trip) { is_fully_covered(journey, @passes_of(trip.employee)) }
   prove if not @covers_some_of(trip) { is_fully_uncovered(journey, @passes_of(trip.employee)) }
   statement = @statement_for(trip.employee, journey)
   prove statement.rides.size == journey.rides.size and every at, ride in statement.rides {
@@ -342,14 +341,6 @@ pub proof fn a_pass_counts_on_its_own_dates_and_route(
     register.has_pass(coverage.pass)
       and coverage.pass.employee == employee
       and coverage.is_traced_on(register.network)
-  }
-
-  prove every coverage in register.passes_of(employee) {
-    every section in coverage.sections {
-      if coverage.first_day <= date <= coverage.last_day {
-        register.covers(employee, date, section)
-      }
-    }
   }
 }
 

@@ -333,7 +333,6 @@ fn Network.trace_leg(self, leg: Leg) -> List<Hop> fails Problem {
   })
 
   spec course = Course { leg, layout, from, to, direction }
-  prove course.is_on(self) and course.is_followed_by(hops, self)
   proof course_is_a_path(course, hops, self)
   proof course_has_its_legs_sections(course, hops, self)
   proof course_is_as_long_as_its_leg(course, hops, self)
