@@ -19,6 +19,7 @@ pub type Register { network: Network, fares: Fares, accounts: Map<Text, Account>
   claim can_price_all(@accounts, @fares)
   // Each pass is kept under its holder, and covers just its own route.
   claim every employee, account in @accounts { are_passes_of(account.passes, employee, @network) }
+  // The network is fixed for the life of a register.
   claim every method { identical(@network, old @network) }
 
 spec fn can_price_all(accounts: Map<Text, Account>, fares: Fares) -> Bool {
@@ -344,7 +345,8 @@ pub proof fn a_pass_counts_on_its_own_dates_and_route(
   }
 }
 
-// So all that's proved of a quote also holds of a filed claim, however the register has changed.
+// A filed claim's statement is its trip's quote, however the register has changed since. So what's
+// proved of a quote holds of a claim too.
 pub proof fn a_claim_is_worth_its_trips_quote(register: Register, id: Str, trip: Trip) {
   require Journey.of(trip, register.network) returns journey
     and register.filed(trip.employee, id) is some(filed)
@@ -377,5 +379,10 @@ fn Register.passes_of(self, employee: Str) -> [Coverage] {
 }
 
 fn Register.filed(self, employee: Str, id: Str) -> read Journey? {
+  claim match @accounts.get(employee) {
+    some(account) => identical(result, account.claims.get(id))
+    none => result is none
+  }
+
   (try @accounts.get(employee)).claims.get(id)
 }
