@@ -81,6 +81,15 @@ fn price_ride(ride: Ride, date: Date, passes: [Coverage], fares: Fares) -> RideP
   uncovered =
     spans.map(span => SpanPrice { span, fare: fare_of(ride.hops[span.start..span.end], bands) })
 
+  // These two steps keep the proofs about full cover and no cover from needing a long search.
+  prove if ride.hops.all(hop => is_covered(hop.section, date, passes)) { spans.is_empty() }
+  prove if ride.hops.size > 0 and not ride.hops.any(hop => is_covered(hop.section, date, passes)) {
+    spans.size > 0
+      and spans[0].start == 0
+      and spans[0].end == ride.hops.size
+      and uncovered[0].fare == whole_fare
+  }
+
   // Every stretch pays its own minimum fare, so together they can cost more than a through ticket.
   amount = u32(min(uncovered.sum(part => part.fare), whole_fare))
   RidePrice { ordinary_fare: whole_fare, uncovered, amount }
