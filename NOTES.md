@@ -15,9 +15,10 @@
    line joins the same stations.
 4. Every stretch that no pass covers is priced, by its operator and distance. If no pass covers any
    of my trip, I get the whole ordinary fare.
-5. When a pass or a fare changes, we hear of exactly the claims whose amounts changed, each with its
-   old and new amount.
+5. When a pass or a fare changes, we hear of exactly the claims whose amounts changed, once each, with
+   their old and new amounts.
 6. A change that's refused changes nothing.
+7. A change that's accepted stores or removes the one pass, table or claim that it names, and no other.
 
 ## Other rules
 - Lines meet only at stations with exactly the same name. Names and ids are compared byte for byte.
@@ -33,4 +34,7 @@
   passes and claims only have to be unique for one employee.
 - Distances are whole meters. A stop's position, a band's limit and a fare each fit in 32 bits, and
   a date's year is from 0 to 9999.
+- If memory runs out while a refusal is put into words, Go still gets the refusal and its reason, with
+  a stock message, and the register stays open.
+- The two halves of a loop that has only two stations are different track.
 - The network is fixed for the life of a register.

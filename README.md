@@ -70,6 +70,9 @@ A call that breaks a rule returns a `*Refusal`, which has a reason and a message
 share a register. It saves nothing, so at start-up put the fares, then the passes, and then the
 claims. An old amount is the one just before that call, whatever has been paid.
 
+`ErrStopped` means that the library ran out of memory or met a bug. After a `Quote` or a `Statement`
+the register is still open. After any other call it's closed, and has to be built again.
+
 ## How a trip is priced
 - A route is a list of legs, each on one line. A leg on a loop line gives its direction.
 - A trip goes one way. One that comes back to a station is refused, so file each way by itself.
@@ -80,23 +83,42 @@ claims. An old amount is the one just before that call, whatever has been paid.
   fares, or its ordinary fare if that's less.
 
 ## What's proved
-These hold for every call that returns.
-- An amount is whole yen, at least zero and at most the trip's ordinary fare.
-- A section of track is covered exactly when one of the passes being applied is valid on that date
-  and has that section. A fully covered trip is paid nothing, and one with no cover its whole fare.
-- Every uncovered section is in exactly one stretch. Each stretch has the fare of the first band
-  that reaches its distance, in the operator's latest table that has started.
-- A change of pass or fare returns every claim whose amount it changed and no other, with the
-  amounts on their statements before and after. A pass changes only its holder's claims.
-- Every filed claim has a fare, and a refused change leaves the register as it was.
+These hold for every call of the Stet library that returns. A *section* is the track between two
+neighboring stops of one line.
+- **Routes.** No two lines share a section. A route has exactly the sections that its legs pass over,
+  the given way around a loop, and is as long as its stops' positions say.
+- **Passes.** A section is free exactly when the traveler has a pass that's valid on that date, and
+  whose own route has that section. Someone whose passes are all for other lines gets the whole fare.
+- **Amounts.** An amount is whole yen, at least zero and at most the trip's ordinary fare. A fully
+  covered trip is paid nothing, and one with no cover its whole fare.
+- **Rides.** A trip's rides hold each of its sections once, in order and under its line's operator.
+  None is empty, and one only gives way to the next where the operator changes.
+- **Stretches.** Every uncovered section is in exactly one stretch. Each stretch has the fare of the
+  first band that reaches its distance, in the operator's latest table that has started.
+- **Statements.** A statement has each ride and uncovered stretch, with its stations, distance and
+  fare. A filed claim's statement is what its trip would be quoted now.
+- **Reports.** A change of pass or fare returns every claim whose amount it changed and no other,
+  once each and in order, with the amounts on their statements before and after. A pass changes only
+  its holder's claims.
+- **Storing.** A put stores the pass, table or trip that it was given, and a removal removes the one
+  that it names. All others stay as they were. Filing or removing a claim changes no other's amount.
+- **Refusals.** Each call's claims say exactly when it's refused, and it's accepted otherwise. A
+  refusal changes nothing, and no filed claim is ever left without a fare.
+
+The claims share a few short helpers with the code, so a slip in one could change both. The main ones
+are `ordinary_fare`, and `start_of` and `end_of`, which name a section's stations. The model below
+checks those by code of its own.
 
 ## What's only tested
-- Turning lines and routes into sections and rides, which is what tells parallel lines apart.
-- Adding up a stretch's distance, and looking up an operator's tables and an employee's passes.
-- That a put or a removal stores or removes the right thing, and which inputs are refused.
-- That changes come in order, once each, and the details that a statement gives for each ride.
-- The Go package, with several goroutines at once. In its largest test, 10,000 employees file 500,000
-  claims in about 4 s and 300 MB. A pass change then takes 50 µs, and a fare change 0.4 s.
+- Which reason and message a refusal gives.
+- The Go package, including its checks of dates and text, with several goroutines at once. In its
+  largest test, 10,000 employees file 500,000 claims in about 4 s and 300 MB. A pass change then
+  takes 50 µs, and a fare change 0.4 s.
+- `ErrStopped`, by failing each of a call's allocations in turn (hosts/go/internal/lowmemory).
 
-tests/model.tests compares the register with a slow model, on generated histories. Indexes and sums
-are checked at run time, and if one failed, Go would get `ErrStopped`.
+tests/model.tests also compares whole statements, reports and which calls are refused with a slow
+model, on generated histories and generated networks.
+
+## What's checked at run time
+It isn't proved that every call returns. Indexes, sums, and that each stretch of a ride has a fare
+are checked as the library runs. If a check failed, Go would get `ErrStopped`.
