@@ -2,6 +2,7 @@ package lowmemory
 
 import (
 	"errors"
+	"fmt"
 	"reflect"
 	"sync"
 	"testing"
@@ -184,4 +185,30 @@ func TestGoroutinesNeverSeeAHalfMadeChange(t *testing.T) {
 			t.Errorf("got %v, want one stop and the rest closed", lastErrors)
 		}
 	}
+}
+
+// README.md says to build a stopped register again. What fitted before has to fit again.
+func TestAStoppedRegisterCanBeBuiltAgainInTheSameMemory(t *testing.T) {
+	build := func(claims int) (filed int, err error) {
+		register, err := New(lines)
+		if err != nil {
+			return 0, err
+		}
+		defer register.Close()
+		_, err = register.PutFares(fares(today, 150))
+		for err == nil && filed < claims {
+			if _, err = register.PutClaim(fmt.Sprint(filed), trip); err == nil {
+				filed++
+			}
+		}
+		return filed, err
+	}
+
+	withRoomFor(1<<20, func() {
+		fitted, err := build(1 << 20)
+		expectStopped(t, err)
+		if filed, err := build(fitted); err != nil || fitted == 0 {
+			t.Errorf("%d claims fitted at first, and then only %d: %v", fitted, filed, err)
+		}
+	})
 }
