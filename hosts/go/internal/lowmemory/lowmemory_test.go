@@ -64,23 +64,37 @@ func expectClosed(t *testing.T, err error) {
 	}
 }
 
+func expectHeld(t *testing.T, want int64) {
+	t.Helper()
+	if got := bytesHeld(); got != want {
+		t.Fatalf("the library holds %d bytes that nobody can free", got-want)
+	}
+}
+
 type calls map[string]func(*Register) error
 
 // failEachAllocation makes each call on a new register once for every allocation that it needs,
-// failing that one, and passes the outcome to check.
+// failing that one, and passes the outcome to check. However the call ended, even if nothing failed,
+// all of its memory and the register's has to be free once the register is closed.
 func (c calls) failEachAllocation(t *testing.T, check func(*testing.T, *Register, Statement, error)) {
 	for name, call := range c {
 		t.Run(name, func(t *testing.T) {
 			for count := 0; ; count++ {
+				held := bytesHeld()
 				register, filed := registerWithClaim(t)
 				var err error
-				if !failAfter(count, func() { err = call(register) }) {
+				failed := failAfter(count, func() { err = call(register) })
+				if failed {
+					check(t, register, filed, err)
+				}
+				register.Close()
+				expectHeld(t, held)
+				if !failed {
 					if count == 0 {
 						t.Error("the call allocates nothing, so it never stopped")
 					}
 					return
 				}
-				check(t, register, filed, err)
 			}
 		})
 	}
@@ -115,14 +129,16 @@ func TestAStoppedChangeClosesOnlyItsOwnRegister(t *testing.T) {
 func TestAStoppedStartGivesNoRegister(t *testing.T) {
 	var register *Register
 	var err error
-	count := 0
+	count, held := 0, bytesHeld()
 	for ; failAfter(count, func() { register, err = New(lines) }); count++ {
 		expectStopped(t, err)
 		if register != nil {
 			t.Error("got a register that was never finished")
 		}
+		expectHeld(t, held)
 	}
 	must(register, err).Close()
+	expectHeld(t, held)
 	if count == 0 {
 		t.Error("the call allocates nothing, so it never stopped")
 	}
@@ -155,6 +171,7 @@ func TestARefusedChangeIsOnlyStoppedIfItClosedTheRegister(t *testing.T) {
 func TestGoroutinesNeverSeeAHalfMadeChange(t *testing.T) {
 	const clerks = 4
 	for count := range 100 {
+		held := bytesHeld()
 		register, _ := registerWithClaim(t)
 		var lastErrors [clerks]error
 		failAfter(count, func() {
@@ -184,7 +201,38 @@ func TestGoroutinesNeverSeeAHalfMadeChange(t *testing.T) {
 		if stops != 1 {
 			t.Errorf("got %v, want one stop and the rest closed", lastErrors)
 		}
+		expectHeld(t, held)
 	}
+}
+
+// A register stays open for months, so no call may leave anything behind in it but what it stores.
+func TestCallsThatStoreNothingNewKeepNoMemory(t *testing.T) {
+	register, _ := registerWithClaim(t)
+	early := trip
+	early.Date.Year--
+	repeat := func(rounds int) {
+		for range rounds {
+			must(register.PutFares(fares(today, 160)))
+			must(register.RemoveFares("East", today))
+			must(register.RemovePass("aoi", "p1"))
+			must(register.PutPass(pass))
+			must(register.PutClaim("c1", trip))
+			must(register.Quote(trip))
+			must(register.Statement("aoi", "c1"))
+
+			// These are all refused.
+			New(append(lines, lines...))
+			register.RemoveFares("East", today)
+			register.PutClaim("c1", early)
+			register.RemoveClaim("aoi", "c2")
+			register.Quote(early)
+		}
+	}
+
+	repeat(10)
+	held := bytesHeld()
+	repeat(2000)
+	expectHeld(t, held)
 }
 
 // README.md says to build a stopped register again. What fitted before has to fit again.
