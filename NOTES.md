@@ -36,5 +36,7 @@
   a date's year is from 0 to 9999.
 - If memory runs out while a refusal is put into words, Go still gets the refusal and its reason, with
   a stock message, and the register stays open.
+- An open register keeps the memory of removed claims and passes to use again. Closing it frees all
+  of its memory, and so does a change that returns `ErrStopped`.
 - The two halves of a loop that has only two stations are different track.
 - The network is fixed for the life of a register.

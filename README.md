@@ -71,7 +71,8 @@ share a register. It saves nothing, so at start-up put the fares, then the passe
 claims. An old amount is the one just before that call, whatever has been paid.
 
 `ErrStopped` means that the library ran out of memory or met a bug. After a `Quote` or a `Statement`
-the register is still open. After any other call it's closed, and has to be built again.
+the register is still open. After any other call it's closed and its memory is freed, so you can build
+it again.
 
 ## How a trip is priced
 - A route is a list of legs, each on one line. A leg on a loop line gives its direction.
@@ -112,9 +113,10 @@ checks those by code of its own.
 ## What's only tested
 - Which reason and message a refusal gives.
 - The Go package, including its checks of dates and text, with several goroutines at once. In its
-  largest test, 10,000 employees file 500,000 claims in about 4 s and 300 MB. A pass change then
-  takes 50 µs, and a fare change 0.4 s.
-- `ErrStopped`, by failing each of a call's allocations in turn (hosts/go/internal/lowmemory).
+  largest test, 10,000 employees file 500,000 claims in about 5 s and 220 MB. A pass change then
+  takes 60 µs, and a fare change 0.6 s.
+- `ErrStopped`, and that it leaks nothing, by failing each of a call's allocations in turn
+  (hosts/go/internal/lowmemory).
 
 tests/model.tests also compares whole statements, reports and which calls are refused with a slow
 model, on generated histories and generated networks.

@@ -11,7 +11,7 @@ var (
 	ErrInvalid = errors.New("commuter: invalid argument")
 
 	// ErrStopped means that the library ran out of memory or met a bug. If the call was one that
-	// makes changes, the register is now closed, and has to be built again.
+	// makes changes, the register is now closed and freed, and has to be built again.
 	ErrStopped = errors.New("commuter: the library stopped")
 
 	// ErrClosed means that the register has been closed.

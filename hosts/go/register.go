@@ -8,8 +8,6 @@ import "C"
 
 import (
 	_ "embed"
-	"fmt"
-	"runtime"
 	"sync"
 	"unsafe"
 )
@@ -27,6 +25,7 @@ var _ string
 type Register struct {
 	mutex  sync.RWMutex
 	handle *C.commuter_Register // nil once the register is closed
+	heap   *heap                // holds the register's contents
 }
 
 // New starts a register that has no fares, passes or claims. Close it to free its memory.
@@ -39,15 +38,21 @@ func New(lines []Line) (*Register, error) {
 		return nil, args.err
 	}
 
-	var result C.commuter_RegisterOrProblem
-	err := attempt(func() status { return C.commuter_try_Register_new(nil, lent, &result) })
+	h, err := newHeap()
 	if err != nil {
 		return nil, err
 	}
-	if result.kind != C.commuter_RegisterOrProblem_ok {
-		return nil, takeRefusal(unsafe.Pointer(&result.anon0))
+	result, err := attempt(h, func(h *heap, result *C.commuter_RegisterOrProblem) status {
+		return C.commuter_try_Register_new(h, lent, result)
+	})
+	if err == nil && result.kind != C.commuter_RegisterOrProblem_ok {
+		err = takeRefusal(h, unsafe.Pointer(&result.anon0))
 	}
-	return &Register{handle: (*C.commuter_Register)(unsafe.Pointer(&result.anon0))}, nil
+	if err != nil {
+		freeHeap(h)
+		return nil, err
+	}
+	return &Register{handle: (*C.commuter_Register)(unsafe.Pointer(&result.anon0)), heap: h}, nil
 }
 
 // Close frees the register. Closing it again does nothing.
@@ -55,17 +60,21 @@ func (r *Register) Close() {
 	r.mutex.Lock()
 	defer r.mutex.Unlock()
 	if r.handle != nil {
-		C.commuter_drop_Register(r.handle)
-		r.handle = nil
+		r.free()
 	}
+}
+
+func (r *Register) free() {
+	freeHeap(r.heap)
+	r.handle, r.heap = nil, nil
 }
 
 // PutFares adds a fare table, or replaces the one that has the same operator and first day.
 func (r *Register) PutFares(table FareTable) ([]Change, error) {
 	var args arguments
 	lent := args.fareTable(table)
-	return r.change(&args, func(result *C.commuter_ChangeListOrProblem) status {
-		return C.commuter_try_Register_put_fares(nil, r.handle, &lent, result)
+	return edit(r, &args, takeChanges, func(h *heap, result *C.commuter_ChangeListOrProblem) status {
+		return C.commuter_try_Register_put_fares(h, r.handle, &lent, result)
 	})
 }
 
@@ -73,8 +82,8 @@ func (r *Register) PutFares(table FareTable) ([]Change, error) {
 func (r *Register) RemoveFares(operator string, firstDay Date) ([]Change, error) {
 	var args arguments
 	lentOperator, lentDay := args.str(operator), args.date(firstDay)
-	return r.change(&args, func(result *C.commuter_ChangeListOrProblem) status {
-		return C.commuter_try_Register_remove_fares(nil, r.handle, lentOperator, &lentDay, result)
+	return edit(r, &args, takeChanges, func(h *heap, result *C.commuter_ChangeListOrProblem) status {
+		return C.commuter_try_Register_remove_fares(h, r.handle, lentOperator, &lentDay, result)
 	})
 }
 
@@ -82,8 +91,8 @@ func (r *Register) RemoveFares(operator string, firstDay Date) ([]Change, error)
 func (r *Register) PutPass(pass Pass) ([]Change, error) {
 	var args arguments
 	lent := args.pass(pass)
-	return r.change(&args, func(result *C.commuter_ChangeListOrProblem) status {
-		return C.commuter_try_Register_put_pass(nil, r.handle, &lent, result)
+	return edit(r, &args, takeChanges, func(h *heap, result *C.commuter_ChangeListOrProblem) status {
+		return C.commuter_try_Register_put_pass(h, r.handle, &lent, result)
 	})
 }
 
@@ -92,121 +101,82 @@ func (r *Register) PutPass(pass Pass) ([]Change, error) {
 func (r *Register) RemovePass(employee, id string) ([]Change, error) {
 	var args arguments
 	lentEmployee, lentID := args.str(employee), args.str(id)
-	return r.change(&args, func(result *C.commuter_ChangeListOrProblem) status {
-		return C.commuter_try_Register_remove_pass(nil, r.handle, lentEmployee, lentID, result)
+	return edit(r, &args, takeChanges, func(h *heap, result *C.commuter_ChangeListOrProblem) status {
+		return C.commuter_try_Register_remove_pass(h, r.handle, lentEmployee, lentID, result)
 	})
 }
 
 // Quote returns what would be paid for a trip, without filing a claim.
 func (r *Register) Quote(trip Trip) (Statement, error) {
 	var args arguments
-	var result C.commuter_StatementOrProblem
 	lent := args.trip(trip)
-	err := r.read(&args, func() status {
-		return C.commuter_try_Register_quote(nil, r.handle, &lent, &result)
+	return read(r, &args, takeStatement, func(h *heap, result *C.commuter_StatementOrProblem) status {
+		return C.commuter_try_Register_quote(h, r.handle, &lent, result)
 	})
-	if err != nil {
-		return Statement{}, err
-	}
-	return takeStatement(&result)
 }
 
 // PutClaim files a claim for a trip, or replaces the employee's claim that has the same ID.
 func (r *Register) PutClaim(id string, trip Trip) (Statement, error) {
 	var args arguments
-	var result C.commuter_StatementOrProblem
 	lentID, lentTrip := args.str(id), args.trip(trip)
-	err := r.edit(&args, func() status {
-		return C.commuter_try_Register_put_claim(nil, r.handle, lentID, &lentTrip, &result)
+	return edit(r, &args, takeStatement, func(h *heap, result *C.commuter_StatementOrProblem) status {
+		return C.commuter_try_Register_put_claim(h, r.handle, lentID, &lentTrip, result)
 	})
-	if err != nil {
-		return Statement{}, err
-	}
-	return takeStatement(&result)
 }
 
 // RemoveClaim withdraws a claim, so that later changes no longer report it.
 func (r *Register) RemoveClaim(employee, id string) error {
 	var args arguments
-	var result C.commuter_NothingOrProblem
 	lentEmployee, lentID := args.str(employee), args.str(id)
-	err := r.edit(&args, func() status {
-		return C.commuter_try_Register_remove_claim(nil, r.handle, lentEmployee, lentID, &result)
+	_, err := edit(r, &args, takeNothing, func(h *heap, result *C.commuter_NothingOrProblem) status {
+		return C.commuter_try_Register_remove_claim(h, r.handle, lentEmployee, lentID, result)
 	})
-	if err != nil {
-		return err
-	}
-	if result.kind != C.commuter_NothingOrProblem_ok {
-		return takeRefusal(unsafe.Pointer(&result.anon0))
-	}
-	return nil
+	return err
 }
 
 // Statement returns what a claim is worth under the passes and fares that the register has now.
 func (r *Register) Statement(employee, id string) (Statement, error) {
 	var args arguments
-	var result C.commuter_StatementOrProblem
 	lentEmployee, lentID := args.str(employee), args.str(id)
-	err := r.read(&args, func() status {
-		return C.commuter_try_Register_statement(nil, r.handle, lentEmployee, lentID, &result)
+	return read(r, &args, takeStatement, func(h *heap, result *C.commuter_StatementOrProblem) status {
+		return C.commuter_try_Register_statement(h, r.handle, lentEmployee, lentID, result)
 	})
-	if err != nil {
-		return Statement{}, err
-	}
-	return takeStatement(&result)
 }
 
-type status = C.commuter_TryStatus
-
-// change makes a call that changes a pass or a fare.
-func (r *Register) change(args *arguments, call func(*C.commuter_ChangeListOrProblem) status) ([]Change, error) {
-	var result C.commuter_ChangeListOrProblem
-	if err := r.edit(args, func() status { return call(&result) }); err != nil {
-		return nil, err
-	}
-	return takeChanges(&result)
-}
-
-// read makes a call that only reads the register, and then releases its arguments.
-func (r *Register) read(args *arguments, call func() status) error {
+// read makes a call that only reads the register, takes its result, and releases its arguments.
+func read[R, T any](
+	r *Register, args *arguments, take func(*heap, *R) (T, error), call func(*heap, *R) status,
+) (none T, err error) {
 	defer args.release()
 	if args.err != nil {
-		return args.err
+		return none, args.err
 	}
 	r.mutex.RLock()
 	defer r.mutex.RUnlock()
 	if r.handle == nil {
-		return ErrClosed
+		return none, ErrClosed
 	}
-	return attempt(call)
+	return attemptApart(take, call)
 }
 
-// edit makes a call that changes the register, and then releases its arguments.
-func (r *Register) edit(args *arguments, call func() status) error {
+// edit makes a call that changes the register, takes its result, and releases its arguments. The
+// result is in the register's heap, so it has to be taken before the lock is let go.
+func edit[R, T any](
+	r *Register, args *arguments, take func(*heap, *R) (T, error), call func(*heap, *R) status,
+) (none T, err error) {
 	defer args.release()
 	if args.err != nil {
-		return args.err
+		return none, args.err
 	}
 	r.mutex.Lock()
 	defer r.mutex.Unlock()
 	if r.handle == nil {
-		return ErrClosed
+		return none, ErrClosed
 	}
-	err := attempt(call)
+	result, err := attempt(r.heap, call)
 	if err != nil {
-		r.handle = nil // A handle whose edit stopped may be neither used nor freed.
+		r.free() // Its contents were lost with the call.
+		return none, err
 	}
-	return err
-}
-
-// attempt turns a call that stops into an error. The calls are made with no heap, since a heap
-// serves one call at a time, and a read that stopped would lose everything in it.
-func attempt(call func() status) error {
-	// The reason for a stop belongs to the thread.
-	runtime.LockOSThread()
-	defer runtime.UnlockOSThread()
-	if call() != C.commuter_RETURNED {
-		return fmt.Errorf("%w: %s", ErrStopped, C.GoString(C.commuter_stopped()))
-	}
-	return nil
+	return take(r.heap, result)
 }

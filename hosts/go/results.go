@@ -5,37 +5,50 @@ import "C"
 
 import "unsafe"
 
-// Each function here whose name begins with "take" copies a result into Go's memory, and frees it.
+// Each function here whose name begins with "take" copies a result into Go's memory, and frees it from
+// the heap that made it. Freeing allocates nothing, so it can't stop.
 
-func takeRefusal(union unsafe.Pointer) error {
+func takeRefusal(h *heap, union unsafe.Pointer) error {
 	problem := (*C.commuter_Problem)(union)
-	defer C.commuter_drop_Problem(problem)
+	defer C.commuter_try_drop_Problem(h, problem)
 
-	var message C.commuter_Text
-	err := attempt(func() status { return C.commuter_try_explain(nil, problem, &message) })
+	message, err := attemptApart(takeText, func(h *heap, result *C.commuter_Text) status {
+		return C.commuter_try_explain(h, problem, result)
+	})
 	if err != nil {
 		// This mustn't wrap ErrStopped, which would tell the caller that the register is closed.
-		return &Refusal{Reason(problem.kind), "the call was refused, but its message couldn't be made"}
+		message = "the call was refused, but its message couldn't be made"
 	}
-	defer C.commuter_drop_Text(&message)
-	return &Refusal{Reason(problem.kind), copyText(message)}
+	return &Refusal{Reason(problem.kind), message}
 }
 
-func takeChanges(result *C.commuter_ChangeListOrProblem) ([]Change, error) {
+func takeText(h *heap, text *C.commuter_Text) (string, error) {
+	defer C.commuter_try_drop_Text(h, text)
+	return copyText(*text), nil
+}
+
+func takeNothing(h *heap, result *C.commuter_NothingOrProblem) (struct{}, error) {
+	if result.kind != C.commuter_NothingOrProblem_ok {
+		return struct{}{}, takeRefusal(h, unsafe.Pointer(&result.anon0))
+	}
+	return struct{}{}, nil
+}
+
+func takeChanges(h *heap, result *C.commuter_ChangeListOrProblem) ([]Change, error) {
 	if result.kind != C.commuter_ChangeListOrProblem_ok {
-		return nil, takeRefusal(unsafe.Pointer(&result.anon0))
+		return nil, takeRefusal(h, unsafe.Pointer(&result.anon0))
 	}
 	changes := (*C.commuter_ChangeList)(unsafe.Pointer(&result.anon0))
-	defer C.commuter_drop_ChangeList(changes)
+	defer C.commuter_try_drop_ChangeList(h, changes)
 	return copyList(changes.data, changes.size, copyChange), nil
 }
 
-func takeStatement(result *C.commuter_StatementOrProblem) (Statement, error) {
+func takeStatement(h *heap, result *C.commuter_StatementOrProblem) (Statement, error) {
 	if result.kind != C.commuter_StatementOrProblem_ok {
-		return Statement{}, takeRefusal(unsafe.Pointer(&result.anon0))
+		return Statement{}, takeRefusal(h, unsafe.Pointer(&result.anon0))
 	}
 	statement := (*C.commuter_Statement)(unsafe.Pointer(&result.anon0))
-	defer C.commuter_drop_Statement(statement)
+	defer C.commuter_try_drop_Statement(h, statement)
 	return Statement{
 		Amount:       int64(statement.amount),
 		OrdinaryFare: int64(statement.ordinary_fare),

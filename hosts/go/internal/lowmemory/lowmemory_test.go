@@ -4,24 +4,33 @@ import (
 	"errors"
 	"fmt"
 	"reflect"
+	"strings"
 	"sync"
 	"testing"
 
 	. "commuter"
 )
 
+// A heap serves small blocks from a pool. A name this long needs an allocation for each copy of it, so
+// a call can be stopped wherever it makes one.
+func long(name string) string { return name + strings.Repeat(".", 8192) }
+
 var (
+	mainLine, east    = long("Main"), long("East")
+	aoba, biwa, chiyo = long("Aoba"), long("Biwa"), long("Chiyo")
+	aoi, p1, c1, c2   = long("aoi"), long("p1"), long("c1"), long("c2")
+
 	today = Date{Year: 2026, Month: 5, Day: 1}
-	lines = []Line{{Name: "Main", Operator: "East", Stops: []Stop{
-		{Station: "Aoba", Meters: 0}, {Station: "Biwa", Meters: 2000}, {Station: "Chiyo", Meters: 5000},
+	lines = []Line{{Name: mainLine, Operator: east, Stops: []Stop{
+		{Station: aoba, Meters: 0}, {Station: biwa, Meters: 2000}, {Station: chiyo, Meters: 5000},
 	}}}
-	pass = Pass{Employee: "aoi", ID: "p1", FirstDay: today, LastDay: today,
-		Route: []Leg{{Line: "Main", From: "Aoba", To: "Biwa"}}}
-	trip = Trip{Employee: "aoi", Date: today, Route: []Leg{{Line: "Main", From: "Aoba", To: "Chiyo"}}}
+	pass = Pass{Employee: aoi, ID: p1, FirstDay: today, LastDay: today,
+		Route: []Leg{{Line: mainLine, From: aoba, To: biwa}}}
+	trip = Trip{Employee: aoi, Date: today, Route: []Leg{{Line: mainLine, From: aoba, To: chiyo}}}
 )
 
 func fares(firstDay Date, yen uint32) FareTable {
-	return FareTable{Operator: "East", FirstDay: firstDay,
+	return FareTable{Operator: east, FirstDay: firstDay,
 		Bands: []Band{{UpToMeters: 3000, Yen: yen}, {UpToMeters: 6000, Yen: yen + 40}}}
 }
 
@@ -35,12 +44,15 @@ func must[T any](value T, err error) T {
 func errorOf[T any](_ T, err error) error { return err }
 
 func registerWithClaim(t *testing.T) (*Register, Statement) {
-	register := must(New(lines))
+	return fill(t, must(New(lines)))
+}
+
+func fill(t *testing.T, register *Register) (*Register, Statement) {
 	t.Cleanup(register.Close)
 	must(register.PutFares(fares(Date{Year: 2026, Month: 1, Day: 1}, 140)))
 	must(register.PutFares(fares(today, 150)))
 	must(register.PutPass(pass))
-	return register, must(register.PutClaim("c1", trip))
+	return register, must(register.PutClaim(c1, trip))
 }
 
 func expectStopped(t *testing.T, err error) {
@@ -52,7 +64,7 @@ func expectStopped(t *testing.T, err error) {
 
 func expectUnchanged(t *testing.T, register *Register, filed Statement) {
 	t.Helper()
-	if got, err := register.Statement("aoi", "c1"); err != nil || !reflect.DeepEqual(got, filed) {
+	if got, err := register.Statement(aoi, c1); err != nil || !reflect.DeepEqual(got, filed) {
 		t.Errorf("got %+v and %v, want %+v", got, err, filed)
 	}
 }
@@ -103,7 +115,7 @@ func (c calls) failEachAllocation(t *testing.T, check func(*testing.T, *Register
 func TestAStoppedReadLeavesTheRegisterOpen(t *testing.T) {
 	calls{
 		"Quote":     func(r *Register) error { return errorOf(r.Quote(trip)) },
-		"Statement": func(r *Register) error { return errorOf(r.Statement("aoi", "c1")) },
+		"Statement": func(r *Register) error { return errorOf(r.Statement(aoi, c1)) },
 	}.failEachAllocation(t, func(t *testing.T, register *Register, filed Statement, err error) {
 		expectStopped(t, err)
 		expectUnchanged(t, register, filed)
@@ -114,10 +126,10 @@ func TestAStoppedChangeClosesOnlyItsOwnRegister(t *testing.T) {
 	bystander, _ := registerWithClaim(t)
 	calls{
 		"PutFares":    func(r *Register) error { return errorOf(r.PutFares(fares(today, 160))) },
-		"RemoveFares": func(r *Register) error { return errorOf(r.RemoveFares("East", today)) },
+		"RemoveFares": func(r *Register) error { return errorOf(r.RemoveFares(east, today)) },
 		"PutPass":     func(r *Register) error { return errorOf(r.PutPass(pass)) },
-		"RemovePass":  func(r *Register) error { return errorOf(r.RemovePass("aoi", "p1")) },
-		"PutClaim":    func(r *Register) error { return errorOf(r.PutClaim("c2", trip)) },
+		"RemovePass":  func(r *Register) error { return errorOf(r.RemovePass(aoi, p1)) },
+		"PutClaim":    func(r *Register) error { return errorOf(r.PutClaim(c2, trip)) },
 	}.failEachAllocation(t, func(t *testing.T, register *Register, filed Statement, err error) {
 		expectStopped(t, err)
 		expectClosed(t, errorOf(register.Quote(trip)))
@@ -127,19 +139,27 @@ func TestAStoppedChangeClosesOnlyItsOwnRegister(t *testing.T) {
 }
 
 func TestAStoppedStartGivesNoRegister(t *testing.T) {
+	_, filed := registerWithClaim(t)
 	var register *Register
 	var err error
-	count, held := 0, bytesHeld()
-	for ; failAfter(count, func() { register, err = New(lines) }); count++ {
-		expectStopped(t, err)
-		if register != nil {
-			t.Error("got a register that was never finished")
+	stops, held := 0, bytesHeld()
+	for count, failed := 0, true; failed; count++ {
+		failed = failAfter(count, func() { register, err = New(lines) })
+		if failed && err != nil {
+			stops++
+			expectStopped(t, err)
+			if register != nil {
+				t.Error("got a register that was never finished")
+			}
+		} else {
+			// A heap that can't grow its pool may still have room to finish the call.
+			fill(t, must(register, err))
+			expectUnchanged(t, register, filed)
+			register.Close()
 		}
 		expectHeld(t, held)
 	}
-	must(register, err).Close()
-	expectHeld(t, held)
-	if count == 0 {
+	if stops == 0 {
 		t.Error("the call allocates nothing, so it never stopped")
 	}
 }
@@ -153,8 +173,8 @@ func TestARefusedChangeIsOnlyStoppedIfItClosedTheRegister(t *testing.T) {
 	early.Date.Year--
 	for reason, refused := range map[Reason]calls{
 		PassEndsBeforeStart: {"PutPass": func(r *Register) error { return errorOf(r.PutPass(backward)) }},
-		NoFare:              {"PutClaim": func(r *Register) error { return errorOf(r.PutClaim("c1", early)) }},
-		UnknownClaim:        {"RemoveClaim": func(r *Register) error { return r.RemoveClaim("aoi", "c2") }},
+		NoFare:              {"PutClaim": func(r *Register) error { return errorOf(r.PutClaim(c1, early)) }},
+		UnknownClaim:        {"RemoveClaim": func(r *Register) error { return r.RemoveClaim(aoi, c2) }},
 	} {
 		refused.failEachAllocation(t, func(t *testing.T, register *Register, filed Statement, err error) {
 			var refusal *Refusal
@@ -213,18 +233,18 @@ func TestCallsThatStoreNothingNewKeepNoMemory(t *testing.T) {
 	repeat := func(rounds int) {
 		for range rounds {
 			must(register.PutFares(fares(today, 160)))
-			must(register.RemoveFares("East", today))
-			must(register.RemovePass("aoi", "p1"))
+			must(register.RemoveFares(east, today))
+			must(register.RemovePass(aoi, p1))
 			must(register.PutPass(pass))
-			must(register.PutClaim("c1", trip))
+			must(register.PutClaim(c1, trip))
 			must(register.Quote(trip))
-			must(register.Statement("aoi", "c1"))
+			must(register.Statement(aoi, c1))
 
 			// These are all refused.
 			New(append(lines, lines...))
-			register.RemoveFares("East", today)
-			register.PutClaim("c1", early)
-			register.RemoveClaim("aoi", "c2")
+			register.RemoveFares(east, today)
+			register.PutClaim(c1, early)
+			register.RemoveClaim(aoi, c2)
 			register.Quote(early)
 		}
 	}
