@@ -15,7 +15,8 @@ go test ./...
 ```
 
 To use it from your own module, run
-`go mod edit -require commuter@v0.0.0 -replace commuter=PATH/hosts/go`.
+`go mod edit -require commuter@v0.0.0 -replace commuter=PATH/hosts/go`. If you vendor your modules,
+run `go mod vendor` after each build of the library.
 
 ```go
 package main

@@ -7,15 +7,16 @@ package commuter
 import "C"
 
 import (
-	_ "embed"
+	"embed"
 	"sync"
 	"unsafe"
 )
 
-// Go's build cache ignores an archive in LDFLAGS. Embedding it makes the cache notice a new build.
+// Go's build cache and "go mod vendor" both ignore the files in lib unless they're embedded. The linker
+// leaves this unused copy out of the program.
 //
-//go:embed lib/libcommuter.a
-var _ string
+//go:embed lib
+var _ embed.FS
 
 // Register holds a rail network, with its fares and the employees' passes and claims, in memory.
 // Any number of goroutines may use it at once.
