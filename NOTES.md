@@ -6,7 +6,17 @@
   fare. Applied only to the whole trip, it would sometimes pay more.
 - **May a second pass raise a claim?** Each uncovered stretch is priced by itself. So a pass that
   cuts one uncovered stretch in two can add a second minimum fare, up to the ride's ordinary fare.
-- **Is a claim "affected" if its stretches change and its amount doesn't?** It isn't reported.
+  A claim can go from ¥200 to ¥300 that way, though the ¥200 ticket would still do. The alternative
+  is to pay for the cheapest tickets that span the uncovered stretches.
+- **Is a claim "affected" if its stretches change and its amount doesn't?** It isn't reported, so a
+  form that shows the stretches can be out of date.
+- **Should a fully covered trip need a fare?** SPEC.md says that it's paid zero. It's refused if its
+  operator has no fare for its date or distance, since its statement shows the ordinary fare too.
+- **May a one-way trip pass through a station twice?** It's refused, even if the second time is on
+  another operator's line. Filed as two claims, it may be paid an extra minimum fare. The alternative
+  is to refuse it only within one ride.
+- **Should an empty name or id be refused?** It's accepted like any other. So a trip whose employee
+  was left blank is paid in full, and two claims whose ids were left blank replace each other.
 
 ## Rules that must always hold
 1. I'm paid whole yen, never less than zero and never more than the trip's ordinary fare.

@@ -69,7 +69,9 @@ func check(err error) {
 
 A call that breaks a rule returns a `*Refusal`, which has a reason and a message. Goroutines may
 share a register. It saves nothing, so at start-up put the fares, then the passes, and then the
-claims. An old amount is the one just before that call, whatever has been paid.
+claims. An old amount is the one just before that call, whatever has been paid. Reports that
+go to different goroutines can be handled out of order, so settle by adding `NewAmount - OldAmount`,
+and not by saving `NewAmount`.
 
 `ErrStopped` means that the library ran out of memory or met a bug. After a `Quote` or a `Statement`
 the register is still open. After any other call it's closed and its memory is freed, so you can build
@@ -92,7 +94,8 @@ neighboring stops of one line.
 - **Passes.** A section is free exactly when the traveler has a pass that's valid on that date, and
   whose own route has that section. Someone whose passes are all for other lines gets the whole fare.
 - **Amounts.** An amount is whole yen, at least zero and at most the trip's ordinary fare. A fully
-  covered trip is paid nothing, and one with no cover its whole fare.
+  covered trip is paid nothing, and one with no cover its whole fare. Either is refused if its
+  operator has no fare for it.
 - **Rides.** A trip's rides hold each of its sections once, in order and under its line's operator.
   None is empty, and one only gives way to the next where the operator changes.
 - **Stretches.** Every uncovered section is in exactly one stretch. Each stretch has the fare of the
@@ -124,4 +127,5 @@ model, on generated histories and generated networks.
 
 ## What's checked at run time
 It isn't proved that every call returns. Indexes, sums, and that each stretch of a ride has a fare
-are checked as the library runs. If a check failed, Go would get `ErrStopped`.
+are checked as the library runs. If a check failed, Go would get `ErrStopped`, and a change would
+lose its register. Only the tests would catch a slip of that kind.
