@@ -19,6 +19,9 @@ pub type Register { network: Network, fares: Fares, accounts: Map<Text, Account>
   claim can_price_all(@accounts, @fares)
   // Each pass is kept under its holder, and covers just its own route.
   claim every employee, account in @accounts { are_passes_of(account.passes, employee, @network) }
+  // Nothing is stored under an empty name or id. The network claims the same of its lines.
+  claim every employee, account in @accounts { employee != "" and account.has_no_empty_id() }
+  claim @fares.has_no_empty_operator()
   // The network is fixed for the life of a register.
   claim every method { identical(@network, old @network) }
 
@@ -150,6 +153,7 @@ export fn Register.remove_fares(edit self, operator: Str, first_day: Date) -> Li
 }
 
 fn Register.replace_fares(edit self, take fares: Fares) -> List<Change> fails Problem {
+  proved require fares.has_no_empty_operator()
   claim if fails { identical(self, old self) } else { is_report(result, old self, self) }
   claim succeeds == can_price_all(@accounts, fares)
   claim if succeeds { identical(@fares, fares) }
@@ -232,6 +236,7 @@ export fn Register.remove_pass(edit self, employee: Str, id: Str) -> List<Change
 
 fn Register.replace_passes(edit self, employee: Str, take passes: List<Coverage>) -> List<Change> {
   proved require are_passes_of(passes, employee, @network)
+  proved require employee != "" and every pass in passes { pass.id != "" }
   claim is_report(result, old self, self)
   claim every change in result { change.employee == employee }
   claim every pass: Pass {
@@ -367,6 +372,9 @@ fn Register.journey_of(self, trip: Trip) -> Journey fails Problem {
 }
 
 fn Register.statement_for(self, employee: Str, journey: Journey) -> Statement {
+  // A trip with no employee would miss its traveler's passes, and be paid in full.
+  proved require employee != ""
+
   Statement.of(journey, price(journey, @passes_of(employee), @fares), @network)
 }
 

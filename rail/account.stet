@@ -8,6 +8,10 @@ import ./pricing { price }
 // The claims are kept by id. No amount is stored, so none can be out of date.
 pub data Account { passes: List<Coverage> = [], claims: Map<Text, Journey> = Map() }
 
+pub spec fn Account.has_no_empty_id(self) -> Bool {
+  (every pass in @passes { pass.id != "" }) and every id, _ in @claims { id != "" }
+}
+
 // A claim whose amount, in yen, was changed by a pass or a fare.
 pub data Change { employee: Text, claim_id: Text, old_amount: Int, new_amount: Int }
 

@@ -29,6 +29,12 @@ pub spec fn Fares.has(self, table: FareTable) -> Bool {
   @tables.get(table.operator) is some(revisions) and revisions.has(table)
 }
 
+pub spec fn Fares.has_no_empty_operator(self) -> Bool {
+  every table: FareTable {
+    if @has(table) { table.operator != "" }
+  }
+}
+
 pub spec fn Fares.has_table_from(self, operator: Str, first_day: Date) -> Bool {
   @tables.get(operator) is some(revisions)
     and any table in revisions { table.first_day == first_day }

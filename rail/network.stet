@@ -23,9 +23,14 @@ spec fn Line.position_of(self, station: Str) -> Int? {
   @stations().find_where(stop => stop.station == station)
 }
 
+pub spec fn Line.has_no_empty_name(self) -> Bool {
+  @name != "" and @operator != "" and every stop in @stops { stop.station != "" }
+}
+
 pub spec fn Line.is_valid(self) -> Bool {
   stations = @stations()
-  stations.size >= 2
+  @has_no_empty_name()
+    and stations.size >= 2
     and (every at in 1..@stops.size { @stops[at - 1].meters < @stops[at].meters })
     and every later in 0..stations.size {
       every earlier in 0..later { stations[earlier].station != stations[later].station }
