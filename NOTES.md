@@ -15,8 +15,6 @@
 - **May a one-way trip pass through a station twice?** It's refused, even if the second time is on
   another operator's line. Filed as two claims, it may be paid an extra minimum fare. The alternative
   is to refuse it only within one ride.
-- **Should an empty name or id be refused?** It's accepted like any other. So a trip whose employee
-  was left blank is paid in full, and two claims whose ids were left blank replace each other.
 
 ## Rules that must always hold
 1. I'm paid whole yen, never less than zero and never more than the trip's ordinary fare.
@@ -29,6 +27,7 @@
    their old and new amounts.
 6. A change that's refused changes nothing.
 7. A change that's accepted stores or removes the one pass, table or claim that it names, and no other.
+8. Nothing is ever stored or priced under an empty name or id.
 
 ## Other rules
 - Lines meet only at stations with exactly the same name. Names and ids are compared byte for byte.

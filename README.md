@@ -73,6 +73,11 @@ claims. An old amount is the one just before that call, whatever has been paid. 
 go to different goroutines can be handled out of order, so settle by adding `NewAmount - OldAmount`,
 and not by saving `NewAmount`.
 
+A pass or a claim needs an employee and an id, a quote needs an employee, and a line needs a name, an
+operator and a name for each station. If one is empty, the reason is `EmptyName` and the message says
+which. That comes before any other refusal, but after `ErrInvalid`. Nothing is trimmed, so a space is
+a name. Anywhere else, an empty name is refused as any unknown one is.
+
 `ErrStopped` means that the library ran out of memory or met a bug. After a `Quote` or a `Statement`
 the register is still open. After any other call it's closed and its memory is freed, so you can build
 it again.
@@ -107,6 +112,9 @@ neighboring stops of one line.
   its holder's claims.
 - **Storing.** A put stores the pass, table or trip that it was given, and a removal removes the one
   that it names. All others stay as they were. Filing or removing a claim changes no other's amount.
+- **Names.** No line, fare table, pass or claim is stored with an empty name or id, and no statement
+  is made for an empty employee. `New`, `PutPass`, `PutClaim` and `Quote` give `EmptyName` exactly when
+  a name or id that they need is empty, whatever else is wrong.
 - **Refusals.** Each call's claims say exactly when it's refused, and it's accepted otherwise. A
   refusal changes nothing, and no filed claim is ever left without a fare.
 
@@ -115,7 +123,7 @@ are `ordinary_fare`, and `start_of` and `end_of`, which name a section's station
 checks those by code of its own.
 
 ## What's only tested
-- Which reason and message a refusal gives.
+- Each refusal's message, and which reason it gives if that isn't `EmptyName`.
 - The Go package, including its checks of dates and text, with several goroutines at once. In its
   largest test, 10,000 employees file 500,000 claims in about 5 s and 220 MB. A pass change then
   takes 60 µs, and a fare change 0.6 s.

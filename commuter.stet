@@ -108,6 +108,7 @@ spec fn is_report(changes: [Change], before: Register, after: Register) -> Bool 
 // Starts a register that has no fares, passes or claims.
 export fn Register.new(lines: [Line]) -> Register fails Problem {
   claim succeeds == are_valid_lines(lines)
+  claim (fails :empty_name(_)) == any line in lines { not line.has_no_empty_name() }
   claim if succeeds {
     result.network.is_made_of(lines) and result.accounts.is_empty()
   }
@@ -190,7 +191,10 @@ export fn Register.put_pass(edit self, pass: Pass) -> List<Change> fails Problem
     every change in result { change.employee == pass.employee }
   }
 
-  claim succeeds == (pass.first_day <= pass.last_day and @network.is_valid_route(pass.route))
+  spec is_named = pass.employee != "" and pass.id != ""
+  claim (fails :empty_name(_)) == (not is_named)
+  claim succeeds
+    == (is_named and pass.first_day <= pass.last_day and @network.is_valid_route(pass.route))
 
   // It's now the only pass under its employee and id, and nothing else changes.
   claim every other: Pass {
@@ -200,6 +204,8 @@ export fn Register.put_pass(edit self, pass: Pass) -> List<Change> fails Problem
 
   claim identical(@fares, old @fares) and @has_same_claims(old self)
 
+  if pass.employee.is_empty() { fail :empty_name(:employee) }
+  if pass.id.is_empty() { fail :empty_name(:pass_id) }
   coverage = Coverage.of(pass, @network)
   var passes = without_pass(@passes_of(pass.employee), pass.id)
   passes.push(coverage)
@@ -270,7 +276,11 @@ export fn Register.quote(self, trip: Trip) -> Statement fails Problem {
     result.rides.sum(ride => ride.whole.meters) == @network.route_meters(trip.route)
   }
 
-  claim succeeds == (Journey.of(trip, @network) returns traced and has_fares(traced, @fares))
+  claim (fails :empty_name(_)) == (trip.employee == "")
+  claim succeeds
+    == (trip.employee != ""
+      and Journey.of(trip, @network) returns traced
+      and has_fares(traced, @fares))
   claim if succeeds and @covers_all_of(trip) { result.amount == 0 }
   claim if succeeds and not @covers_some_of(trip) { result.amount == result.ordinary_fare }
 
@@ -296,7 +306,13 @@ export fn Register.put_claim(edit self, id: Str, trip: Trip) -> Statement fails 
   claim if fails { identical(self, old self) }
   claim if succeeds { 0 <= result.amount <= result.ordinary_fare }
   claim if succeeds { @amount(trip.employee, id) == result.amount }
-  claim if succeeds { result == (old self).quote(trip) } else { (old self).quote(trip) fails _ }
+  claim if succeeds {
+    result == (old self).quote(trip)
+  } else {
+    id == "" or (old self).quote(trip) fails _
+  }
+
+  claim (fails :empty_name(_)) == (trip.employee == "" or id == "")
 
   // The trip that's filed is the one given, and nothing else changes.
   claim if succeeds {
@@ -305,6 +321,7 @@ export fn Register.put_claim(edit self, id: Str, trip: Trip) -> Statement fails 
 
   claim @matches_except_claim(old self, trip.employee, id)
 
+  if id.is_empty() { fail :empty_name(:claim_id) }
   journey = @journey_of(trip)
   statement = @statement_for(trip.employee, journey)
   @accounts.get_or_insert(trip.employee, Account {}).claims[id] = journey
@@ -366,6 +383,7 @@ pub proof fn a_claim_is_worth_its_trips_quote(register: Register, id: Str, trip:
 export fn explain(problem: Problem) -> Text { problem.text() }
 
 fn Register.journey_of(self, trip: Trip) -> Journey fails Problem {
+  if trip.employee.is_empty() { fail :empty_name(:employee) }
   journey = Journey.of(trip, @network)
   check_fares(journey, @fares)
   journey

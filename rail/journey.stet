@@ -44,6 +44,7 @@ spec fn never_returns(hops: [Hop], start: Str, network: Network) -> Bool {
 
 pub fn Journey.of(trip: Trip, network: Network) -> Journey fails Problem {
   claim succeeds == is_one_way(trip.route, network)
+  claim never fails :empty_name(_)
   claim if succeeds { result.date == trip.date }
   claim if succeeds {
     result.rides.sum(ride => total_meters(ride.hops)) == network.route_meters(trip.route)

@@ -150,6 +150,10 @@ pub spec fn are_valid_lines(lines: [Line]) -> Bool {
 pub fn Network.new(lines: [Line]) -> Network fails Problem {
   claim succeeds == are_valid_lines(lines)
   claim if succeeds { result.is_made_of(lines) }
+  claim (fails :empty_name(_)) == any line in lines { not line.has_no_empty_name() }
+
+  // An empty name is refused before any other fault, even one of an earlier line.
+  for line in lines { line.check_names() }
 
   var network = Network { sections: [], layouts: Map() }
   for at, line in lines {
@@ -161,8 +165,16 @@ pub fn Network.new(lines: [Line]) -> Network fails Problem {
   network
 }
 
+fn Line.check_names(self) fails Problem {
+  if @name.is_empty() { fail :empty_name(:line) }
+  if @operator.is_empty() { fail :empty_name(:operator(@name)) }
+  if @stops.any(stop => stop.station.is_empty()) { fail :empty_name(:station(@name)) }
+}
+
 fn Network.add_line(edit self, line: Line) fails Problem {
+  proved require line.has_no_empty_name()
   claim succeeds == (line.is_valid() and not (old @layouts).has(line.name))
+  claim never fails :empty_name(_)
   claim every name: Text {
     @line_named(name)
       == if succeeds and name == line.name { line } else { (old self).line_named(name) }
@@ -271,6 +283,7 @@ pub spec fn Network.is_path(self, hops: [Hop], from: Str, to: Str) -> Bool {
 // Returns the hops of a route, in the order of travel.
 pub fn Network.trace(self, route: [Leg]) -> List<Hop> fails Problem {
   claim succeeds == @is_valid_route(route)
+  claim never fails :empty_name(_)
   claim if succeeds { @is_path(result, route[0].from, route[route.size - 1].to) }
   claim if succeeds {
     every section: SectionId { has_section(result, section) == @is_on_route(section, route) }

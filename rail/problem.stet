@@ -24,6 +24,10 @@ pub type Problem =
   | unknown_pass(Text, Text)
   | unknown_claim(Text, Text)
   | claim_needs_fare(Text, Text)
+  | empty_name(NameField)
+
+// A field that holds a name or an id. An operator or a station comes with its line's name.
+pub type NameField = employee | pass_id | claim_id | line | operator(Text) | station(Text)
 
 Problem is Shown {
   fn text(self) -> Text {
@@ -50,6 +54,12 @@ Problem is Shown {
       :unknown_pass(employee, id) => "employee {employee} has no pass {id}"
       :unknown_claim(employee, id) => "employee {employee} has no claim {id}"
       :claim_needs_fare(employee, id) => "claim {id} of employee {employee} would have no fare"
+      :empty_name(:employee) => "the employee is empty"
+      :empty_name(:pass_id) => "the pass's id is empty"
+      :empty_name(:claim_id) => "the claim's id is empty"
+      :empty_name(:line) => "a line's name is empty"
+      :empty_name(:operator(line)) => "the operator of line {line} is empty"
+      :empty_name(:station(line)) => "on line {line}, a station's name is empty"
     }
   }
 }

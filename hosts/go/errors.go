@@ -51,4 +51,5 @@ const (
 	UnknownPass         Reason = C.commuter_Problem_unknown_pass
 	UnknownClaim        Reason = C.commuter_Problem_unknown_claim
 	ClaimNeedsFare      Reason = C.commuter_Problem_claim_needs_fare
+	EmptyName           Reason = C.commuter_Problem_empty_name
 )

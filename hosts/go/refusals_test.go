@@ -2,7 +2,7 @@ package commuter
 
 import "testing"
 
-// No claim says which refusal a call gives, so here is each one, as the expense system sees it.
+// Few claims say which refusal a call gives, so here is each one, as the expense system sees it.
 func TestEachRuleHasItsOwnReasonAndMessage(t *testing.T) {
 	register := sampleRegister(t)
 	must(register.PutClaim("c1", mayTrip))
@@ -51,6 +51,14 @@ func TestEachRuleHasItsOwnReasonAndMessage(t *testing.T) {
 			PassEndsBeforeStart, "the pass ends before it starts"},
 		{errorOf(register.RemovePass("aoi", "p1")), UnknownPass, "employee aoi has no pass p1"},
 		{register.RemoveClaim("aoi", "c2"), UnknownClaim, "employee aoi has no claim c2"},
+
+		{errorOf(New([]Line{{"", "East", lines[0].Stops}})), EmptyName, "a line's name is empty"},
+		{errorOf(New([]Line{{"支線", "", lines[0].Stops}})), EmptyName, "the operator of line 支線 is empty"},
+		{start(Stop{"青葉", 0}, Stop{"", 1}), EmptyName, "on line 支線, a station's name is empty"},
+		{errorOf(register.PutClaim("c2", Trip{"", newYear, mayTrip.Route})), EmptyName, "the employee is empty"},
+		{errorOf(register.PutClaim("", mayTrip)), EmptyName, "the claim's id is empty"},
+		{errorOf(register.PutPass(Pass{"aoi", "", newYear, newYear, mayTrip.Route})),
+			EmptyName, "the pass's id is empty"},
 	} {
 		expectRefusal(t, c.err, c.reason, c.message)
 	}

@@ -86,8 +86,10 @@ func TestARefusalHasAReasonAndAMessage(t *testing.T) {
 func TestEmptyValuesCrossSafely(t *testing.T) {
 	register := sampleRegister(t)
 	must(New(nil)).Close()
-	expectRefusal(t, errorOf(New([]Line{{}})), TooFewStops, "line  has too few stops")
-	expectRefusal(t, errorOf(register.Quote(Trip{Date: newYear})), EmptyRoute, "the route has no legs")
+	expectRefusal(t, errorOf(New([]Line{{}})), EmptyName, "a line's name is empty")
+	expectRefusal(t, errorOf(New([]Line{{"支線", "East", nil}})), TooFewStops, "line 支線 has too few stops")
+	expectRefusal(t, errorOf(register.Quote(Trip{Date: newYear})), EmptyName, "the employee is empty")
+	expectRefusal(t, errorOf(register.Quote(Trip{"aoi", newYear, nil})), EmptyRoute, "the route has no legs")
 	expectRefusal(t, errorOf(register.PutFares(FareTable{"East", newYear, nil})),
 		NoBands, "the fare table has no bands")
 }
@@ -102,6 +104,14 @@ func TestAnInvalidArgumentLeavesTheRegisterOpen(t *testing.T) {
 	}
 	expectError(t, errorOf(New([]Line{{Name: "\xff"}})), ErrInvalid)
 	expectEqual(t, must(register.Quote(Trip{"aoi", Date{2028, 2, 29}, mayTrip.Route})).Amount, 230)
+}
+
+func TestAnInvalidArgumentComesBeforeAnEmptyName(t *testing.T) {
+	register := sampleRegister(t)
+	expectError(t, errorOf(New([]Line{{Operator: "\xff"}})), ErrInvalid)
+	expectError(t, errorOf(register.PutPass(Pass{})), ErrInvalid)
+	expectError(t, errorOf(register.PutClaim("", Trip{})), ErrInvalid)
+	expectError(t, errorOf(register.Quote(Trip{})), ErrInvalid)
 }
 
 func TestTheLargestFaresAndDistancesAddUpExactly(t *testing.T) {
