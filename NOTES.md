@@ -12,13 +12,11 @@
   form that shows the stretches can be out of date.
 - **Should a fully covered trip need a fare?** SPEC.md says that it's paid zero. It's refused if its
   operator has no fare for its date or distance, since its statement shows the ordinary fare too.
-- **May a one-way trip pass through a station twice?** It's refused, even if the second time is on
-  another operator's line. Filed as two claims, it may be paid an extra minimum fare. The alternative
-  is to refuse it only within one ride.
 
 ## Rules that must always hold
-1. I'm paid whole yen, never less than zero and never more than the trip's ordinary fare.
-2. I'm paid nothing for a trip that my passes cover all the way.
+1. I'm paid whole yen, never less than zero and never more than the trip's ordinary fare, even when
+   my trip crosses itself.
+2. I'm paid nothing for a trip that my passes cover all the way, even when it crosses itself.
 3. A pass counts only for its holder, on its valid dates and along its own route, even if another
    line joins the same stations.
 4. Every stretch that no pass covers is priced, by its operator and distance. If no pass covers any
@@ -28,10 +26,14 @@
 6. A change that's refused changes nothing.
 7. A change that's accepted stores or removes the one pass, table or claim that it names, and no other.
 8. Nothing is ever stored or priced under an empty name or id.
+9. No ride passes a station twice, and no trip is refused just because two of its rides share a
+   station.
 
 ## Other rules
 - Lines meet only at stations with exactly the same name. Names and ids are compared byte for byte.
 - A leg on a line that isn't a loop may give its direction, and is refused if that's the wrong one.
+- A trip that's refused for returning names the first station that a ride reaches for the second
+  time. So A to C and back, by way of B, is refused for returning to B.
 - A fare table needs at least one band, and its bands have to be in order of distance. A fare may be
   zero, or lower than that of a shorter distance.
 - A pass may end anywhere, even where it began, and an employee's passes may overlap.

@@ -84,9 +84,11 @@ it again.
 
 ## How a trip is priced
 - A route is a list of legs, each on one line. A leg on a loop line gives its direction.
-- A trip goes one way. One that comes back to a station is refused, so file each way by itself.
 - A *ride* is an unbroken part of a trip with one operator, across any of its lines. Its ordinary
   fare is for its whole distance, from that operator's latest table on the trip's date.
+- A trip is refused if one ride reaches a station twice, counting its first and last stations.
+  Different rides may share stations and track, even with the same operator, so a trip may end where
+  it began. Track that's traveled twice is covered both times or priced both times.
 - A pass covers the track of its own route in both directions, from its first day through its last.
 - Each uncovered stretch of a ride is priced by its own distance. The ride is paid the sum of those
   fares, or its ordinary fare if that's less.
@@ -102,7 +104,8 @@ neighboring stops of one line.
   covered trip is paid nothing, and one with no cover its whole fare. Either is refused if its
   operator has no fare for it.
 - **Rides.** A trip's rides hold each of its sections once, in order and under its line's operator.
-  None is empty, and one only gives way to the next where the operator changes.
+  None is empty, and one only gives way to the next where the operator changes. No ride reaches a
+  station twice, and no trip is refused just because two of its rides share one.
 - **Stretches.** Every uncovered section is in exactly one stretch. Each stretch has the fare of the
   first band that reaches its distance, in the operator's latest table that has started.
 - **Statements.** A statement has each ride and uncovered stretch, with its stations, distance and

@@ -4,7 +4,7 @@ import time { Date }
 import ./network { Hop, Leg, Network, total_meters }
 import ./problem { Problem }
 
-// A one-way business trip. The way back is another trip.
+// A business trip. It may come back to a station, but only on another ride.
 pub data Trip { employee: Text, date: Date, route: List<Leg> }
 
 // An unbroken part of a trip with one operator, on any number of its lines.
@@ -28,22 +28,22 @@ spec fn are_rides_over(rides: [Ride], hops: [Hop], network: Network) -> Bool {
     and every at in 1..rides.size { rides[at - 1].operator != rides[at].operator }
 }
 
-// The route can be traveled, and never comes back to a station.
-pub spec fn is_one_way(route: [Leg], network: Network) -> Bool {
-  route.size > 0
-    and network.trace(route) returns hops
-    and never_returns(hops, route[0].from, network)
+// The route can be traveled, and no unbroken part of it with one operator comes back to a station.
+pub spec fn has_one_way_rides(route: [Leg], network: Network) -> Bool {
+  network.trace(route) returns hops
+    and every run in hops.chunks_by(hop => network.operator_of(hop)) { never_returns(run, network) }
 }
 
-spec fn never_returns(hops: [Hop], start: Str, network: Network) -> Bool {
+// The hops reach no station twice, counting the one where they start.
+spec fn never_returns(hops: [Hop], network: Network) -> Bool {
   (every hop in hops { network.has_hop(hop) }) and every later, hop in hops {
-    network.end_of(hop) != start
+    network.end_of(hop) != network.start_of(hops[0])
       and every earlier in 0..later { network.end_of(hops[earlier]) != network.end_of(hop) }
   }
 }
 
 pub fn Journey.of(trip: Trip, network: Network) -> Journey fails Problem {
-  claim succeeds == is_one_way(trip.route, network)
+  claim succeeds == has_one_way_rides(trip.route, network)
   claim never fails :empty_name(_)
   claim if succeeds { result.date == trip.date }
   claim if succeeds {
@@ -60,29 +60,40 @@ pub fn Journey.of(trip: Trip, network: Network) -> Journey fails Problem {
     }
   }
 
-  hops = network.trace(trip.route)
+  claim if succeeds {
+    every ride in result.rides { never_returns(ride.hops, network) }
+  }
 
-  // Priced as one long ride, a trip there and back would be paid less than its two tickets cost.
-  var visited = Set.of([trip.route[0].from[..]])
-  for at, hop in hops {
-    invariant never_returns(hops[..at], trip.route[0].from, network)
+  rides = rides_over(network.trace(trip.route), network)
+  for ride in rides { ride.check_one_way(network) }
+  Journey { date: trip.date, rides }
+}
+
+// Priced as one long ride, a trip there and back would be paid less than its two tickets cost.
+fn Ride.check_one_way(self, network: Network) fails Problem {
+  proved require @is_on(network)
+  claim succeeds == never_returns(@hops, network)
+  claim if fails { fails :trip_returns_to(_) }
+
+  start = network.start_of(@hops[0])
+  var visited = Set.of([start])
+  for at, hop in @hops {
+    invariant never_returns(@hops[..at], network)
     invariant every name: Text {
       visited.has(name)
-        == (name == trip.route[0].from
-          or any earlier in 0..at { network.end_of(hops[earlier]) == name })
+        == (name == start or any earlier in 0..at { network.end_of(@hops[earlier]) == name })
     }
 
     station = network.end_of(hop)
     if visited.has(station) { fail :trip_returns_to(station) }
     visited.add(station)
   }
-
-  Journey { date: trip.date, rides: rides_over(hops, network) }
 }
 
 fn rides_over(hops: [Hop], network: Network) -> List<Ride> {
   proved require every hop in hops { network.has_hop(hop) }
   claim are_rides_over(result, hops, network)
+  claim result.map(ride => ride.hops) == hops.chunks_by(hop => network.operator_of(hop))
   claim result.sum(ride => total_meters(ride.hops)) == total_meters(hops)
   claim every ride in result {
     every hop in ride.hops { hops.has(hop) }

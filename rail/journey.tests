@@ -19,8 +19,21 @@ test "each change of operator starts a ride, even back to an earlier one" {
   expect rides_of(route) == "East 2000, Metro 4000, East 5000"
 }
 
-test "a trip can't come back to a station, by any line" {
+test "a ride can't come back to a station, by any of its operator's lines" {
   out = leg("main", "Biwa", "Daigo")
   expect rides_of([out, leg("main", "Daigo", "Chiyo")]) fails :trip_returns_to("Chiyo")
   expect rides_of([out, leg("rapid", "Daigo", "Biwa")]) fails :trip_returns_to("Biwa")
+}
+
+test "a ride can't end at the station where it starts" {
+  out = Leg { ..leg("ring", "Gion", "Ise"), direction: :forward }
+  lap = [out, Leg { ..out, from: "Ise", to: "Gion" }]
+  expect rides_of(lap) fails :trip_returns_to("Gion")
+
+  route = [
+    leg("subway", "Fuji", "Biwa"),
+    leg("main", "Biwa", "Daigo"),
+    leg("rapid", "Daigo", "Biwa"),
+  ]
+  expect rides_of(route) fails :trip_returns_to("Biwa")
 }

@@ -60,7 +60,7 @@ type Pass struct {
 	Route             []Leg
 }
 
-// Trip is a one-way business trip. The way back is another trip.
+// Trip is a business trip. It may come back to a station, but only on another [Ride].
 type Trip struct {
 	Employee string
 	Date     Date
