@@ -51,8 +51,11 @@ fn lines_of(plans: [LinePlan]) -> List<Line> {
 }
 
 // A route, given as a choice of track at each station.
-data Walk { choices: [u8; 6], length: Length }
+data Walk { choices: [u8; 6], length: Length, revisits: Revisits = :nowhere }
 type Length = Int where 1 <= it <= 6
+
+// Where a walk may come back to a station.
+type Revisits = on_another_ride | nowhere | anywhere
 
 type Step =
   | put_pass(Employee, Id, Day, Day, Walk)
@@ -96,27 +99,56 @@ fn all_tracks(lines: [Line]) -> List<Track> {
   tracks
 }
 
-// A walk never comes back to a station, and stops early at a dead end.
+// A walk stops early at a dead end.
 fn Walk.tracks(self, lines: [Line]) -> List<Track> {
   var route = List<Track>(), options = all_tracks(lines)
   for choice in @choices[..@length] {
     if options.is_empty() { break }
     chosen = options[Int(choice) % options.size]
     route.push(chosen)
-    options = all_tracks(lines)
-      .filter(next => next.from == chosen.to and route.all(past => past.from != next.to))
+    options = all_tracks(lines).filter(next => next.from == chosen.to and @allows(route + [next]))
   }
 
   route
 }
 
+fn Walk.allows(self, route: [Track]) -> Bool {
+  match @revisits {
+    :on_another_ride => not has_returning_ride(route)
+    :nowhere => not repeats_a_station(route)
+    :anywhere => true
+  }
+}
+
+fn repeats_a_station(tracks: [Track]) -> Bool {
+  stations = tracks.map(track => track.to) + [tracks[0].from]
+  Set.of(stations).size < stations.size
+}
+
+fn has_returning_ride(tracks: [Track]) -> Bool {
+  tracks.chunks_by(track => track.operator[..]).any(ride => repeats_a_station(ride))
+}
+
+// A leg ends where the route changes lines or turns back, and before it completes a lap of a loop.
 fn legs_of(tracks: [Track]) -> List<Leg> {
-  tracks.chunks_by(track => track.line[..]).map(run => Leg {
-    line: run[0].line,
-    from: run[0].from,
-    to: run[run.size - 1].to,
-    direction: run[0].direction,
-  })
+  var legs = List<Leg>()
+  for track in tracks {
+    if legs.last() is some(leg)
+        and leg.line == track.line
+        and leg.direction == track.direction
+        and leg.from != track.to {
+      legs[legs.size - 1].to = track.to
+    } else {
+      legs.push(Leg {
+        line: track.line,
+        from: track.from,
+        to: track.to,
+        direction: track.direction,
+      })
+    }
+  }
+
+  legs
 }
 
 data ModelPass { first_day: Day, last_day: Day, tracks: List<Track> }
@@ -190,9 +222,10 @@ fn Model.after(self, step: Step) -> Model? {
       next.passes[(employee, id)] = ModelPass { first_day, last_day, tracks: walk.tracks(@lines) }
     }
     :remove_pass(employee, id) => _ = try next.passes.swap_remove((employee, id))
-    :put_claim(employee, id, day, walk) => next.claims[(employee, id)] = ModelClaim {
-      day,
-      tracks: walk.tracks(@lines),
+    :put_claim(employee, id, day, walk) => {
+      tracks = walk.tracks(@lines)
+      if has_returning_ride(tracks) { return none }
+      next.claims[(employee, id)] = ModelClaim { day, tracks }
     }
     :remove_claim(employee, id) => _ = try next.claims.swap_remove((employee, id))
     :put_fares(operator, day, widths) => {
