@@ -7,5 +7,5 @@ cd hosts/go
 go vet ./...
 go test -count=1 -race ./...
 
-# The race detector is too slow for the large test, which is left out above.
-go test -count=1 -run TestALargeCompany -v .
+# The race detector is too slow for the large tests, which are left out above.
+go test -count=1 -run TestALarge -v .

@@ -4,6 +4,7 @@ package commuter
 
 import (
 	"fmt"
+	"slices"
 	"testing"
 	"time"
 )
@@ -70,4 +71,20 @@ func TestALargeCompany(t *testing.T) {
 		changes := must(register.PutFares(fares(0, Date{2026, 4, 1}, 11)))
 		expectEqual(t, len(changes), employees*2/operators*claimsEach*7/10)
 	})
+}
+
+// Rides may share track, so the size of the network doesn't limit the length of a trip.
+func TestALargeTripOnASmallNetwork(t *testing.T) {
+	const laps = 100_000
+	subway := Line{"地下鉄", "Metro", []Stop{{"醍醐", 0}, {"青葉", 5000}}}
+	register := must(New([]Line{lines[0], subway}))
+	defer register.Close()
+	must(register.PutFares(eastFares))
+	must(register.PutFares(metroFares))
+
+	lap := append(mainLine("青葉", "醍醐"), Leg{"地下鉄", "醍醐", "青葉", Implied})
+	filed := must(register.PutClaim("c1", Trip{"aoi", mayTrip.Date, slices.Repeat(lap, laps)}))
+	expectEqual(t, len(filed.Rides), 2*laps)
+	expectEqual(t, must(register.PutPass(springPass)),
+		[]Change{{"aoi", "c1", (230 + 180) * laps, (150 + 180) * laps}})
 }
