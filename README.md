@@ -97,17 +97,18 @@ it again.
 These hold for every call of the Stet library that returns. A *section* is the track between two
 neighboring stops of one line.
 - **Routes.** No two lines share a section. A route has exactly the sections that its legs pass over,
-  the given way around a loop, and is as long as its stops' positions say.
+  leg by leg and the given way around a loop, and is as long as its stops' positions say.
 - **Passes.** A section is free exactly when the traveler has a pass that's valid on that date, and
   whose own route has that section. Someone whose passes are all for other lines gets the whole fare.
 - **Amounts.** An amount is whole yen, at least zero and at most the trip's ordinary fare. A fully
   covered trip is paid nothing, and one with no cover its whole fare. Either is refused if its
-  operator has no fare for it.
-- **Rides.** A trip's rides hold each of its sections once, in order and under its line's operator.
-  None is empty, and one only gives way to the next where the operator changes. No ride reaches a
-  station twice, and no trip is refused just because two of its rides share one.
-- **Stretches.** Every uncovered section is in exactly one stretch. Each stretch has the fare of the
-  first band that reaches its distance, in the operator's latest table that has started.
+  operator has no fare for it. All of this holds even if the trip crosses itself.
+- **Rides.** A trip's rides hold each section once for each time that it's traveled, in order and
+  under its line's operator. None is empty, and one only gives way to the next where the operator
+  changes. No ride reaches a station twice, and no trip is refused just because two rides share one.
+- **Stretches.** Every uncovered section of a ride is in exactly one of that ride's stretches. Each
+  stretch has the fare of the first band that reaches its distance, in the operator's latest table
+  that has started.
 - **Statements.** A statement has each ride and uncovered stretch, with its stations, distance and
   fare. A filed claim's statement is what its trip would be quoted now.
 - **Reports.** A change of pass or fare returns every claim whose amount it changed and no other,

@@ -280,6 +280,24 @@ pub spec fn Network.is_path(self, hops: [Hop], from: Str, to: Str) -> Bool {
     and every at in 1..hops.size { @end_of(hops[at - 1]) == @start_of(hops[at]) }
 }
 
+// The hops are those of each leg in turn. A route that crosses itself needs this said, since its
+// sections could also be joined up in another order.
+spec fn Network.follows(self, hops: [Hop], route: [Leg]) -> Bool {
+  decreases route.size
+
+  last = route.last() else return hops.is_empty()
+  any split in 0..hops.size {
+    @follows(hops[..split], route[..route.size - 1]) and @follows_leg(hops[split..], last)
+  }
+}
+
+spec fn Network.follows_leg(self, hops: [Hop], leg: Leg) -> Bool {
+  opaque
+  @is_path(hops, leg.from, leg.to)
+    and total_meters(hops) == @leg_meters(leg)
+    and every section: SectionId { has_section(hops, section) == @is_on_leg(section, leg) }
+}
+
 // Returns the hops of a route, in the order of travel.
 pub fn Network.trace(self, route: [Leg]) -> List<Hop> fails Problem {
   claim succeeds == @is_valid_route(route)
@@ -290,6 +308,7 @@ pub fn Network.trace(self, route: [Leg]) -> List<Hop> fails Problem {
   }
 
   claim if succeeds { total_meters(result) == @route_meters(route) }
+  claim if succeeds { @follows(result, route) }
 
   if route.is_empty() { fail :empty_route }
 
@@ -306,6 +325,7 @@ pub fn Network.trace(self, route: [Leg]) -> List<Hop> fails Problem {
     }
 
     invariant total_meters(hops) == @route_meters(route[..at])
+    invariant @follows(hops, route[..at])
 
     if at > 0 and route[at - 1].to != leg.from {
       fail :legs_do_not_join(route[at - 1].to, leg.from)
@@ -325,6 +345,7 @@ fn Network.trace_leg(self, leg: Leg) -> List<Hop> fails Problem {
   }
 
   claim if succeeds { total_meters(result) == @leg_meters(leg) }
+  claim if succeeds { @follows_leg(result, leg) }
 
   // A leg never doubles back, or goes around a loop twice.
   claim if succeeds {
