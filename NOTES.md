@@ -1,18 +1,5 @@
 # Notes
 
-## Open questions for the owner
-- **Is "never exceeds the ordinary fare" for each operator's ride, or for the whole trip?** The
-  limit is applied to each ride, as a through ticket would be, which also keeps the trip within its
-  fare. Applied only to the whole trip, it would sometimes pay more.
-- **May a second pass raise a claim?** Each uncovered stretch is priced by itself. So a pass that
-  cuts one uncovered stretch in two can add a second minimum fare, up to the ride's ordinary fare.
-  A claim can go from ¥200 to ¥300 that way, though the ¥200 ticket would still do. The alternative
-  is to pay for the cheapest tickets that span the uncovered stretches.
-- **Is a claim "affected" if its stretches change and its amount doesn't?** It isn't reported, so a
-  form that shows the stretches can be out of date.
-- **Should a fully covered trip need a fare?** SPEC.md says that it's paid zero. It's refused if its
-  operator has no fare for its date or distance, since its statement shows the ordinary fare too.
-
 ## Rules that must always hold
 1. I'm paid whole yen, never less than zero and never more than the trip's ordinary fare, even when
    my trip crosses itself.
@@ -30,6 +17,11 @@
    station.
 
 ## Other rules
+- The ordinary fare limits each ride, and not just the whole trip.
+- Each uncovered stretch is priced by itself, so a second pass may raise a claim, within that limit.
+- A claim whose amount stays the same isn't reported, even if its stretches change.
+- A trip whose operator has no fare for its date or its distance is refused. A fully covered trip
+  still needs a fare, since its pass may later be removed.
 - Lines meet only at stations with exactly the same name. Names and ids are compared byte for byte.
 - A leg on a line that isn't a loop may give its direction, and is refused if that's the wrong one.
 - A trip that's refused for returning names the first station that a ride reaches for the second
@@ -37,7 +29,6 @@
 - A fare table needs at least one band, and its bands have to be in order of distance. A fare may be
   zero, or lower than that of a shorter distance.
 - A pass may end anywhere, even where it began, and an employee's passes may overlap.
-- A trip whose operator has no fare for its date or its distance is refused, even if passes cover it.
 - A fare table is refused if its operator runs no line.
 - A fare change is refused if it would leave a filed claim without a fare.
 - Filing, replacing or removing a claim changes no other claim, and reports no changes.

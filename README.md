@@ -71,7 +71,8 @@ A call that breaks a rule returns a `*Refusal`, which has a reason and a message
 share a register. It saves nothing, so at start-up put the fares, then the passes, and then the
 claims. An old amount is the one just before that call, whatever has been paid. Reports that
 go to different goroutines can be handled out of order, so settle by adding `NewAmount - OldAmount`,
-and not by saving `NewAmount`.
+and not by saving `NewAmount`. A claim whose amount stays the same isn't reported, even if its
+stretches change, so call `Statement` when you show them.
 
 A pass or a claim needs an employee and an id, a quote needs an employee, and a line needs a name, an
 operator and a name for each station. If one is empty, the reason is `EmptyName` and the message says
@@ -91,7 +92,9 @@ it again.
   it began. Track that's traveled twice is covered both times or priced both times.
 - A pass covers the track of its own route in both directions, from its first day through its last.
 - Each uncovered stretch of a ride is priced by its own distance. The ride is paid the sum of those
-  fares, or its ordinary fare if that's less.
+  fares, or its ordinary fare if that's less. So a second pass that cuts a stretch in two may raise
+  a claim, within that limit.
+- Each ride needs a fare even if it's fully covered, since its pass may later be removed.
 
 ## What's proved
 These hold for every call of the Stet library that returns. A *section* is the track between two

@@ -61,6 +61,13 @@ test "a trip can't be priced without fares" {
   )
 }
 
+test "a fully covered trip still needs a fare" {
+  var register = Register.new(lines())
+  route = [leg("main", "Aoba", "Daigo")]
+  _ = register.put_pass(pass("spring", route))
+  expect register.quote(trip("2026-05-01", route)) fails :no_fare("East", _, 9000)
+}
+
 test "fares are refused for an operator that runs no line" {
   var register = sample_register()
   expect register.put_fares(fare_table("Eats", "2026-01-01", [(9, 100)])) fails :unknown_operator(
