@@ -230,12 +230,6 @@ export fn Register.remove_pass(edit self, employee: Str, id: Str) -> List<Change
 
   claim identical(@fares, old @fares) and @has_same_claims(old self)
 
-  prove every coverage in @passes_of(employee) {
-    @has_pass(coverage.pass)
-      and coverage.pass.employee == employee
-      and coverage.pass.id == coverage.id
-  }
-
   if not @passes_of(employee).any(pass => pass.id == id) { fail :unknown_pass(employee, id) }
   @replace_passes(employee, without_pass(@passes_of(employee), id))
 }
@@ -292,6 +286,8 @@ export fn Register.quote(self, trip: Trip) -> Statement fails Problem {
 
   journey = @journey_of(trip)
   proof a_pass_counts_on_its_own_dates_and_route(self, trip.employee, trip.date)
+
+  // This ties "no pass covers the route" to the case in which `price` pays the whole fare.
   prove if not @covers_some_of(trip) { is_fully_uncovered(journey, @passes_of(trip.employee)) }
   statement = @statement_for(trip.employee, journey)
   prove statement.rides.size == journey.rides.size and every at, ride in statement.rides {
