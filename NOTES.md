@@ -15,6 +15,11 @@
 8. Nothing is ever stored or priced under an empty name or id.
 9. No ride passes a station twice, and no trip is refused just because two of its rides share a
    station.
+10. Any route that I'm offered can be filed as it is, for exactly the statement shown.
+11. No qualifying route that's left out ranks ahead of one that I'm offered, and I get as many as I
+    asked for if that many qualify.
+12. An audit lists exactly the claims that have a cheaper qualifying route.
+13. Neither a search nor an audit changes anything.
 
 ## Other rules
 - The ordinary fare limits each ride, and not just the whole trip.
@@ -42,3 +47,8 @@
   of its memory, and so does a change that returns `ErrStopped`.
 - The two halves of a loop that has only two stations are different track.
 - The network is fixed for the life of a register.
+- A station that's only on avoided lines is still known, so a search for it gives an empty list.
+- A line to avoid that doesn't exist is refused as `UnknownLine`, as a leg on it would be. The limits
+  on legs and on routes share the reason `LimitOutOfRange`, and the message says which it was.
+- An audit's limit on legs and its lines to avoid only apply to the routes that it offers. A claim
+  that has more legs, or that uses such a line, is audited like any other.
