@@ -8,10 +8,13 @@ import time { Date }
 import ./rail/account { Account, Change, is_in_order, names_no_claim_twice, sort_changes }
 import ./rail/coverage { Coverage, Pass, are_passes_of, includes, is_covered, without_pass }
 import ./rail/fares { FareTable, Fares }
+import ./rail/graph { Graph }
 import ./rail/journey { Journey, Trip }
 import ./rail/network { Line, Network, SectionId, are_valid_lines, total_meters }
+import ./rail/offer { Offer }
 import ./rail/pricing { check_fares, has_fares, is_fully_covered, is_fully_uncovered, price }
 import ./rail/problem { Problem }
+import ./rail/search { Search, best_offers }
 import ./rail/statement { Statement }
 
 pub type Register { network: Network, fares: Fares, accounts: Map<Text, Account> }
@@ -343,6 +346,11 @@ export fn Register.statement(self, employee: Str, id: Str) -> Statement fails Pr
 
   journey = @filed(employee, id) else fail :unknown_claim(employee, id)
   @statement_for(employee, journey)
+}
+
+// Returns the best routes, cheapest first, each with the statement that it would be quoted.
+export fn Register.search(self, search: Search) -> List<Offer> {
+  best_offers(search, Graph.of(@network, search.avoided_lines), @passes_of(search.employee), @fares)
 }
 
 // Pricing treats a section as free exactly when the register covers it.

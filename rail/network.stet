@@ -76,13 +76,13 @@ spec fn Leg.meters_on(self, line: Line) -> Int? {
 // different sections, which is why a pass for one of them is no good on the other.
 pub type SectionId = index of Network.sections
 
-// For proofs, a section also knows its line's name, and the position of the stop where it starts.
+// For proofs, a section also knows the position of the stop where it starts.
 type Section {
   operator: Text,
   from: Text,
   to: Text,
   meters: u32,
-  line: ProofOnly<Text>,
+  line: Text,
   position: ProofOnly<Size>,
 }
 
@@ -209,7 +209,7 @@ fn Network.add_line(edit self, line: Line) fails Problem {
       from: from.station,
       to: to.station,
       meters,
-      line: proof_only(line.name),
+      line: line.name,
       position: proof_only(position - 1),
     })
   }
@@ -398,6 +398,25 @@ pub fn Network.has_operator(self, operator: Str) -> Bool {
 
   @sections.any(section => section.operator == operator)
 }
+
+pub fn Network.has_line(self, name: Str) -> Bool { @layouts.has(name) }
+
+pub fn Network.has_station(self, station: Str) -> Bool {
+  @layouts.any((_, layout) => layout.positions.has(station))
+}
+
+// Returns a hop in each direction over each section.
+pub fn Network.all_hops(self) -> List<Hop> {
+  var hops = List<Hop>()
+  for id: SectionId, section in @sections {
+    hops.push(Hop { section: id, direction: :forward, meters: section.meters })
+    hops.push(Hop { section: id, direction: :backward, meters: section.meters })
+  }
+
+  hops
+}
+
+pub fn Network.line_of(self, hop: Hop) -> Str { @sections[hop.section].line }
 
 pub fn Network.operator_of(self, hop: Hop) -> Str {
   claim @line_named(@sections[hop.section].line) is some(line) and result == line.operator
