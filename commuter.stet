@@ -349,8 +349,10 @@ export fn Register.statement(self, employee: Str, id: Str) -> Statement fails Pr
 }
 
 // Returns the best routes, cheapest first, each with the statement that it would be quoted.
-export fn Register.search(self, search: Search) -> List<Offer> {
-  best_offers(search, Graph.of(@network, search.avoided_lines), @passes_of(search.employee), @fares)
+export fn Register.search(self, search: Search) -> List<Offer> fails Problem {
+  search.check(@network)
+  graph = Graph.of(@network, search.avoided_lines)
+  best_offers(search, graph, @passes_of(search.employee), @fares)
 }
 
 // Pricing treats a section as free exactly when the register covers it.

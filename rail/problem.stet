@@ -25,9 +25,18 @@ pub type Problem =
   | unknown_claim(Text, Text)
   | claim_needs_fare(Text, Text)
   | empty_name(NameField)
+  | unknown_station(Text)
+  | destination_is_start(Text)
+  | limit_out_of_range(Limit, Int)
 
 // A field that holds a name or an id. An operator or a station comes with its line's name.
 pub type NameField = employee | pass_id | claim_id | line | operator(Text) | station(Text)
+
+// What a search is asked to limit, and the most that it may be asked for. The least is one.
+pub table Limit | most: Int {
+  legs          | 4
+  routes        | 20
+}
 
 Problem is Shown {
   fn text(self) -> Text {
@@ -60,6 +69,10 @@ Problem is Shown {
       :empty_name(:line) => "a line's name is empty"
       :empty_name(:operator(line)) => "the operator of line {line} is empty"
       :empty_name(:station(line)) => "on line {line}, a station's name is empty"
+      :unknown_station(station) => "no line stops at {station}"
+      :destination_is_start(station) => "the search starts and ends at {station}"
+      :limit_out_of_range(limit, given) =>
+        "the limit on {limit.name} is {given}, but has to be from 1 to {limit.most}"
     }
   }
 }

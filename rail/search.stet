@@ -11,6 +11,7 @@ import ./journey { Journey, Trip }
 import ./network { Leg, Network }
 import ./offer { Offer, Shortlist }
 import ./pricing { check_fares, price }
+import ./problem { Limit, Problem }
 import ./statement { Statement }
 
 pub data Search {
@@ -21,6 +22,27 @@ pub data Search {
   most_legs: Int,
   most_routes: Int,
   avoided_lines: List<Text> = [],
+}
+
+pub fn Search.check(self, network: Network) fails Problem {
+  if @employee.is_empty() { fail :empty_name(:employee) }
+  if not network.has_station(@from) { fail :unknown_station(@from) }
+  if not network.has_station(@to) { fail :unknown_station(@to) }
+  if @from == @to { fail :destination_is_start(@to) }
+  check_avoided_lines(@avoided_lines, network)
+  check_limit(:legs, @most_legs)
+  check_limit(:routes, @most_routes)
+}
+
+// A misspelled line would otherwise be offered to someone who meant to avoid it.
+fn check_avoided_lines(lines: [Text], network: Network) fails Problem {
+  for line in lines {
+    if not network.has_line(line) { fail :unknown_line(line) }
+  }
+}
+
+fn check_limit(limit: Limit, given: Int) fails Problem {
+  if not 1 <= given <= limit.most { fail :limit_out_of_range(limit, given) }
 }
 
 // A station on the path that's being walked, and how many of its departures have been tried.

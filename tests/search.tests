@@ -108,3 +108,22 @@ test "the longer way comes first if its fare is lower" {
   _ = register.put_fares(fare_table("East", "2026-04-01", [(7, 500), (10, 100)]))
   expect found(register, Search { ..a_to_d, most_routes: 1 }) == [(by_main, 100)]
 }
+
+test "a search with a bad argument is refused, and for an empty employee first" {
+  register = new_register()
+  expect register.search(between("A", "Z")) fails :unknown_station("Z")
+  expect register.search(between("Z", "A")) fails :unknown_station("Z")
+  expect register.search(between("A", "")) fails :unknown_station("")
+  expect register.search(Search { ..between("A", "Z"), employee: "" }) fails :empty_name(:employee)
+  expect register.search(between("A", "A")) fails :destination_is_start("A")
+  expect register.search(Search { ..a_to_d, avoided_lines: ["Main", "Nope"] }) fails :unknown_line(
+    "Nope"
+  )
+  expect register.search(Search { ..a_to_d, most_legs: 0 }) fails :limit_out_of_range(:legs, 0)
+  expect register.search(Search { ..a_to_d, most_legs: 5 }) fails :limit_out_of_range(:legs, 5)
+  expect register.search(Search { ..a_to_d, most_routes: 0 }) fails :limit_out_of_range(:routes, 0)
+  expect register.search(Search { ..a_to_d, most_routes: 21 }) fails :limit_out_of_range(
+    :routes,
+    21,
+  )
+}
