@@ -6,6 +6,7 @@
 
 import time { Date }
 import ./rail/account { Account, Change, is_in_order, names_no_claim_twice, sort_changes }
+import ./rail/audit { Audit, Finding }
 import ./rail/coverage { Coverage, Pass, are_passes_of, includes, is_covered, without_pass }
 import ./rail/fares { FareTable, Fares }
 import ./rail/graph { Graph }
@@ -353,6 +354,13 @@ export fn Register.search(self, search: Search) -> List<Offer> fails Problem {
   search.check(@network)
   graph = Graph.of(@network, search.avoided_lines)
   best_offers(search, graph, @passes_of(search.employee), @fares)
+}
+
+// Returns an employee's claims for which a search now finds a cheaper route, in order of id.
+export fn Register.audit(self, audit: Audit) -> List<Finding> fails Problem {
+  audit.check(@network)
+  account = @accounts.get(audit.employee) else return []
+  audit.findings(account, @network, @fares)
 }
 
 // Pricing treats a section as free exactly when the register covers it.

@@ -69,6 +69,13 @@ pub fn Journey.of(trip: Trip, network: Network) -> Journey fails Problem {
   Journey { date: trip.date, rides }
 }
 
+pub fn Journey.first_station(self, network: Network) -> Str { network.start_of(@rides[0].hops[0]) }
+
+pub fn Journey.last_station(self, network: Network) -> Str {
+  hops = @rides[@rides.size - 1].hops
+  network.end_of(hops[hops.size - 1])
+}
+
 // Priced as one long ride, a trip there and back would be paid less than its two tickets cost.
 fn Ride.check_one_way(self, network: Network) fails Problem {
   proved require @is_on(network)

@@ -28,6 +28,7 @@ pub type Problem =
   | unknown_station(Text)
   | destination_is_start(Text)
   | limit_out_of_range(Limit, Int)
+  | audit_ends_before_start(Date, Date)
 
 // A field that holds a name or an id. An operator or a station comes with its line's name.
 pub type NameField = employee | pass_id | claim_id | line | operator(Text) | station(Text)
@@ -73,6 +74,8 @@ Problem is Shown {
       :destination_is_start(station) => "the search starts and ends at {station}"
       :limit_out_of_range(limit, given) =>
         "the limit on {limit.name} is {given}, but has to be from 1 to {limit.most}"
+      :audit_ends_before_start(first_day, last_day) =>
+        "the audit ends on {last_day}, before it starts on {first_day}"
     }
   }
 }

@@ -35,13 +35,13 @@ pub fn Search.check(self, network: Network) fails Problem {
 }
 
 // A misspelled line would otherwise be offered to someone who meant to avoid it.
-fn check_avoided_lines(lines: [Text], network: Network) fails Problem {
+pub fn check_avoided_lines(lines: [Text], network: Network) fails Problem {
   for line in lines {
     if not network.has_line(line) { fail :unknown_line(line) }
   }
 }
 
-fn check_limit(limit: Limit, given: Int) fails Problem {
+pub fn check_limit(limit: Limit, given: Int) fails Problem {
   if not 1 <= given <= limit.most { fail :limit_out_of_range(limit, given) }
 }
 
