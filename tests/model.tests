@@ -12,27 +12,27 @@ import ../rail/sample
 import ../rail/statement { RideStatement, Statement, Stretch }
 
 // There are few of each of these, so that steps often meet.
-type Employee = aoi | ben
-type Id = first | second
-type Operator = east | metro
-type Day = Int where 1 <= it <= 4
-type Km = Int where 1 <= it <= 12
+pub type Employee = aoi | ben
+pub type Id = first | second
+pub type Operator = east | metro
+pub type Day = Int where 1 <= it <= 4
+pub type Km = Int where 1 <= it <= 12
 
 // A line, given as its stations and the distance from each to the next. With so few stations, lines
 // often run side by side.
-data LinePlan { operator: Operator, stops: [(Station, Gap); 6], is_loop: Bool }
-type Station = aoba | biwa | chiyo | daigo | ebisu | fuji
+pub data LinePlan { operator: Operator, stops: [(Station, Gap); 6], is_loop: Bool }
+pub type Station = aoba | biwa | chiyo | daigo | ebisu | fuji
 
 // Bands end at whole kilometers, so these add up to distances on either side of a band's limit.
-table Gap    | meters: u32 {
-  tiny       | 1
-  just_under | 999
-  one_km     | 1000
-  three_km   | 3000
+pub table Gap | meters: u32 {
+  tiny        | 1
+  just_under  | 999
+  one_km      | 1000
+  three_km    | 3000
 }
 
 // A plan's repeated stations are skipped, and so is a plan that's left with only one.
-fn lines_of(plans: [LinePlan]) -> List<Line> {
+pub fn lines_of(plans: [LinePlan]) -> List<Line> {
   var lines = List<Line>()
   for number, plan in plans {
     var stops = List<Stop>(), meters = u32(number * 500)
@@ -51,13 +51,13 @@ fn lines_of(plans: [LinePlan]) -> List<Line> {
 }
 
 // A route, given as a choice of track at each station.
-data Walk { choices: [u8; 6], length: Length, revisits: Revisits = :nowhere }
-type Length = Int where 1 <= it <= 6
+pub data Walk { choices: [u8; 6], length: Length, revisits: Revisits = :nowhere }
+pub type Length = Int where 1 <= it <= 6
 
 // Where a walk may come back to a station.
-type Revisits = on_another_ride | nowhere | anywhere
+pub type Revisits = on_another_ride | nowhere | anywhere
 
-type Step =
+pub type Step =
   | put_pass(Employee, Id, Day, Day, Walk)
   | remove_pass(Employee, Id)
   | put_claim(Employee, Id, Day, Walk)
@@ -66,7 +66,7 @@ type Step =
   | remove_fares(Operator, Day)
 
 // Its stations don't identify a track, since both halves of a two-station loop have the same ones.
-data Track {
+pub data Track {
   line: Text,
   position: Int,
   operator: Text,
@@ -76,7 +76,7 @@ data Track {
   direction: Direction,
 }
 
-fn all_tracks(lines: [Line]) -> List<Track> {
+pub fn all_tracks(lines: [Line]) -> List<Track> {
   var tracks = List<Track>()
   for line in lines {
     for at in 1..line.stops.size {
@@ -120,7 +120,7 @@ fn Walk.allows(self, route: [Track]) -> Bool {
   }
 }
 
-fn repeats_a_station(tracks: [Track]) -> Bool {
+pub fn repeats_a_station(tracks: [Track]) -> Bool {
   stations = tracks.map(track => track.to) + [tracks[0].from]
   Set.of(stations).size < stations.size
 }
@@ -130,7 +130,7 @@ fn has_returning_ride(tracks: [Track]) -> Bool {
 }
 
 // A leg ends where the route changes lines or turns back, and before it completes a lap of a loop.
-fn legs_of(tracks: [Track]) -> List<Leg> {
+pub fn legs_of(tracks: [Track]) -> List<Leg> {
   var legs = List<Leg>()
   for track in tracks {
     if legs.last() is some(leg)
@@ -151,10 +151,10 @@ fn legs_of(tracks: [Track]) -> List<Leg> {
   legs
 }
 
-data ModelPass { first_day: Day, last_day: Day, tracks: List<Track> }
-data ModelClaim { day: Day, tracks: List<Track> }
+pub data ModelPass { first_day: Day, last_day: Day, tracks: List<Track> }
+pub data ModelClaim { day: Day, tracks: List<Track> }
 
-data Model {
+pub data Model {
   lines: List<Line>,
   passes: Map<(Employee, Id), ModelPass> = Map(),
   claims: Map<(Employee, Id), ModelClaim> = Map(),
@@ -190,7 +190,7 @@ fn Model.ticket(self, day: Day, tracks: [Track]) -> Stretch? {
 }
 
 // Returns none if a ride has no fare.
-fn Model.statement(self, employee: Employee, filed: ModelClaim) -> Statement? {
+pub fn Model.statement(self, employee: Employee, filed: ModelClaim) -> Statement? {
   var statement = Statement { amount: 0, ordinary_fare: 0, rides: [] }
   for ride in filed.tracks.chunks_by(track => track.operator[..]) {
     whole = try @ticket(filed.day, ride)
@@ -209,7 +209,7 @@ fn Model.statement(self, employee: Employee, filed: ModelClaim) -> Statement? {
   statement
 }
 
-fn Model.amount(self, employee: Employee, filed: ModelClaim) -> Int? {
+pub fn Model.amount(self, employee: Employee, filed: ModelClaim) -> Int? {
   @statement(employee, filed)?.amount
 }
 
@@ -260,7 +260,7 @@ fn name_of(operator: Operator) -> Text {
   if operator is :east { "East" } else { "Metro" }
 }
 
-fn date_of(day: Day) -> Date { Date { year: 2026, month: 5, day } }
+pub fn date_of(day: Day) -> Date { Date { year: 2026, month: 5, day } }
 
 fn bands_of(widths: [(Km, u8)]) -> List<Band> {
   var bands = List<Band>(), reach = 0
@@ -321,7 +321,8 @@ const opening_steps: List<Step> = [
   :put_fares(:metro, 1, [(2, 90), (4, 200), (12, 210)]),
 ]
 
-fn expect_agreement(lines: [Line], steps: [Step]) {
+// Returns the register and the model as the steps leave them.
+pub fn expect_agreement(lines: [Line], steps: [Step]) -> ignorable (Register, Model) {
   var register = Register.new(lines), model = Model { lines }
   for step in opening_steps + steps {
     next = model.after(step)
@@ -341,6 +342,8 @@ fn expect_agreement(lines: [Line], steps: [Step]) {
       }
     }
   }
+
+  (register, model)
 }
 
 test "the register agrees with the model after every step" (steps: List<Step>) {
