@@ -116,3 +116,30 @@ func (a *arguments) pass(p Pass) C.commuter_Pass {
 func (a *arguments) trip(t Trip) C.commuter_Trip {
 	return C.commuter_Trip{employee: a.text(t.Employee), date: a.date(t.Date), route: a.route(t.Route)}
 }
+
+func (a *arguments) texts(names []string) (list C.commuter_TextList) {
+	list.data, list.size = lend(a, names, a.text)
+	return list
+}
+
+func (a *arguments) search(s Search) C.commuter_Search {
+	return C.commuter_Search{
+		employee:      a.text(s.Employee),
+		date:          a.date(s.Date),
+		from:          a.text(s.From),
+		to:            a.text(s.To),
+		most_legs:     C.int64_t(s.MostLegs),
+		most_routes:   C.int64_t(s.MostRoutes),
+		avoided_lines: a.texts(s.AvoidedLines),
+	}
+}
+
+func (a *arguments) audit(audit Audit) C.commuter_Audit {
+	return C.commuter_Audit{
+		employee:      a.text(audit.Employee),
+		first_day:     a.date(audit.FirstDay),
+		last_day:      a.date(audit.LastDay),
+		most_legs:     C.int64_t(audit.MostLegs),
+		avoided_lines: a.texts(audit.AvoidedLines),
+	}
+}

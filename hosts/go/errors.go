@@ -30,26 +30,30 @@ func (r *Refusal) Error() string { return "commuter: " + r.Message }
 type Reason int
 
 const (
-	DuplicateLine       Reason = C.commuter_Problem_duplicate_line
-	TooFewStops         Reason = C.commuter_Problem_too_few_stops
-	StopsOutOfOrder     Reason = C.commuter_Problem_stops_out_of_order
-	RepeatedStation     Reason = C.commuter_Problem_repeated_station
-	EmptyRoute          Reason = C.commuter_Problem_empty_route
-	UnknownLine         Reason = C.commuter_Problem_unknown_line
-	NotOnLine           Reason = C.commuter_Problem_not_on_line
-	EmptyLeg            Reason = C.commuter_Problem_empty_leg
-	DirectionNeeded     Reason = C.commuter_Problem_direction_needed
-	WrongDirection      Reason = C.commuter_Problem_wrong_direction
-	LegsDoNotJoin       Reason = C.commuter_Problem_legs_do_not_join
-	NoBands             Reason = C.commuter_Problem_no_bands
-	BandsOutOfOrder     Reason = C.commuter_Problem_bands_out_of_order
-	UnknownFareTable    Reason = C.commuter_Problem_unknown_fare_table
-	PassEndsBeforeStart Reason = C.commuter_Problem_pass_ends_before_start
-	TripReturnsTo       Reason = C.commuter_Problem_trip_returns_to
-	NoFare              Reason = C.commuter_Problem_no_fare
-	UnknownOperator     Reason = C.commuter_Problem_unknown_operator
-	UnknownPass         Reason = C.commuter_Problem_unknown_pass
-	UnknownClaim        Reason = C.commuter_Problem_unknown_claim
-	ClaimNeedsFare      Reason = C.commuter_Problem_claim_needs_fare
-	EmptyName           Reason = C.commuter_Problem_empty_name
+	DuplicateLine        Reason = C.commuter_Problem_duplicate_line
+	TooFewStops          Reason = C.commuter_Problem_too_few_stops
+	StopsOutOfOrder      Reason = C.commuter_Problem_stops_out_of_order
+	RepeatedStation      Reason = C.commuter_Problem_repeated_station
+	EmptyRoute           Reason = C.commuter_Problem_empty_route
+	UnknownLine          Reason = C.commuter_Problem_unknown_line
+	NotOnLine            Reason = C.commuter_Problem_not_on_line
+	EmptyLeg             Reason = C.commuter_Problem_empty_leg
+	DirectionNeeded      Reason = C.commuter_Problem_direction_needed
+	WrongDirection       Reason = C.commuter_Problem_wrong_direction
+	LegsDoNotJoin        Reason = C.commuter_Problem_legs_do_not_join
+	NoBands              Reason = C.commuter_Problem_no_bands
+	BandsOutOfOrder      Reason = C.commuter_Problem_bands_out_of_order
+	UnknownFareTable     Reason = C.commuter_Problem_unknown_fare_table
+	PassEndsBeforeStart  Reason = C.commuter_Problem_pass_ends_before_start
+	TripReturnsTo        Reason = C.commuter_Problem_trip_returns_to
+	NoFare               Reason = C.commuter_Problem_no_fare
+	UnknownOperator      Reason = C.commuter_Problem_unknown_operator
+	UnknownPass          Reason = C.commuter_Problem_unknown_pass
+	UnknownClaim         Reason = C.commuter_Problem_unknown_claim
+	ClaimNeedsFare       Reason = C.commuter_Problem_claim_needs_fare
+	EmptyName            Reason = C.commuter_Problem_empty_name
+	UnknownStation       Reason = C.commuter_Problem_unknown_station
+	DestinationIsStart   Reason = C.commuter_Problem_destination_is_start
+	LimitOutOfRange      Reason = C.commuter_Problem_limit_out_of_range
+	AuditEndsBeforeStart Reason = C.commuter_Problem_audit_ends_before_start
 )

@@ -12,6 +12,9 @@ func TestEachRuleHasItsOwnReasonAndMessage(t *testing.T) {
 	putFares := func(operator string, bands ...Band) error {
 		return errorOf(register.PutFares(FareTable{operator, newYear, bands}))
 	}
+	search := func(from, to string, legs, routes int, avoided ...string) error {
+		return errorOf(register.Search(Search{"aoi", newYear, from, to, legs, routes, avoided}))
+	}
 	leg := func(line, from, to string) Leg { return Leg{line, from, to, Implied} }
 	lastYear := Date{2025, 12, 31}
 
@@ -51,6 +54,14 @@ func TestEachRuleHasItsOwnReasonAndMessage(t *testing.T) {
 			PassEndsBeforeStart, "the pass ends before it starts"},
 		{errorOf(register.RemovePass("aoi", "p1")), UnknownPass, "employee aoi has no pass p1"},
 		{register.RemoveClaim("aoi", "c2"), UnknownClaim, "employee aoi has no claim c2"},
+
+		{search("青葉", "城東", 4, 20), UnknownStation, "no line stops at 城東"},
+		{search("青葉", "青葉", 4, 20), DestinationIsStart, "the search starts and ends at 青葉"},
+		{search("青葉", "琵琶", 4, 20, "本線", "支線"), UnknownLine, "there is no line named 支線"},
+		{search("青葉", "琵琶", 5, 20), LimitOutOfRange, "the limit on legs is 5, but has to be from 1 to 4"},
+		{search("青葉", "琵琶", 4, -1), LimitOutOfRange, "the limit on routes is -1, but has to be from 1 to 20"},
+		{errorOf(register.Audit(Audit{"aoi", newYear, lastYear, 4, nil})),
+			AuditEndsBeforeStart, "the audit ends on 2025-12-31, before it starts on 2026-01-01"},
 
 		{errorOf(New([]Line{{"", "East", lines[0].Stops}})), EmptyName, "a line's name is empty"},
 		{errorOf(New([]Line{{"支線", "", lines[0].Stops}})), EmptyName, "the operator of line 支線 is empty"},

@@ -144,6 +144,26 @@ func (r *Register) Statement(employee, id string) (Statement, error) {
 	})
 }
 
+// Search returns the best routes that reach no station twice, in order of amount, then number of
+// legs, then distance. It returns none if no route qualifies.
+func (r *Register) Search(search Search) ([]Offer, error) {
+	var args arguments
+	lent := args.search(search)
+	return read(r, &args, takeOffers, func(h *heap, result *C.commuter_OfferListOrProblem) status {
+		return C.commuter_try_Register_search(h, r.handle, &lent, result)
+	})
+}
+
+// Audit returns the claims for which a search now finds a cheaper route, in order of ID. They're
+// still paid as filed.
+func (r *Register) Audit(audit Audit) ([]Finding, error) {
+	var args arguments
+	lent := args.audit(audit)
+	return read(r, &args, takeFindings, func(h *heap, result *C.commuter_FindingListOrProblem) status {
+		return C.commuter_try_Register_audit(h, r.handle, &lent, result)
+	})
+}
+
 // read makes a call that only reads the register, takes its result, and releases its arguments.
 func read[R, T any](
 	r *Register, args *arguments, take func(*heap, *R) (T, error), call func(*heap, *R) status,

@@ -112,6 +112,9 @@ func TestAnInvalidArgumentComesBeforeAnEmptyName(t *testing.T) {
 	expectError(t, errorOf(register.PutPass(Pass{})), ErrInvalid)
 	expectError(t, errorOf(register.PutClaim("", Trip{})), ErrInvalid)
 	expectError(t, errorOf(register.Quote(Trip{})), ErrInvalid)
+	expectError(t, errorOf(register.Search(Search{})), ErrInvalid)
+	expectError(t, errorOf(register.Search(Search{Date: newYear, AvoidedLines: []string{"\xff"}})), ErrInvalid)
+	expectError(t, errorOf(register.Audit(Audit{FirstDay: newYear})), ErrInvalid)
 }
 
 func TestTheLargestFaresAndDistancesAddUpExactly(t *testing.T) {

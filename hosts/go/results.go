@@ -49,11 +49,25 @@ func takeStatement(h *heap, result *C.commuter_StatementOrProblem) (Statement, e
 	}
 	statement := (*C.commuter_Statement)(unsafe.Pointer(&result.anon0))
 	defer C.commuter_try_drop_Statement(h, statement)
-	return Statement{
-		Amount:       int64(statement.amount),
-		OrdinaryFare: int64(statement.ordinary_fare),
-		Rides:        copyList(statement.rides.data, statement.rides.size, copyRide),
-	}, nil
+	return copyStatement(*statement), nil
+}
+
+func takeOffers(h *heap, result *C.commuter_OfferListOrProblem) ([]Offer, error) {
+	if result.kind != C.commuter_OfferListOrProblem_ok {
+		return nil, takeRefusal(h, unsafe.Pointer(&result.anon0))
+	}
+	offers := (*C.commuter_OfferList)(unsafe.Pointer(&result.anon0))
+	defer C.commuter_try_drop_OfferList(h, offers)
+	return copyList(offers.data, offers.size, copyOffer), nil
+}
+
+func takeFindings(h *heap, result *C.commuter_FindingListOrProblem) ([]Finding, error) {
+	if result.kind != C.commuter_FindingListOrProblem_ok {
+		return nil, takeRefusal(h, unsafe.Pointer(&result.anon0))
+	}
+	findings := (*C.commuter_FindingList)(unsafe.Pointer(&result.anon0))
+	defer C.commuter_try_drop_FindingList(h, findings)
+	return copyList(findings.data, findings.size, copyFinding), nil
 }
 
 func copyList[T, G any](data *T, size C.size_t, convert func(T) G) []G {
@@ -77,6 +91,42 @@ func copyChange(c C.commuter_Change) Change {
 		ClaimID:   copyText(c.claim_id),
 		OldAmount: int64(c.old_amount),
 		NewAmount: int64(c.new_amount),
+	}
+}
+
+func copyFinding(f C.commuter_Finding) Finding {
+	return Finding{ClaimID: copyText(f.claim_id), Amount: int64(f.amount), Cheaper: copyOffer(f.cheaper)}
+}
+
+func copyOffer(o C.commuter_Offer) Offer {
+	return Offer{Route: copyList(o.route.data, o.route.size, copyLeg), Statement: copyStatement(o.statement)}
+}
+
+func copyLeg(l C.commuter_Leg) Leg {
+	return Leg{
+		Line:      copyText(l.line),
+		From:      copyText(l.from),
+		To:        copyText(l.to),
+		Direction: copyDirection(l.direction),
+	}
+}
+
+func copyDirection(d C.commuter_DirectionOrNone) Direction {
+	switch {
+	case !bool(d.is_some):
+		return Implied
+	case d.value == C.commuter_Direction_forward:
+		return Forward
+	default:
+		return Backward
+	}
+}
+
+func copyStatement(s C.commuter_Statement) Statement {
+	return Statement{
+		Amount:       int64(s.amount),
+		OrdinaryFare: int64(s.ordinary_fare),
+		Rides:        copyList(s.rides.data, s.rides.size, copyRide),
 	}
 }
 

@@ -96,3 +96,36 @@ type Change struct {
 	ClaimID              string
 	OldAmount, NewAmount int64
 }
+
+// Search asks for an employee's cheapest routes between two stations on one date.
+type Search struct {
+	Employee     string
+	Date         Date
+	From, To     string
+	MostLegs     int // from 1 to 4
+	MostRoutes   int // from 1 to 20
+	AvoidedLines []string
+}
+
+// Offer is a route that can be filed as it is, and the statement that it would get. Each of its legs
+// has a direction.
+type Offer struct {
+	Route     []Leg
+	Statement Statement
+}
+
+// Audit asks which of an employee's claims, from its first day through its last, had a cheaper route.
+// MostLegs and AvoidedLines apply to the routes that are offered, and not to the claims.
+type Audit struct {
+	Employee          string
+	FirstDay, LastDay Date
+	MostLegs          int // from 1 to 4
+	AvoidedLines      []string
+}
+
+// Finding is a claim, its present amount in yen, and the best route between its ends, which costs less.
+type Finding struct {
+	ClaimID string
+	Amount  int64
+	Cheaper Offer
+}

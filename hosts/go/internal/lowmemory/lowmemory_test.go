@@ -27,6 +27,9 @@ var (
 	pass = Pass{Employee: aoi, ID: p1, FirstDay: today, LastDay: today,
 		Route: []Leg{{Line: mainLine, From: aoba, To: biwa}}}
 	trip = Trip{Employee: aoi, Date: today, Route: []Leg{{Line: mainLine, From: aoba, To: chiyo}}}
+
+	search = Search{Employee: aoi, Date: today, From: aoba, To: chiyo, MostLegs: 4, MostRoutes: 20}
+	audit  = Audit{Employee: aoi, FirstDay: today, LastDay: today, MostLegs: 4}
 )
 
 func fares(firstDay Date, yen uint32) FareTable {
@@ -116,6 +119,8 @@ func TestAStoppedReadLeavesTheRegisterOpen(t *testing.T) {
 	calls{
 		"Quote":     func(r *Register) error { return errorOf(r.Quote(trip)) },
 		"Statement": func(r *Register) error { return errorOf(r.Statement(aoi, c1)) },
+		"Search":    func(r *Register) error { return errorOf(r.Search(search)) },
+		"Audit":     func(r *Register) error { return errorOf(r.Audit(audit)) },
 	}.failEachAllocation(t, func(t *testing.T, register *Register, filed Statement, err error) {
 		expectStopped(t, err)
 		expectUnchanged(t, register, filed)
@@ -239,6 +244,8 @@ func TestCallsThatStoreNothingNewKeepNoMemory(t *testing.T) {
 			must(register.PutClaim(c1, trip))
 			must(register.Quote(trip))
 			must(register.Statement(aoi, c1))
+			must(register.Search(search))
+			must(register.Audit(audit))
 
 			// These are all refused.
 			New(append(lines, lines...))
