@@ -10,6 +10,7 @@ pub type Graph {
   pub readonly network: read Network,
   stations: Set<Str>,
   lines: Set<Str>,
+  steps: List<Step>,
   pub readonly departures: List<List<Step>>,
 }
 
@@ -21,26 +22,46 @@ pub fn Graph.of(network: Network, avoided_lines: [Text]) -> Graph {
   stations = Set.of(hops.map(hop => network.end_of(hop)))
   lines = Set.of(hops.map(hop => network.line_of(hop)))
   avoided = Set.of(avoided_lines)
+  steps = hops.filter(hop => not avoided.has(network.line_of(hop))).map(hop => Step {
+    hop,
+    line: number_in(lines, network.line_of(hop)),
+    from: number_in(stations, network.start_of(hop)),
+    to: number_in(stations, network.end_of(hop)),
+  })
+
   var departures = List.filled(stations.size, List<Step>())
-  for hop in hops {
-    if avoided.has(network.line_of(hop)) { continue }
-    step = Step {
-      hop,
-      line: number_in(lines, network.line_of(hop)),
-      from: number_in(stations, network.start_of(hop)),
-      to: number_in(stations, network.end_of(hop)),
-    }
-
-    departures[step.from].push(step)
-  }
-
-  Graph { network, stations, lines, departures }
+  for step in steps { departures[step.from].push(step) }
+  Graph { network, stations, lines, steps, departures }
 }
 
 pub fn Graph.number_of(self, station: Str) -> Size { number_in(@stations, station) }
 
 fn number_in(names: Set<Str>, name: Str) -> Size {
   names.position(name) else panic("every name in the network has a number")
+}
+
+// Returns, for each line, the fewest legs that have to follow one on it to reach the destination.
+// Counting stops at `too_many`.
+pub fn Graph.legs_to(self, destination: Size, too_many: Size) -> List<Size> {
+  var after_line = List.filled(@lines.size, too_many)
+  var from_station = List.filled(@stations.size, too_many)
+  from_station[destination] = 0
+  loop {
+    var is_settled = true
+    for step in @steps {
+      if from_station[step.to] < after_line[step.line] {
+        after_line[step.line] = from_station[step.to]
+        is_settled = false
+      }
+
+      if after_line[step.line] + 1 < from_station[step.from] {
+        from_station[step.from] = after_line[step.line] + 1
+        is_settled = false
+      }
+    }
+
+    if is_settled { return after_line }
+  }
 }
 
 // Returns the route that takes these steps, with a new leg wherever the line changes.

@@ -50,6 +50,7 @@ data Visit { station: Size, legs: Size, tried: Size = 0 }
 
 pub fn best_offers(search: Search, graph: Graph, passes: [Coverage], fares: Fares) -> List<Offer> {
   (start, destination) = (graph.number_of(search.from), graph.number_of(search.to))
+  legs_left = graph.legs_to(destination, search.most_legs)
   var shortlist = Shortlist.new(search.most_routes)
 
   // A path may be as long as the network, which is too deep for a recursion.
@@ -66,7 +67,7 @@ pub fn best_offers(search: Search, graph: Graph, passes: [Coverage], fares: Fare
 
     legs = visit.legs + if path.last()?.line == step.line { 0 } else { 1 }
     visits[visits.size - 1].tried += 1
-    if is_visited[step.to] or legs > search.most_legs { continue }
+    if is_visited[step.to] or legs + legs_left[step.line] > search.most_legs { continue }
     path.push(step)
     if step.to == destination {
       offer = search.offer_for(graph.route_along(path), graph.network, passes, fares)
