@@ -9,7 +9,7 @@ pub data Offer { route: List<Leg>, statement: Statement }
 // What an offer is ranked by, before the names of its legs. The lowest comes first.
 pub data Score { amount: Int, legs: Int, meters: Int }
 
-Score is Ordered
+pub Score is Ordered
 
 fn Offer.score(self) -> Score {
   meters = @statement.rides.sum(ride => ride.whole.meters)
@@ -31,6 +31,11 @@ fn tie_key(leg: Leg) -> (Str, Str, Bool) { (leg.line, leg.to, leg.direction == :
 pub type Shortlist { pub readonly offers: List<Offer>, capacity: Size }
 
 pub fn Shortlist.new(capacity: Size) -> Shortlist { Shortlist { offers: [], capacity } }
+
+// Whether the list is full of offers that are better than any with this score.
+pub fn Shortlist.rules_out(self, score: Score) -> Bool {
+  @offers.size == @capacity and @offers.last() is some(worst) and worst.score() < score
+}
 
 pub fn Shortlist.consider(edit self, take offer: Offer) {
   at = @offers.find_where(listed => not listed.comes_before(offer)) else @offers.size

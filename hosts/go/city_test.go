@@ -91,6 +91,9 @@ func TestALargeCity(t *testing.T) {
 		{"5 lines, one operator", 14, 1, risingFare},
 		{"5 lines, flat fares", 14, 1, flatFare},
 		{"5 lines, falling fares", 14, 1, fallingFare},
+		{"10 lines at an interchange", 37, 8, risingFare},
+		{"10 lines, one operator", 37, 1, risingFare},
+		{"10 lines, flat fares", 37, 1, flatFare},
 	} {
 		random := rand.New(rand.NewSource(1))
 		register, network := c.build(t, random)
@@ -115,5 +118,8 @@ func TestALargeCity(t *testing.T) {
 			}
 		}
 		t.Logf("%s: a search takes %v, and at most %v", c.name, total/searches, slowest)
+		if total/searches > time.Second {
+			t.Errorf("%s: a search should take well under a second", c.name)
+		}
 	}
 }

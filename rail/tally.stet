@@ -1,0 +1,68 @@
+// Prices a path a hop at a time, so that a search can tell early when it's too dear.
+
+import time { Date }
+import ./coverage { Coverage, is_covered }
+import ./fares { Band, Fares, fare_for }
+import ./network { Hop, Network }
+
+// All that decides what a path costs one employee on one date.
+pub data Tariff { network: read Network, fares: read Fares, passes: [Coverage], date: Date }
+
+// The path's last ride and last uncovered stretch may still grow, so they're kept as distances.
+pub data Tally {
+  operator: Str = "",
+  bands: [Band] = [],
+  yen_for_earlier_rides: Int = 0,
+  ride_meters: Int = 0,
+  yen_for_earlier_stretches: Int = 0,
+  stretch_meters: Int = 0,
+}
+
+// Returns none if a ride would have no fare, however the path went on.
+pub fn Tally.after(self, hop: Hop, tariff: Tariff) -> Tally? {
+  operator = tariff.network.operator_of(hop)
+  var next = if operator == @operator {
+    self
+  } else {
+    bands = tariff.fares.bands_on(operator, tariff.date)
+    Tally { operator, bands, yen_for_earlier_rides: try @amount() }
+  }
+
+  next.ride_meters += hop.meters
+  if is_covered(hop.section, tariff.date, tariff.passes) {
+    next.yen_for_earlier_stretches += try ticket(next.bands, next.stretch_meters)
+    next.stretch_meters = 0
+  } else {
+    next.stretch_meters += hop.meters
+  }
+
+  next
+}
+
+// Returns what would be paid if the path ended here, or none if its last ride has no fare.
+pub fn Tally.amount(self) -> Int? {
+  stretches = @yen_for_earlier_stretches + try ticket(@bands, @stretch_meters)
+  @yen_for_earlier_rides + min(stretches, try ticket(@bands, @ride_meters))
+}
+
+// Returns an amount that no path that goes on from here can be under, or none if none has a fare.
+// That may be less than `amount`, since fares needn't rise with distance.
+pub fn Tally.least_amount(self) -> Int? {
+  stretches = @yen_for_earlier_stretches + try cheapest_ticket(@bands, @stretch_meters)
+  @yen_for_earlier_rides + min(stretches, try cheapest_ticket(@bands, @ride_meters))
+}
+
+fn ticket(bands: [Band], meters: Int) -> u32? {
+  if meters == 0 { 0 } else { fare_for(bands, meters) }
+}
+
+// Returns the lowest fare for this distance or any longer one.
+fn cheapest_ticket(bands: [Band], meters: Int) -> u32? {
+  if meters == 0 { return 0 }
+  var lowest: u32? = none
+  for band in bands {
+    if meters <= band.up_to_meters { lowest = min(lowest else band.yen, band.yen) }
+  }
+
+  lowest
+}
