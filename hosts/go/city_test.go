@@ -123,3 +123,28 @@ func TestALargeCity(t *testing.T) {
 		}
 	}
 }
+
+// Each claim takes a search's last route, so it's listed unless that costs as little as the first.
+func TestALargeAudit(t *testing.T) {
+	const claims = 500
+	random := rand.New(rand.NewSource(1))
+	register, network := city{length: 14, operators: 8, yen: risingFare}.build(t, random)
+
+	var expected []Finding
+	for n := range claims {
+		from, to := network[random.Intn(cityLines)].Stops[0], network[random.Intn(cityLines)].Stops[1]
+		if from.Station == to.Station {
+			continue
+		}
+		offers := must(register.Search(Search{"aoi", mayTrip.Date, from.Station, to.Station, 4, 5, nil}))
+		id, last := fmt.Sprintf("%03d", n), offers[len(offers)-1]
+		amount := must(register.PutClaim(id, Trip{"aoi", mayTrip.Date, last.Route})).Amount
+		if offers[0].Statement.Amount < amount {
+			expected = append(expected, Finding{id, amount, offers[0]})
+		}
+	}
+
+	start := time.Now()
+	expectEqual(t, must(register.Audit(auditOfMay)), expected)
+	t.Logf("auditing %d claims, of which %d had a cheaper route: %v", claims, len(expected), time.Since(start))
+}

@@ -88,3 +88,20 @@ func TestALargeTripOnASmallNetwork(t *testing.T) {
 	expectEqual(t, must(register.PutPass(springPass)),
 		[]Change{{"aoi", "c1", (230 + 180) * laps, (150 + 180) * laps}})
 }
+
+// A search keeps its path in a list, so a long one can't overflow the stack.
+func TestALargeNumberOfStopsOnOneRoute(t *testing.T) {
+	const stops = 200_000
+	line := Line{Name: "long", Operator: "East"}
+	for n := range stops {
+		line.Stops = append(line.Stops, Stop{fmt.Sprint(n), uint32(n)})
+	}
+	register := must(New([]Line{line}))
+	defer register.Close()
+	must(register.PutFares(FareTable{"East", newYear, []Band{{stops, 900}}}))
+
+	last := fmt.Sprint(stops - 1)
+	offers := must(register.Search(Search{"aoi", newYear, last, "0", 4, 20, nil}))
+	route := []Leg{{"long", last, "0", Backward}}
+	expectEqual(t, offers, []Offer{{route, must(register.Quote(Trip{"aoi", newYear, route}))}})
+}
