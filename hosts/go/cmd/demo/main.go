@@ -1,10 +1,11 @@
-// Command demo plays the part of an expense system. It files three claims, and then settles the
-// differences when a pass is handed back early and a fare goes up.
+// Command demo plays the part of an expense system. It files three claims, searches for routes, audits
+// the claims, and then settles the differences when a pass is handed back early and a fare goes up.
 package main
 
 import (
 	"fmt"
 	"log"
+	"strings"
 	"time"
 
 	"commuter"
@@ -50,6 +51,20 @@ func main() {
 	file(register, "C-2", day(time.June, 8), commuter.Leg{Line: "Main", From: "Daigo", To: "Biwa"})
 	file(register, "C-3", day(time.June, 9), commuter.Leg{Line: "Subway", From: "Daigo", To: "Biwa"})
 
+	fmt.Println("Sato asks how to get from Aoba to Fuji.")
+	for _, offer := range must(register.Search(commuter.Search{
+		Employee: "Sato", Date: day(time.June, 10), From: "Aoba", To: "Fuji", MostLegs: 4, MostRoutes: 5,
+	})) {
+		fmt.Printf("  %s\n", describe(offer))
+	}
+
+	fmt.Println("The clerk audits Sato's claims for May and June.")
+	for _, finding := range must(register.Audit(commuter.Audit{
+		Employee: "Sato", FirstDay: day(time.May, 1), LastDay: day(time.June, 30), MostLegs: 4,
+	})) {
+		fmt.Printf("  %s: ¥%d, against %s\n", finding.ClaimID, finding.Amount, describe(finding.Cheaper))
+	}
+
 	fmt.Println("The pass turns out to have been handed back on May 31.")
 	pass.LastDay = day(time.May, 31)
 	settle(must(register.PutPass(pass)))
@@ -66,6 +81,14 @@ func file(register *commuter.Register, id string, date commuter.Date, route ...c
 			fmt.Printf("    %s to %s on %s isn't covered\n", stretch.From, stretch.To, ride.Operator)
 		}
 	}
+}
+
+func describe(offer commuter.Offer) string {
+	var legs []string
+	for _, leg := range offer.Route {
+		legs = append(legs, fmt.Sprintf("%s from %s to %s", leg.Line, leg.From, leg.To))
+	}
+	return fmt.Sprintf("¥%d by %s", offer.Statement.Amount, strings.Join(legs, ", then "))
 }
 
 func settle(changes []commuter.Change) {
