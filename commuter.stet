@@ -12,11 +12,12 @@ import ./rail/fares { FareTable, Fares }
 import ./rail/graph { Graph }
 import ./rail/journey { Journey, Trip }
 import ./rail/network { Line, Network, SectionId, are_valid_lines, total_meters }
-import ./rail/offer { Offer }
+import ./rail/offer { Offer, are_in_order }
 import ./rail/pricing { check_fares, has_fares, is_fully_covered, is_fully_uncovered, price }
 import ./rail/problem { Problem }
-import ./rail/search { Search, best_offers }
+import ./rail/search { Search, best_offers, statement_of }
 import ./rail/statement { Statement }
+import ./rail/tally { Tariff }
 
 pub type Register { network: Network, fares: Fares, accounts: Map<Text, Account> }
   // Every claim can be priced.
@@ -107,6 +108,11 @@ spec fn is_report(changes: [Change], before: Register, after: Register) -> Bool 
       before.amount(employee, id) == after.amount(employee, id)
         or any change in changes { change.employee == employee and change.claim_id == id }
     }
+}
+
+// The search allows the offer's route, and a quote for it would give the offer's statement.
+spec fn Register.qualifies(self, offer: Offer, search: Search) -> Bool {
+  search.is_met_by(offer, @tariff_for(search.employee, search.date))
 }
 
 // Starts a register that has no fares, passes or claims.
@@ -351,9 +357,16 @@ export fn Register.statement(self, employee: Str, id: Str) -> Statement fails Pr
 
 // Returns the best routes, cheapest first, each with the statement that it would be quoted.
 export fn Register.search(self, search: Search) -> List<Offer> fails Problem {
+  claim succeeds == search.is_valid_on(@network)
+  claim (fails :empty_name(_)) == (search.employee == "")
+  claim if succeeds { result.size <= search.most_routes and are_in_order(result) }
+  claim if succeeds {
+    every offer in result { @qualifies(offer, search) }
+  }
+
   search.check(@network)
   graph = Graph.of(@network, search.avoided_lines)
-  best_offers(search, graph, @passes_of(search.employee), @fares)
+  best_offers(search, graph, @tariff_for(search.employee, search.date))
 }
 
 // Returns an employee's claims for which a search now finds a cheaper route, in order of id.
@@ -393,6 +406,15 @@ pub proof fn a_claim_is_worth_its_trips_quote(register: Register, id: Str, trip:
   }
 }
 
+// A search prices and refuses a route just as a quote does.
+pub proof fn an_offer_is_worth_its_quote(register: Register, trip: Trip) {
+  require trip.employee != ""
+
+  spec offered = statement_of(trip, register.tariff_for(trip.employee, trip.date))
+  claim if register.quote(trip) returns quoted { offered == quoted }
+  claim if register.quote(trip) fails _ { offered is none }
+}
+
 // Says in a sentence why something was refused.
 export fn explain(problem: Problem) -> Text { problem.text() }
 
@@ -408,6 +430,10 @@ fn Register.statement_for(self, employee: Str, journey: Journey) -> Statement {
   proved require employee != ""
 
   Statement.of(journey, price(journey, @passes_of(employee), @fares), @network)
+}
+
+fn Register.tariff_for(self, employee: Str, date: Date) -> Tariff {
+  Tariff { network: @network, fares: @fares, passes: @passes_of(employee), date }
 }
 
 fn Register.passes_of(self, employee: Str) -> [Coverage] {

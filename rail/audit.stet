@@ -10,6 +10,7 @@ import ./offer { Offer }
 import ./pricing { price }
 import ./problem { Problem }
 import ./search { Search, best_offers, check_avoided_lines, check_limit }
+import ./tally { Tariff }
 
 // The limit on legs and the avoided lines apply to the routes that are offered, and not to claims.
 pub data Audit {
@@ -37,8 +38,8 @@ pub fn Audit.findings(self, account: Account, network: Network, fares: Fares) ->
     search = @search_for(journey, network)
     if not @first_day <= journey.date <= @last_day or search.from == search.to { continue }
     amount = price(journey, account.passes, fares).amount
-    if best_offers(search, graph, account.passes, fares).first() is some(best)
-        and best.statement.amount < amount {
+    tariff = Tariff { network, fares, passes: account.passes, date: journey.date }
+    if best_offers(search, graph, tariff).first() is some(best) and best.statement.amount < amount {
       findings.push(Finding { claim_id, amount, cheaper: best })
     }
   }

@@ -35,7 +35,7 @@ pub spec fn has_one_way_rides(route: [Leg], network: Network) -> Bool {
 }
 
 // The hops reach no station twice, counting the one where they start.
-spec fn never_returns(hops: [Hop], network: Network) -> Bool {
+pub spec fn never_returns(hops: [Hop], network: Network) -> Bool {
   (every hop in hops { network.has_hop(hop) }) and every later, hop in hops {
     network.end_of(hop) != network.start_of(hops[0])
       and every earlier in 0..later { network.end_of(hops[earlier]) != network.end_of(hop) }
@@ -65,7 +65,7 @@ pub fn Journey.of(trip: Trip, network: Network) -> Journey fails Problem {
   }
 
   rides = rides_over(network.trace(trip.route), network)
-  for ride in rides { ride.check_one_way(network) }
+  for ride in rides { check_one_way(ride.hops, network) }
   Journey { date: trip.date, rides }
 }
 
@@ -76,19 +76,27 @@ pub fn Journey.last_station(self, network: Network) -> Str {
   network.end_of(hops[hops.size - 1])
 }
 
+pub fn is_one_way(hops: [Hop], network: Network) -> Bool {
+  proved require hops.size > 0 and every hop in hops { network.has_hop(hop) }
+  claim result == never_returns(hops, network)
+
+  check_one_way(hops, network) catch _ { return false }
+  true
+}
+
 // Priced as one long ride, a trip there and back would be paid less than its two tickets cost.
-fn Ride.check_one_way(self, network: Network) fails Problem {
-  proved require @is_on(network)
-  claim succeeds == never_returns(@hops, network)
+fn check_one_way(hops: [Hop], network: Network) fails Problem {
+  proved require hops.size > 0 and every hop in hops { network.has_hop(hop) }
+  claim succeeds == never_returns(hops, network)
   claim if fails { fails :trip_returns_to(_) }
 
-  start = network.start_of(@hops[0])
+  start = network.start_of(hops[0])
   var visited = Set.of([start])
-  for at, hop in @hops {
-    invariant never_returns(@hops[..at], network)
+  for at, hop in hops {
+    invariant never_returns(hops[..at], network)
     invariant every name: Text {
       visited.has(name)
-        == (name == start or any earlier in 0..at { network.end_of(@hops[earlier]) == name })
+        == (name == start or any earlier in 0..at { network.end_of(hops[earlier]) == name })
     }
 
     station = network.end_of(hop)

@@ -337,6 +337,11 @@ pub fn Network.trace(self, route: [Leg]) -> List<Hop> fails Problem {
   hops
 }
 
+// Returns none if the route can't be traveled.
+pub fn Network.hops_of(self, route: [Leg]) -> List<Hop>? {
+  @trace(route) catch _ { return none }
+}
+
 fn Network.trace_leg(self, leg: Leg) -> List<Hop> fails Problem {
   claim succeeds == @is_valid_leg(leg)
   claim if succeeds { @is_path(result, leg.from, leg.to) }
@@ -399,9 +404,17 @@ pub fn Network.has_operator(self, operator: Str) -> Bool {
   @sections.any(section => section.operator == operator)
 }
 
-pub fn Network.has_line(self, name: Str) -> Bool { @layouts.has(name) }
+pub fn Network.has_line(self, name: Str) -> Bool {
+  claim result == (@line_named(name) is not none)
+
+  @layouts.has(name)
+}
 
 pub fn Network.has_station(self, station: Str) -> Bool {
+  claim result == any _, layout in @layouts {
+    any stop in layout.line.stops { stop.station == station }
+  }
+
   @layouts.any((_, layout) => layout.positions.has(station))
 }
 

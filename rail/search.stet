@@ -5,13 +5,11 @@
 // the best. One that arrives is priced as a quote would price it.
 
 import time { Date }
-import ./coverage { Coverage }
-import ./fares { Fares }
 import ./graph { Graph, Step }
-import ./journey { Journey, Trip }
+import ./journey { Journey, Trip, is_one_way, never_returns }
 import ./network { Leg, Network }
-import ./offer { Offer, Score, Shortlist }
-import ./pricing { check_fares, price }
+import ./offer { Offer, Score, Shortlist, are_in_order }
+import ./pricing { check_fares, has_fares, price }
 import ./problem { Limit, Problem }
 import ./statement { Statement }
 import ./tally { Tally, Tariff }
@@ -26,7 +24,43 @@ pub data Search {
   avoided_lines: List<Text> = [],
 }
 
+pub spec fn Search.is_valid_on(self, network: Network) -> Bool {
+  @employee != ""
+    and network.has_station(@from)
+    and network.has_station(@to)
+    and @from != @to
+    and (every line in @avoided_lines { network.has_line(line) })
+    and 1 <= @most_legs <= 4
+    and 1 <= @most_routes <= 20
+}
+
+// The route meets every condition of the search, apart from having fares.
+pub spec fn Search.allows(self, route: [Leg], network: Network) -> Bool {
+  1 <= route.size <= @most_legs
+    and route[0].from == @from
+    and route[route.size - 1].to == @to
+    and (every leg in route {
+      leg.direction is not none and not @avoided_lines.has(leg.line)
+    })
+    and (every at in 1..route.size { route[at - 1].line != route[at].line })
+    and network.hops_of(route) is some(hops)
+    and never_returns(hops, network)
+}
+
+// The offer's route is allowed and has fares, and the offer has that route's statement.
+pub spec fn Search.is_met_by(self, offer: Offer, tariff: Tariff) -> Bool {
+  @allows(offer.route, tariff.network)
+    and statement_of(@trip_by(offer.route), tariff) == offer.statement
+}
+
+pub fn Search.trip_by(self, route: [Leg]) -> Trip {
+  Trip { employee: @employee, date: @date, route }
+}
+
 pub fn Search.check(self, network: Network) fails Problem {
+  claim succeeds == @is_valid_on(network)
+  claim (fails :empty_name(_)) == (@employee == "")
+
   if @employee.is_empty() { fail :empty_name(:employee) }
   if not network.has_station(@from) { fail :unknown_station(@from) }
   if not network.has_station(@to) { fail :unknown_station(@to) }
@@ -47,12 +81,15 @@ pub fn check_limit(limit: Limit, given: Int) fails Problem {
   if not 1 <= given <= limit.most { fail :limit_out_of_range(limit, given) }
 }
 
-pub fn best_offers(search: Search, graph: Graph, passes: [Coverage], fares: Fares) -> List<Offer> {
+pub fn best_offers(search: Search, graph: Graph, tariff: Tariff) -> List<Offer> {
+  claim result.size <= search.most_routes and are_in_order(result)
+  claim every offer in result { search.is_met_by(offer, tariff) }
+
   destination = graph.number_of(search.to)
   walk = Walk {
     search,
     graph,
-    tariff: Tariff { network: graph.network, fares, passes, date: search.date },
+    tariff,
     start: graph.number_of(search.from),
     destination,
     legs_left: graph.legs_to(destination, search.most_legs),
@@ -87,6 +124,10 @@ data Visit { progress: Progress, tried: Size = 0 }
 
 // Offers the shortlist every route with exactly this many legs that could get onto it.
 fn Walk.offer_routes(self, legs: Int, edit shortlist: Shortlist) {
+  proved require every offer in shortlist.offers { @search.is_met_by(offer, @tariff) }
+  claim every offer in shortlist.offers { @search.is_met_by(offer, @tariff) }
+  claim shortlist.capacity == old shortlist.capacity
+
   // A path may be as long as the network, which is too deep for a recursion.
   var visits: List<Visit> = [Visit { progress: Progress { station: @start } }], path = List<Step>()
   var is_visited = List.filled(@graph.departures.size, false)
@@ -105,7 +146,7 @@ fn Walk.offer_routes(self, legs: Int, edit shortlist: Shortlist) {
     progress = @advance(visit.progress, step, legs, shortlist) else continue
     path.push(step)
     if step.to == @destination {
-      if @offer_for(@graph.route_along(path)) is some(offer) { shortlist.consider(offer) }
+      @offer(@graph.route_along(path), edit shortlist)
       path.pop()
     } else {
       is_visited[step.to] = true
@@ -131,11 +172,62 @@ fn Walk.advance(self, before: Progress, step: Step, legs: Int, shortlist: Shortl
   Progress { station: step.to, line: step.line, legs: legs_so_far, meters, tally }
 }
 
-// Returns none if a quote for the route would be refused.
-fn Walk.offer_for(self, route: [Leg]) -> Offer? {
-  Tariff { network, fares, passes, date } = @tariff
-  trip = Trip { employee: @search.employee, date, route }
-  journey = Journey.of(trip, network) catch _ { return none }
-  check_fares(journey, fares) catch _ { return none }
-  Offer { route, statement: Statement.of(journey, price(journey, passes, fares), network) }
+// Puts a route to the shortlist if it qualifies. That's checked here from scratch, so a slip in the
+// walk can't lead to an offer that would be refused or priced differently.
+fn Walk.offer(self, route: [Leg], edit shortlist: Shortlist) {
+  proved require every offer in shortlist.offers { @search.is_met_by(offer, @tariff) }
+  claim every offer in shortlist.offers { @search.is_met_by(offer, @tariff) }
+  claim shortlist.capacity == old shortlist.capacity
+  claim every offer: Offer {
+    if (old shortlist).accounts_for(offer)
+        or (offer.route == route and @search.is_met_by(offer, @tariff)) {
+      shortlist.accounts_for(offer)
+    }
+  }
+
+  if not @search.fits(route, @tariff.network) { return }
+  statement = statement_of(@search.trip_by(route), @tariff) else return
+  offer = Offer { route, statement }
+  prove every listed in shortlist.offers {
+    listed == offer
+      or (listed.route != offer.route
+        and (listed.ranks_ahead_of(offer) or offer.ranks_ahead_of(listed)))
+  } by {
+    no_two_offers_tie(@search, @tariff, listed, offer)
+  }
+
+  shortlist.consider(offer)
+}
+
+// Returns none if a quote for the trip would be refused.
+pub fn statement_of(trip: Trip, tariff: Tariff) -> Statement? {
+  journey = Journey.of(trip, tariff.network) catch _ { return none }
+  check_fares(journey, tariff.fares) catch _ { return none }
+  Statement.of(journey, price(journey, tariff.passes, tariff.fares), tariff.network)
+}
+
+fn Search.fits(self, route: [Leg], network: Network) -> Bool {
+  claim result == @allows(route, network)
+
+  1 <= route.size <= @most_legs
+    and route[0].from == @from
+    and route[route.size - 1].to == @to
+    and route.all(leg => leg.direction is not none and not @avoided_lines.has(leg.line))
+    and (every at in 1..route.size { route[at - 1].line != route[at].line })
+    and network.hops_of(route) is some(hops)
+    and is_one_way(hops, network)
+}
+
+proof fn no_two_offers_tie(search: Search, tariff: Tariff, first: Offer, second: Offer) {
+  require search.is_met_by(first, tariff), search.is_met_by(second, tariff)
+  claim first == second
+    or (first.route != second.route
+      and (first.ranks_ahead_of(second) or second.ranks_ahead_of(first)))
+
+  if first.route != second.route and first.route.size == second.route.size {
+    at = range_list(0, first.route.size).first_where(at => first.route[at] != second.route[at])
+      else return
+    prove every earlier in 0..at { first.route[earlier] == second.route[earlier] }
+    prove first.route[at].from == second.route[at].from
+  }
 }
