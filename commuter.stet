@@ -15,7 +15,7 @@ import ./rail/network { Line, Network, SectionId, are_valid_lines, total_meters 
 import ./rail/offer { Offer, are_in_order }
 import ./rail/pricing { check_fares, has_fares, is_fully_covered, is_fully_uncovered, price }
 import ./rail/problem { Problem }
-import ./rail/search { Search, best_offers, statement_of }
+import ./rail/search { Search, best_offers }
 import ./rail/statement { Statement }
 import ./rail/tally { Tariff }
 
@@ -410,7 +410,7 @@ pub proof fn a_claim_is_worth_its_trips_quote(register: Register, id: Str, trip:
 pub proof fn an_offer_is_worth_its_quote(register: Register, trip: Trip) {
   require trip.employee != ""
 
-  spec offered = statement_of(trip, register.tariff_for(trip.employee, trip.date))
+  spec offered = register.tariff_for(trip.employee, trip.date).statement_of(trip)
   claim if register.quote(trip) returns quoted { offered == quoted }
   claim if register.quote(trip) fails _ { offered is none }
 }

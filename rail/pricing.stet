@@ -4,7 +4,7 @@ import time { Date }
 import ./coverage { Coverage, Span, is_covered, uncovered_spans }
 import ./fares { Band, Fares, fare_for }
 import ./journey { Journey, Ride, length_of }
-import ./network { Hop }
+import ./network { Hop, total_meters }
 import ./problem { Problem }
 
 pub data SpanPrice { span: Span, fare: u32 }
@@ -36,6 +36,10 @@ pub fn price(journey: Journey, passes: [Coverage], fares: Fares) -> Price {
   claim if is_fully_covered(journey, passes) { result.amount == 0 }
   claim if is_fully_uncovered(journey, passes) { result.amount == result.ordinary_fare }
   claim result.rides == journey.rides.map(ride => price_ride(ride, journey.date, passes, fares))
+  claim every at, ride in journey.rides {
+    result.rides[at].is_for(ride, journey.date, passes, fares)
+  }
+
   claim result.amount == result.rides.sum(ride => ride.amount)
   claim result.ordinary_fare == result.rides.sum(ride => ride.ordinary_fare)
 
@@ -60,7 +64,48 @@ pub spec fn is_fully_uncovered(journey: Journey, passes: [Coverage]) -> Bool {
   }
 }
 
+// What `price_ride` claims, in terms that a proof can use without running any of its code.
+pub spec fn RidePrice.is_for(
+  self,
+  ride: Ride,
+  date: Date,
+  passes: [Coverage],
+  fares: Fares,
+) -> Bool {
+  opaque
+  bands = fares.bands_on(ride.operator, date)
+  fare_at(bands, total_meters(ride.hops)) == @ordinary_fare
+    and @amount == min(@uncovered.sum(part => part.fare), @ordinary_fare)
+    and are_stretches(@uncovered, ride.hops, bands, date, passes)
+}
+
+// The parts are the hops' uncovered stretches, in order and with their fares.
+pub spec fn are_stretches(
+  parts: [SpanPrice],
+  hops: [Hop],
+  bands: [Band],
+  date: Date,
+  passes: [Coverage],
+) -> Bool {
+  (every part in parts {
+    part.span.start < part.span.end <= hops.size
+      and fare_at(bands, total_meters(hops[part.span.start..part.span.end])) == part.fare
+  })
+    and (every later, part in parts {
+      every earlier in 0..later { parts[earlier].span.end < part.span.start }
+    })
+    and every at, hop in hops {
+      is_covered(hop.section, date, passes)
+        != any part in parts { part.span.start <= at < part.span.end }
+    }
+}
+
+pub spec fn fare_at(bands: [Band], meters: Int) -> u32? {
+  bands.first_where(band => meters <= band.up_to_meters)?.yen
+}
+
 fn price_ride(ride: Ride, date: Date, passes: [Coverage], fares: Fares) -> RidePrice {
+  claim result.is_for(ride, date, passes, fares)
   claim result.ordinary_fare == ordinary_fare(ride, date, fares)
   claim result.uncovered.map(part => part.span)
     == uncovered_spans(ride.hops.map(hop => is_covered(hop.section, date, passes)))

@@ -9,9 +9,7 @@ import ./graph { Graph, Step }
 import ./journey { Journey, Trip, is_one_way, never_returns }
 import ./network { Leg, Network }
 import ./offer { Offer, Score, Shortlist, are_in_order }
-import ./pricing { check_fares, has_fares, price }
 import ./problem { Limit, Problem }
-import ./statement { Statement }
 import ./tally { Tally, Tariff }
 
 pub data Search {
@@ -50,7 +48,7 @@ pub spec fn Search.allows(self, route: [Leg], network: Network) -> Bool {
 // The offer's route is allowed and has fares, and the offer has that route's statement.
 pub spec fn Search.is_met_by(self, offer: Offer, tariff: Tariff) -> Bool {
   @allows(offer.route, tariff.network)
-    and statement_of(@trip_by(offer.route), tariff) == offer.statement
+    and tariff.statement_of(@trip_by(offer.route)) == offer.statement
 }
 
 pub fn Search.trip_by(self, route: [Leg]) -> Trip {
@@ -186,7 +184,7 @@ fn Walk.offer(self, route: [Leg], edit shortlist: Shortlist) {
   }
 
   if not @search.fits(route, @tariff.network) { return }
-  statement = statement_of(@search.trip_by(route), @tariff) else return
+  statement = @tariff.statement_of(@search.trip_by(route)) else return
   offer = Offer { route, statement }
   prove every listed in shortlist.offers {
     listed == offer
@@ -197,13 +195,6 @@ fn Walk.offer(self, route: [Leg], edit shortlist: Shortlist) {
   }
 
   shortlist.consider(offer)
-}
-
-// Returns none if a quote for the trip would be refused.
-pub fn statement_of(trip: Trip, tariff: Tariff) -> Statement? {
-  journey = Journey.of(trip, tariff.network) catch _ { return none }
-  check_fares(journey, tariff.fares) catch _ { return none }
-  Statement.of(journey, price(journey, tariff.passes, tariff.fares), tariff.network)
 }
 
 fn Search.fits(self, route: [Leg], network: Network) -> Bool {

@@ -1,25 +1,39 @@
 // Prices a path a hop at a time, so that a search can tell early when it's too dear.
 
+part proofs/tally
+
 import time { Date }
 import ./coverage { Coverage, is_covered }
 import ./fares { Band, Fares, fare_for }
-import ./network { Hop, Network }
+import ./journey { Journey, Ride, Trip }
+import ./network { Hop, Network, total_meters }
+import ./pricing { RidePrice, SpanPrice, are_stretches, check_fares, fare_at, price }
+import ./statement { Statement }
 
 // All that decides what a path costs one employee on one date.
 pub data Tariff { network: read Network, fares: read Fares, passes: [Coverage], date: Date }
+
+// Returns none if a quote for the trip would be refused.
+pub fn Tariff.statement_of(self, trip: Trip) -> Statement? {
+  journey = Journey.of(trip, @network) catch _ { return none }
+  check_fares(journey, @fares) catch _ { return none }
+  Statement.of(journey, price(journey, @passes, @fares), @network)
+}
 
 // The path's last ride and last uncovered stretch may still grow, so they're kept as distances.
 pub data Tally {
   operator: Str = "",
   bands: [Band] = [],
   yen_for_earlier_rides: Int = 0,
-  ride_meters: Int = 0,
+  ride_meters: Size = 0,
   yen_for_earlier_stretches: Int = 0,
-  stretch_meters: Int = 0,
+  stretch_meters: Size = 0,
 }
 
 // Returns none if a ride would have no fare, however the path went on.
 pub fn Tally.after(self, hop: Hop, tariff: Tariff) -> Tally? {
+  claim if tariff.network.has_hop(hop) { result?.exact() == @exact().after(hop, tariff) }
+
   operator = tariff.network.operator_of(hop)
   var next = if operator == @operator {
     self
@@ -41,6 +55,8 @@ pub fn Tally.after(self, hop: Hop, tariff: Tariff) -> Tally? {
 
 // Returns what would be paid if the path ended here, or none if its last ride has no fare.
 pub fn Tally.amount(self) -> Int? {
+  claim result == @exact().amount()
+
   stretches = @yen_for_earlier_stretches + try ticket(@bands, @stretch_meters)
   @yen_for_earlier_rides + min(stretches, try ticket(@bands, @ride_meters))
 }
@@ -48,19 +64,27 @@ pub fn Tally.amount(self) -> Int? {
 // Returns an amount that no path that goes on from here can be under, or none if none has a fare.
 // That may be less than `amount`, since fares needn't rise with distance.
 pub fn Tally.least_amount(self) -> Int? {
+  claim result == @exact().least_amount()
+
   stretches = @yen_for_earlier_stretches + try cheapest_ticket(@bands, @stretch_meters)
   @yen_for_earlier_rides + min(stretches, try cheapest_ticket(@bands, @ride_meters))
 }
 
-fn ticket(bands: [Band], meters: Int) -> u32? {
+fn ticket(bands: [Band], meters: Size) -> u32? {
+  claim result == yen_for(bands, meters)
+
   if meters == 0 { 0 } else { fare_for(bands, meters) }
 }
 
 // Returns the lowest fare for this distance or any longer one.
-fn cheapest_ticket(bands: [Band], meters: Int) -> u32? {
+fn cheapest_ticket(bands: [Band], meters: Size) -> u32? {
+  claim result == least_yen_for(bands, meters)
+
   if meters == 0 { return 0 }
   var lowest: u32? = none
-  for band in bands {
+  for at, band in bands {
+    invariant lowest == least_yen_for(bands[..at], meters)
+
     if meters <= band.up_to_meters { lowest = min(lowest else band.yen, band.yen) }
   }
 
