@@ -1,6 +1,6 @@
 // The rail network, and the sections of it that a route passes over.
 
-part proofs/network
+part proofs/network, proofs/legs
 
 import ./problem { Problem }
 
@@ -295,6 +295,7 @@ spec fn Network.follows_leg(self, hops: [Hop], leg: Leg) -> Bool {
   opaque
   @is_path(hops, leg.from, leg.to)
     and total_meters(hops) == @leg_meters(leg)
+    and (every hop in hops { leg.direction is none or leg.direction == hop.direction })
     and every section: SectionId { has_section(hops, section) == @is_on_leg(section, leg) }
 }
 
@@ -340,6 +341,38 @@ pub fn Network.trace(self, route: [Leg]) -> List<Hop> fails Problem {
 // Returns none if the route can't be traveled.
 pub fn Network.hops_of(self, route: [Leg]) -> List<Hop>? {
   @trace(route) catch _ { return none }
+}
+
+// The route that takes these hops, with a new leg wherever the line changes.
+pub spec fn Network.legs_along(self, hops: [Hop]) -> [Leg] {
+  hop = hops.last() else return []
+  if not @has_hop(hop) { return [] }
+  before = @legs_along(hops[..hops.size - 1])
+  if before.last() is some(leg) and leg.line == @line_of(hop) {
+    before[..before.size - 1] + [Leg { ..leg, to: @end_of(hop) }]
+  } else {
+    before + [
+      Leg { line: @line_of(hop), from: @start_of(hop), to: @end_of(hop), direction: hop.direction },
+    ]
+  }
+}
+
+pub fn Network.route_along(self, hops: [Hop]) -> List<Leg> {
+  claim if (every hop in hops { @has_hop(hop) }) { result == @legs_along(hops) }
+
+  var route = List<Leg>()
+  for at, hop in hops {
+    invariant if (every other in hops { @has_hop(other) }) { route == @legs_along(hops[..at]) }
+
+    (line, to) = (@line_of(hop), @end_of(hop))
+    if route.last() is some(leg) and leg.line == line {
+      route[route.size - 1].to = to
+    } else {
+      route.push(Leg { line, from: @start_of(hop), to, direction: hop.direction })
+    }
+  }
+
+  route
 }
 
 fn Network.trace_leg(self, leg: Leg) -> List<Hop> fails Problem {
@@ -420,6 +453,8 @@ pub fn Network.has_station(self, station: Str) -> Bool {
 
 // Returns a hop in each direction over each section.
 pub fn Network.all_hops(self) -> List<Hop> {
+  claim every hop: Hop { result.has(hop) == @has_hop(hop) }
+
   var hops = List<Hop>()
   for id: SectionId, section in @sections {
     hops.push(Hop { section: id, direction: :forward, meters: section.meters })

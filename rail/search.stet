@@ -7,7 +7,7 @@
 import time { Date }
 import ./graph { Graph, Step }
 import ./journey { Journey, Trip, is_one_way, never_returns }
-import ./network { Leg, Network }
+import ./network { Hop, Leg, Network }
 import ./offer { Offer, Score, Shortlist, are_in_order }
 import ./problem { Limit, Problem }
 import ./tally { Tally, Tariff }
@@ -127,7 +127,7 @@ fn Walk.offer_routes(self, legs: Int, edit shortlist: Shortlist) {
   claim shortlist.capacity == old shortlist.capacity
 
   // A path may be as long as the network, which is too deep for a recursion.
-  var visits: List<Visit> = [Visit { progress: Progress { station: @start } }], path = List<Step>()
+  var visits: List<Visit> = [Visit { progress: Progress { station: @start } }], path = List<Hop>()
   var is_visited = List.filled(@graph.departures.size, false)
   is_visited[@start] = true
   while not visits.is_empty() {
@@ -142,9 +142,9 @@ fn Walk.offer_routes(self, legs: Int, edit shortlist: Shortlist) {
     visit.tried += 1
     if is_visited[step.to] { continue }
     progress = @advance(visit.progress, step, legs, shortlist) else continue
-    path.push(step)
+    path.push(step.hop)
     if step.to == @destination {
-      @offer(@graph.route_along(path), edit shortlist)
+      @offer(@tariff.network.route_along(path), edit shortlist)
       path.pop()
     } else {
       is_visited[step.to] = true
