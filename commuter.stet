@@ -15,9 +15,10 @@ import ./rail/network { Line, Network, SectionId, are_valid_lines, total_meters 
 import ./rail/offer { Offer, are_in_order }
 import ./rail/pricing { check_fares, has_fares, is_fully_covered, is_fully_uncovered, price }
 import ./rail/problem { Problem }
-import ./rail/search { Search, best_offers }
+import ./rail/search { Search }
 import ./rail/statement { Statement }
 import ./rail/tally { Tariff }
+import ./rail/walk { best_offers }
 
 pub type Register { network: Network, fares: Fares, accounts: Map<Text, Account> }
   // Every claim can be priced.

@@ -9,8 +9,9 @@ import ./network { Network }
 import ./offer { Offer }
 import ./pricing { price }
 import ./problem { Problem }
-import ./search { Search, best_offers, check_avoided_lines, check_limit }
+import ./search { Search, check_avoided_lines, check_limit }
 import ./tally { Tariff }
+import ./walk { best_offers }
 
 // The limit on legs and the avoided lines apply to the routes that are offered, and not to claims.
 pub data Audit {
