@@ -365,6 +365,13 @@ export fn Register.search(self, search: Search) -> List<Offer> fails Problem {
     every offer in result { @qualifies(offer, search) }
   }
 
+  // A route is only left out if the list is full of better ones.
+  claim every other: Offer {
+    if succeeds and @qualifies(other, search) and not result.has(other) {
+      result.size == search.most_routes and every offer in result { offer.ranks_ahead_of(other) }
+    }
+  }
+
   search.check(@network)
   graph = Graph.of(@network, search.avoided_lines)
   best_offers(search, graph, @tariff_for(search.employee, search.date))

@@ -345,6 +345,10 @@ pub fn Network.hops_of(self, route: [Leg]) -> List<Hop>? {
 
 // The route that takes these hops, with a new leg wherever the line changes.
 pub spec fn Network.legs_along(self, hops: [Hop]) -> [Leg] {
+  claim if hops.last() is some(last) and @has_hop(last) {
+    result.last() is some(leg) and leg.line == @line_of(last)
+  }
+
   hop = hops.last() else return []
   if not @has_hop(hop) { return [] }
   before = @legs_along(hops[..hops.size - 1])
