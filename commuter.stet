@@ -6,7 +6,7 @@
 
 import time { Date }
 import ./rail/account { Account, Change, is_in_order, names_no_claim_twice, sort_changes }
-import ./rail/audit { Audit, Finding }
+import ./rail/audit { Audit, Finding, are_in_order_of_id }
 import ./rail/coverage { Coverage, Pass, are_passes_of, includes, is_covered, without_pass }
 import ./rail/fares { FareTable, Fares }
 import ./rail/graph { Graph }
@@ -114,6 +114,13 @@ spec fn is_report(changes: [Change], before: Register, after: Register) -> Bool 
 // The search allows the offer's route, and a quote for it would give the offer's statement.
 spec fn Register.qualifies(self, offer: Offer, search: Search) -> Bool {
   search.is_met_by(offer, @tariff_for(search.employee, search.date))
+}
+
+// The audit covers the claim, and the offer qualifies for that claim's date and its two ends.
+spec fn Register.could_replace(self, id: Str, offer: Offer, audit: Audit) -> Bool {
+  @filed(audit.employee, id) is some(journey)
+    and audit.search_for(journey, @network) is some(search)
+    and @qualifies(offer, search)
 }
 
 // Starts a register that has no fares, passes or claims.
@@ -365,6 +372,11 @@ export fn Register.search(self, search: Search) -> List<Offer> fails Problem {
     every offer in result { @qualifies(offer, search) }
   }
 
+  // Each route would be accepted, with the statement that's shown. So it can be filed as it is.
+  claim if succeeds {
+    every offer in result { @quote(search.trip_by(offer.route)) == offer.statement }
+  }
+
   // A route is only left out if the list is full of better ones.
   claim every other: Offer {
     if succeeds and @qualifies(other, search) and not result.has(other) {
@@ -379,6 +391,34 @@ export fn Register.search(self, search: Search) -> List<Offer> fails Problem {
 
 // Returns an employee's claims for which a search now finds a cheaper route, in order of id.
 export fn Register.audit(self, audit: Audit) -> List<Finding> fails Problem {
+  claim succeeds == audit.is_valid_on(@network)
+  claim (fails :empty_name(_)) == (audit.employee == "")
+  claim if succeeds { are_in_order_of_id(result) }
+
+  // Each finding has its claim's amount, and the best route for that claim, which costs less.
+  claim if succeeds {
+    every finding in result {
+      @amount(audit.employee, finding.claim_id) == finding.amount
+        and finding.cheaper.statement.amount < finding.amount
+        and @could_replace(finding.claim_id, finding.cheaper, audit)
+        and every other: Offer {
+          if other != finding.cheaper and @could_replace(finding.claim_id, other, audit) {
+            finding.cheaper.ranks_ahead_of(other)
+          }
+        }
+    }
+  }
+
+  // No claim that has a cheaper route is missed.
+  claim every id: Text, offer: Offer {
+    if succeeds
+        and @could_replace(id, offer, audit)
+        and @amount(audit.employee, id) is some(amount)
+        and offer.statement.amount < amount {
+      any finding in result { finding.claim_id == id }
+    }
+  }
+
   audit.check(@network)
   account = @accounts.get(audit.employee) else return []
   audit.findings(account, @network, @fares)

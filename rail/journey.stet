@@ -47,6 +47,11 @@ pub fn Journey.of(trip: Trip, network: Network) -> Journey fails Problem {
   claim never fails :empty_name(_)
   claim if succeeds { result.date == trip.date }
   claim if succeeds {
+    result.first_station(network) == trip.route[0].from
+      and result.last_station(network) == trip.route[trip.route.size - 1].to
+  }
+
+  claim if succeeds {
     result.rides.sum(ride => total_meters(ride.hops)) == network.route_meters(trip.route)
   }
 
@@ -65,6 +70,7 @@ pub fn Journey.of(trip: Trip, network: Network) -> Journey fails Problem {
   }
 
   rides = rides_over(network.trace(trip.route), network)
+  proof rides_keep_their_ends(rides, network.trace(trip.route), network)
   for ride in rides { check_one_way(ride.hops, network) }
   Journey { date: trip.date, rides }
 }
@@ -82,6 +88,17 @@ pub fn is_one_way(hops: [Hop], network: Network) -> Bool {
 
   check_one_way(hops, network) catch _ { return false }
   true
+}
+
+proof fn rides_keep_their_ends(rides: [Ride], hops: [Hop], network: Network) {
+  require are_rides_over(rides, hops, network), hops.size > 0
+  claim rides.first() is some(first) and first.hops.first() == hops.first()
+  claim rides.last() is some(last) and last.hops.last() == hops.last()
+
+  prove rides.size > 0
+
+  flat_map_join(rides[..1], rides[1..], ride => ride.hops)
+  flat_map_join(rides[..rides.size - 1], rides[rides.size - 1..], ride => ride.hops)
 }
 
 // Priced as one long ride, a trip there and back would be paid less than its two tickets cost.
