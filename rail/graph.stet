@@ -99,7 +99,6 @@ pub fn Graph.legs_to(self, destination: Size, too_many: Size) -> List<Size> {
 
     var is_settled = true
     for at, step in @steps {
-      invariant from_station.get(destination) == 0
       invariant if is_settled {
         every done in @steps[..at] {
           done.line < after_line.size

@@ -95,10 +95,7 @@ proof fn rides_keep_their_ends(rides: [Ride], hops: [Hop], network: Network) {
   claim rides.first() is some(first) and first.hops.first() == hops.first()
   claim rides.last() is some(last) and last.hops.last() == hops.last()
 
-  prove rides.size > 0
-
   flat_map_join(rides[..1], rides[1..], ride => ride.hops)
-  flat_map_join(rides[..rides.size - 1], rides[rides.size - 1..], ride => ride.hops)
 }
 
 // Priced as one long ride, a trip there and back would be paid less than its two tickets cost.

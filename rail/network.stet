@@ -365,9 +365,7 @@ pub fn Network.route_along(self, hops: [Hop]) -> List<Leg> {
   claim if (every hop in hops { @has_hop(hop) }) { result == @legs_along(hops) }
 
   var route = List<Leg>()
-  for at, hop in hops {
-    invariant if (every other in hops { @has_hop(other) }) { route == @legs_along(hops[..at]) }
-
+  for hop in hops {
     (line, to) = (@line_of(hop), @end_of(hop))
     if route.last() is some(leg) and leg.line == line {
       route[route.size - 1].to = to

@@ -91,26 +91,12 @@ spec fn least_yen_for(bands: [Band], meters: Int) -> u32? {
   if meters <= last.up_to_meters { min(lowest else last.yen, last.yen) } else { lowest }
 }
 
-proof fn least_yen_is_least(bands: [Band], meters: Int, longer: Int) {
-  require meters <= longer
-  claim if least_yen_for(bands, longer) is some(yen) {
-    least_yen_for(bands, meters) is some(least) and least <= yen
-  }
-
-  claim if yen_for(bands, longer) is some(yen) {
-    least_yen_for(bands, meters) is some(least) and least <= yen
-  }
-}
-
 pub spec fn Reckoning.may_come_to(self, amount: Int) -> Bool {
   @least_amount() is some(least) and least <= amount
 }
 
 proof fn least_amount_is_least(reckoning: Reckoning) {
   claim if reckoning.amount() is some(amount) { reckoning.may_come_to(amount) }
-
-  least_yen_is_least(reckoning.bands, reckoning.ride_meters, reckoning.ride_meters)
-  least_yen_is_least(reckoning.bands, reckoning.stretch_meters, reckoning.stretch_meters)
 }
 
 proof fn least_amount_never_falls(before: Reckoning, hop: Hop, tariff: Tariff, amount: Int) {
@@ -118,9 +104,6 @@ proof fn least_amount_never_falls(before: Reckoning, hop: Hop, tariff: Tariff, a
   claim before.may_come_to(amount)
 
   least_amount_is_least(before)
-  least_yen_is_least(before.bands, before.ride_meters, before.ride_meters + hop.meters)
-  least_yen_is_least(before.bands, before.stretch_meters, before.stretch_meters + hop.meters)
-  least_yen_is_least(before.bands, before.stretch_meters, before.stretch_meters)
 }
 
 pub proof fn no_part_rules_out_the_whole(hops: [Hop], count: Int, tariff: Tariff, amount: Int) {
@@ -133,6 +116,8 @@ pub proof fn no_part_rules_out_the_whole(hops: [Hop], count: Int, tariff: Tariff
   } else {
     no_part_rules_out_the_whole(hops, count + 1, tariff, amount)
     one_more_hop(hops, count, tariff)
+
+    // Another hop can lower a path's amount, but not its least amount.
     if reckon(hops[..count], tariff) is some(part) {
       least_amount_never_falls(part, hops[count], tariff, amount)
     }

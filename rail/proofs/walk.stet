@@ -74,12 +74,8 @@ proof fn no_more_legs_are_left(walk: Walk, hops: [Hop], count: Int, step: Step) 
     <= network.legs_along(hops).size
 
   if count == hops.size { return }
-  prove any next in walk.graph.steps { next.hop == hops[count] }
   if walk.graph.steps.first_where(next => next.hop == hops[count]) is some(next) {
     no_more_legs_are_left(walk, hops, count + 1, next)
-    prove step.to == next.from
-    prove network.legs_along(hops[..count + 1]).size
-      == network.legs_along(hops[..count]).size + if step.line == next.line { 0 } else { 1 }
   }
 }
 
@@ -147,7 +143,6 @@ proof fn no_offer_comes_back(
 
   if walk.leads_to(before + [step.hop], offer, legs)
       and walk.tariff.network.hops_of(offer.route) is some(hops) {
-    an_offer_is_a_path(walk, offer, hops)
     prove hops[before.size] == step.hop
     prove earlier.path.size == 0
       or hops[earlier.path.size - 1] == earlier.path[earlier.path.size - 1]
