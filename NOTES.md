@@ -1,5 +1,11 @@
 # Notes
 
+## Open question
+- How many lines can meet at an interchange, and how far can fares fall with distance? A search is
+  meant to take well under a second on 100 lines, 1,500 stations and 300 interchanges. It does with
+  five lines at an average interchange, on every kind of fare table that was tried. With more, some
+  searches take seconds, as README.md shows. They stay exact, and are never cut short.
+
 ## Rules that must always hold
 1. I'm paid whole yen, never less than zero and never more than the trip's ordinary fare, even when
    my trip crosses itself.

@@ -2,7 +2,8 @@
 
 A library for a Go expense system. It deducts the stretches that an employee's rail passes cover
 from a business trip, and when a pass or a fare changes, it returns the affected claims with their
-old and new amounts. It's written in Stet, and hosts/go is the Go package that calls it.
+old and new amounts. It also finds an employee's cheapest routes, and the claims that missed them.
+It's written in Stet, and hosts/go is the Go package that calls it.
 
 ## Build it and run the demo
 You need Go 1.24 or later, and a C compiler for cgo.
@@ -66,6 +67,8 @@ func check(err error) {
 | `PutPass`, `RemovePass` | Add, replace or remove a pass, and return the changed claims |
 | `Quote` | Price a trip, with its uncovered stretches |
 | `PutClaim`, `Statement`, `RemoveClaim` | File or correct a claim, see what it's worth now, or withdraw it |
+| `Search` | Find an employee's best routes between two stations, each with its statement |
+| `Audit` | List an employee's claims that had a cheaper route |
 
 A call that breaks a rule returns a `*Refusal`, which has a reason and a message. Goroutines may
 share a register. It saves nothing, so at start-up put the fares, then the passes, and then the
@@ -74,14 +77,14 @@ go to different goroutines can be handled out of order, so settle by adding `New
 and not by saving `NewAmount`. A claim whose amount stays the same isn't reported, even if its
 stretches change, so call `Statement` when you show them.
 
-A pass or a claim needs an employee and an id, a quote needs an employee, and a line needs a name, an
-operator and a name for each station. If one is empty, the reason is `EmptyName` and the message says
-which. That comes before any other refusal, but after `ErrInvalid`. Nothing is trimmed, so a space is
-a name. Anywhere else, an empty name is refused as any unknown one is.
+A pass or a claim needs an employee and an id. A quote, a search or an audit needs an employee, and a
+line needs a name, an operator and a name for each station. If one is empty, the reason is `EmptyName`
+and the message says which. That comes before any other refusal, but after `ErrInvalid`. Nothing is
+trimmed, so a space is a name. Anywhere else, an empty name is refused as any unknown one is.
 
-`ErrStopped` means that the library ran out of memory or met a bug. After a `Quote` or a `Statement`
-the register is still open. After any other call it's closed and its memory is freed, so you can build
-it again.
+`ErrStopped` means that the library ran out of memory or met a bug. After a `Quote`, `Statement`,
+`Search` or `Audit` the register is still open. After any other call it's closed and its memory is
+freed, so you can build it again.
 
 ## How a trip is priced
 - A route is a list of legs, each on one line. A leg on a loop line gives its direction.
@@ -95,6 +98,47 @@ it again.
   fares, or its ordinary fare if that's less. So a second pass that cuts a stretch in two may raise
   a claim, within that limit.
 - Each ride needs a fare even if it's fully covered, since its pass may later be removed.
+
+## Searches and audits
+A search takes an employee, a date, two stations, the most legs (1 to 4), the most routes (1 to 20)
+and any lines to avoid. A route *qualifies* if:
+- It joins the two stations within the limit on legs, and uses no avoided line.
+- Neighboring legs are on different lines. Each way around a loop counts.
+- It reaches no station twice, even on different rides, counting its start and those that it only
+  passes through. Quotes and claims have no such limit.
+- A quote for it would be accepted, so a route that lacks a fare is left out.
+
+The order is by amount after passes, then legs, then meters. The first leg that differs breaks a tie,
+by its line's name, then its last station's name, and then forward before backward. Every leg that's
+returned has a direction. If no route qualifies, the list is empty.
+
+An audit takes an employee, a first and a last day, the most legs and any lines to avoid. For each
+claim on those days, it searches between the claim's first and last stations, on its date. It lists
+the claim if the best route costs strictly less than the claim is worth now, in order of id. A claim
+that ends where it began is never listed, and all claims are still paid as filed.
+
+They're refused with `UnknownStation`, `DestinationIsStart`, `UnknownLine`, `LimitOutOfRange` or
+`AuditEndsBeforeStart`. Both only read, so they run beside quotes, and a change waits for them.
+
+### How long they take
+These are searches for 4 legs and 20 routes on 100 lines and 1,500 stations, of which 300 are
+interchanges (hosts/go/city_test.go). Each time is the average of 20, with the slowest in brackets.
+
+| Lines at an average interchange | 8 operators | 1 operator | 1 operator whose fares fall all the way |
+|-|-|-|-|
+| 3 | 3 ms (6 ms) | | |
+| 5 | 9 ms (18 ms) | 12 ms (60 ms) | 60 ms (0.2 s) |
+| 10 | 65 ms (0.4 s) | 0.15 s (0.6 s) | 9 s (26 s), measured by hand |
+
+The time grows with the number of paths, and each further leg multiplies that by the interchanges on
+a line and the lines at each. Other stations only add in proportion. A search turns back from a path
+once it can't beat the routes already found, which saves less when:
+- A longer ride can cost much less than a shorter one, as in the last column.
+- Fewer routes qualify than were asked for. With 10 lines at an interchange, a search for a station
+  whose operator has no fares took up to 1.6 s.
+- Many routes tie on amount, legs and meters, since each of those is priced in full.
+
+An audit makes one search for each claim. With 5 lines at an interchange, 500 claims take 0.9 s.
 
 ## What's proved
 These hold for every call of the Stet library that returns. A *section* is the track between two
@@ -119,15 +163,22 @@ neighboring stops of one line.
   its holder's claims.
 - **Storing.** A put stores the pass, table or trip that it was given, and a removal removes the one
   that it names. All others stay as they were. Filing or removing a claim changes no other's amount.
+- **Searches.** Every route that's offered qualifies, and has just the statement that a quote or a
+  claim for it would get. The routes are in order, none appears twice, and there are no more than were
+  asked for. A route that qualifies is only left out if the list is full of ones that rank ahead of it.
+- **Audits.** An audit lists exactly the claims on its days that have a cheaper qualifying route, once
+  each and in order of id, with the claim's amount and the best such route. Neither an audit nor a
+  search can change the register.
 - **Names.** No line, fare table, pass or claim is stored with an empty name or id, and no statement
-  is made for an empty employee. `New`, `PutPass`, `PutClaim` and `Quote` give `EmptyName` exactly when
-  a name or id that they need is empty, whatever else is wrong.
+  is made for an empty employee. `New`, `PutPass`, `PutClaim`, `Quote`, `Search` and `Audit` give
+  `EmptyName` exactly when a name or id that they need is empty, whatever else is wrong.
 - **Refusals.** Each call's claims say exactly when it's refused, and it's accepted otherwise. A
   refusal changes nothing, and no filed claim is ever left without a fare.
 
 The claims share a few short helpers with the code, so a slip in one could change both. The main ones
-are `ordinary_fare`, and `start_of` and `end_of`, which name a section's stations. The model below
-checks those by code of its own.
+are `ordinary_fare`, `start_of` and `end_of`, which name a section's stations, and `trip_by` and
+`tariff_for`, which give a search its employee, date and passes. The models below check those by code
+of their own.
 
 ## What's only tested
 - Each refusal's message, and which reason it gives if that isn't `EmptyName`.
@@ -138,7 +189,8 @@ checks those by code of its own.
   (hosts/go/internal/lowmemory).
 
 tests/model.tests also compares whole statements, reports and which calls are refused with a slow
-model, on generated histories and generated networks.
+model, on generated histories and generated networks. tests/search_model.tests does the same for
+searches and audits, with a model that lists every route.
 
 ## What's checked at run time
 It isn't proved that every call returns. Indexes, sums, and that each stretch of a ride has a fare
