@@ -128,7 +128,7 @@ interchanges (hosts/go/city_test.go). Each time is the average of 20, with the s
 |-|-|-|-|
 | 3 | 3 ms (6 ms) | | |
 | 5 | 9 ms (18 ms) | 12 ms (60 ms) | 60 ms (0.2 s) |
-| 10 | 65 ms (0.4 s) | 0.15 s (0.6 s) | 9 s (26 s), measured by hand |
+| 10 | 65 ms (0.4 s) | 0.15 s (0.6 s) | 9.5 s (26 s), measured by hand |
 
 The time grows with the number of paths, and each further leg multiplies that by the interchanges on
 a line and the lines at each. Other stations only add in proportion. A search turns back from a path
