@@ -307,6 +307,12 @@ export fn Register.quote(self, trip: Trip) -> Statement fails Problem {
 
   // This ties "no pass covers the route" to the case in which `price` pays the whole fare.
   prove if not @covers_some_of(trip) { is_fully_uncovered(journey, @passes_of(trip.employee)) }
+
+  // Without this step, the claim about passes for other lines needs a long search.
+  prove if (every leg in trip.route { not @has_pass_for_line(trip.employee, leg.line) }) {
+    not @covers_some_of(trip)
+  }
+
   statement = @statement_for(trip.employee, journey)
   prove statement.rides.size == journey.rides.size and every at, ride in statement.rides {
     ride.whole.meters == total_meters(journey.rides[at].hops)

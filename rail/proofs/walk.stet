@@ -105,11 +105,19 @@ proof fn a_step_bounds_its_offers(walk: Walk, before: [Hop], step: Step, offer: 
   if walk.tariff.network.hops_of(offer.route) is some(hops) {
     an_offer_is_a_path(walk, offer, hops)
     prove path == hops[..path.size] and hops[path.size - 1] == step.hop
+
+    // The prover finds this by itself, but only after a long search.
+    a_part_is_no_longer(hops, path.size)
     no_more_legs_are_left(walk, hops, path.size, step)
     no_part_rules_out_the_whole(hops, path.size, walk.tariff, offer.statement.amount)
     prove if step.to == walk.destination { path.size == hops.size }
     prove if step.to == walk.destination { path == hops }
   }
+}
+
+proof fn a_part_is_no_longer(hops: [Hop], count: Int) {
+  require 0 <= count <= hops.size
+  claim total_meters(hops[..count]) <= total_meters(hops)
 }
 
 proof fn some_departure_goes_on(walk: Walk, progress: Progress, offer: Offer, legs: Int) {
