@@ -1,10 +1,11 @@
 # Notes
 
 ## Open question
-- How many lines can meet at an interchange, and how far can fares fall with distance? A search is
-  meant to take well under a second on 100 lines, 1,500 stations and 300 interchanges. It does with
-  five lines at an average interchange, on every kind of fare table that was tried. With more, some
-  searches take seconds, as README.md shows. They stay exact, and are never cut short.
+- May rounding take a ride above its ordinary fare? The ticket rounds up every partly covered ride,
+  so one that comes to its whole fare of ¥208 would be paid ¥210. That breaks rule 1 and SPEC.md,
+  which the ticket doesn't lift. So rounding stops at the ride's ordinary fare, and it's paid ¥208.
+  That limit is still on each ride, even where another ride leaves room under the trip's fare. If the
+  machine does charge ¥210 there, the employee is ¥2 short, and is never more than ¥9 short on a ride.
 
 ## Rules that must always hold
 1. I'm paid whole yen, never less than zero and never more than the trip's ordinary fare, even when
@@ -26,9 +27,14 @@
     asked for if that many qualify.
 12. An audit lists exactly the claims that have a cheaper qualifying route.
 13. Neither a search nor an audit changes anything.
+14. Rounding never lowers what I'm paid, and adds at most ¥9 to a ride.
+15. A ride that my passes cover all the way, or not at all, is never rounded. It's paid nothing, or
+    its ordinary fare to the yen.
 
 ## Other rules
-- The ordinary fare limits each ride, and not just the whole trip.
+- A ride that passes cover in part is rounded up to a multiple of ¥10, once for the whole ride. That's
+  its amount everywhere, and the fares on its statement stay as the table has them.
+- The ordinary fare limits each ride, even after rounding, and not just the whole trip.
 - Each uncovered stretch is priced by itself, so a second pass may raise a claim, within that limit.
 - A claim whose amount stays the same isn't reported, even if its stretches change.
 - A trip whose operator has no fare for its date or its distance is refused. A fully covered trip
@@ -53,6 +59,8 @@
   of its memory, and so does a change that returns `ErrStopped`.
 - The two halves of a loop that has only two stations are different track.
 - The network is fixed for the life of a register.
+- A search takes well under a second with up to five lines at an average interchange. On a denser
+  network it may take longer, but it stays exact and is never cut short.
 - A station that's only on avoided lines is still known, so a search for it gives an empty list.
 - A line to avoid that doesn't exist is refused as `UnknownLine`, as a leg on it would be. The limits
   on legs and on routes share the reason `LimitOutOfRange`, and the message says which it was.
