@@ -75,7 +75,7 @@ pub spec fn RidePrice.is_for(
   opaque
   bands = fares.bands_on(ride.operator, date)
   fare_at(bands, total_meters(ride.hops)) == @ordinary_fare
-    and @amount == min(@uncovered.sum(part => part.fare), @ordinary_fare)
+    and @amount == amount_due(@uncovered.sum(part => part.fare), @ordinary_fare)
     and are_stretches(@uncovered, ride.hops, bands, date, passes)
 }
 
@@ -104,6 +104,11 @@ pub spec fn fare_at(bands: [Band], meters: Int) -> u32? {
   bands.first_where(band => meters <= band.up_to_meters)?.yen
 }
 
+// The stretches' fares, rounded up to ¥10, or the ordinary fare if that's less.
+pub spec fn amount_due(stretches: Int, whole_fare: Int) -> Int {
+  min((stretches + 9) / 10 * 10, whole_fare)
+}
+
 fn price_ride(ride: Ride, date: Date, passes: [Coverage], fares: Fares) -> RidePrice {
   claim result.is_for(ride, date, passes, fares)
   claim result.ordinary_fare == ordinary_fare(ride, date, fares)
@@ -114,7 +119,7 @@ fn price_ride(ride: Ride, date: Date, passes: [Coverage], fares: Fares) -> RideP
     part.fare == fare_for(fares.bands_on(ride.operator, date), length_of(hops))
   }
 
-  claim result.amount == min(result.uncovered.sum(part => part.fare), result.ordinary_fare)
+  claim result.amount == amount_due(result.uncovered.sum(part => part.fare), result.ordinary_fare)
   claim if ride.hops.all(hop => is_covered(hop.section, date, passes)) { result.amount == 0 }
   claim if ride.hops.size > 0 and not ride.hops.any(hop => is_covered(hop.section, date, passes)) {
     result.amount == result.ordinary_fare
@@ -135,9 +140,22 @@ fn price_ride(ride: Ride, date: Date, passes: [Coverage], fares: Fares) -> RideP
       and uncovered[0].fare == whole_fare
   }
 
-  // Every stretch pays its own minimum fare, so together they can cost more than a through ticket.
-  amount = u32(min(uncovered.sum(part => part.fare), whole_fare))
+  amount = ride_amount(uncovered.sum(part => part.fare), whole_fare)
   RidePrice { ordinary_fare: whole_fare, uncovered, amount }
+}
+
+// The machine by the gate, where an employee settles a ride beyond a pass, rounds up to this.
+const settlement_step_yen = 10
+
+// Returns what a ride is paid, given the total of its uncovered stretches' fares.
+//
+// Rounding, or a minimum fare for each stretch, can come to more than a through ticket, so that's
+// the limit. It also keeps a ride with no cover to the yen, since its one stretch has the whole
+// fare.
+pub fn ride_amount(stretches: Int, whole_fare: u32) -> u32 {
+  claim if stretches >= 0 { result == amount_due(stretches, whole_fare) }
+
+  u32(min(stretches.round_up(settlement_step_yen), whole_fare))
 }
 
 fn fare_of(hops: [Hop], bands: [Band]) -> u32 {

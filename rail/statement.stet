@@ -7,7 +7,8 @@ import ./pricing { Price, RidePrice }
 // A stretch of track, and the fare for a ticket from one end of it to the other.
 pub data Stretch { from: Text, to: Text, meters: Int, fare: u32 }
 
-// The amount is the sum of the uncovered stretches' fares, or the whole ride's fare if that's less.
+// The amount is the sum of the uncovered stretches' fares, rounded up to ¥10, or the whole ride's
+// fare if that's less.
 pub data RideStatement { operator: Text, whole: Stretch, uncovered: List<Stretch>, amount: u32 }
 
 // The amount to reimburse and the ordinary fare, in yen, are totals over the rides.

@@ -7,7 +7,9 @@ import ./coverage { Coverage, is_covered }
 import ./fares { Band, Fares, fare_for }
 import ./journey { Journey, Ride, Trip }
 import ./network { Hop, Network, total_meters }
-import ./pricing { RidePrice, SpanPrice, are_stretches, check_fares, fare_at, price }
+import ./pricing {
+  RidePrice, SpanPrice, amount_due, are_stretches, check_fares, fare_at, price, ride_amount,
+}
 import ./statement { Statement }
 
 // All that decides what a path costs one employee on one date.
@@ -58,7 +60,7 @@ pub fn Tally.amount(self) -> Int? {
   claim result == @exact().amount()
 
   stretches = @yen_for_earlier_stretches + try ticket(@bands, @stretch_meters)
-  @yen_for_earlier_rides + min(stretches, try ticket(@bands, @ride_meters))
+  @yen_for_earlier_rides + ride_amount(stretches, try ticket(@bands, @ride_meters))
 }
 
 // Returns an amount that no path that goes on from here can be under, or none if none has a fare.
@@ -67,7 +69,7 @@ pub fn Tally.least_amount(self) -> Int? {
   claim result == @exact().least_amount()
 
   stretches = @yen_for_earlier_stretches + try cheapest_ticket(@bands, @stretch_meters)
-  @yen_for_earlier_rides + min(stretches, try cheapest_ticket(@bands, @ride_meters))
+  @yen_for_earlier_rides + ride_amount(stretches, try cheapest_ticket(@bands, @ride_meters))
 }
 
 fn ticket(bands: [Band], meters: Size) -> u32? {

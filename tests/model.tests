@@ -200,7 +200,11 @@ pub fn Model.statement(self, employee: Employee, filed: ModelClaim) -> Statement
       uncovered.push(try @ticket(filed.day, part))
     }
 
-    amount = u32(min(uncovered.sum(ticket => ticket.fare), whole.fare))
+    var amount = u32(min(uncovered.sum(ticket => ticket.fare), whole.fare))
+    if 0 < ride.count(track => @is_free(employee, filed.day, track)) < ride.size {
+      while amount % 10 != 0 and amount < whole.fare { amount += 1 }
+    }
+
     statement.amount += amount
     statement.ordinary_fare += whole.fare
     statement.rides.push(RideStatement { operator: ride[0].operator, whole, uncovered, amount })

@@ -75,7 +75,7 @@ type Stretch struct {
 }
 
 // Ride is an unbroken part of a trip with one operator. Its amount is the sum of the uncovered
-// stretches' fares, or the whole ride's fare if that's less.
+// stretches' fares, rounded up to ¥10, or the whole ride's fare if that's less.
 type Ride struct {
 	Operator  string
 	Whole     Stretch

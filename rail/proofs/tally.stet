@@ -64,12 +64,12 @@ pub spec fn Reckoning.after(self, hop: Hop, tariff: Tariff) -> Reckoning? {
 
 pub spec fn Reckoning.amount(self) -> Int? {
   stretches = @earlier_stretches + try yen_for(@bands, @stretch_meters)
-  @earlier_rides + min(stretches, try yen_for(@bands, @ride_meters))
+  @earlier_rides + amount_due(stretches, try yen_for(@bands, @ride_meters))
 }
 
 pub spec fn Reckoning.least_amount(self) -> Int? {
   stretches = @earlier_stretches + try least_yen_for(@bands, @stretch_meters)
-  @earlier_rides + min(stretches, try least_yen_for(@bands, @ride_meters))
+  @earlier_rides + amount_due(stretches, try least_yen_for(@bands, @ride_meters))
 }
 
 spec fn yen_for(bands: [Band], meters: Int) -> u32? {
