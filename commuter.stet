@@ -296,6 +296,10 @@ export fn Register.quote(self, trip: Trip) -> Statement fails Problem {
   claim if succeeds and @covers_all_of(trip) { result.amount == 0 }
   claim if succeeds and not @covers_some_of(trip) { result.amount == result.ordinary_fare }
 
+  claim if succeeds {
+    every ride in result.rides { ride.is_fairly_rounded() }
+  }
+
   // Passes for other lines never cost the employee a yen, whichever stations those lines join.
   claim if succeeds
       and every leg in trip.route { not @has_pass_for_line(trip.employee, leg.line) } {

@@ -40,6 +40,18 @@ pub fn price(journey: Journey, passes: [Coverage], fares: Fares) -> Price {
     result.rides[at].is_for(ride, journey.date, passes, fares)
   }
 
+  claim every ride in result.rides { ride.is_paid_its_due() }
+
+  // A ride that's covered all the way, or not at all, isn't rounded, whatever covers the others.
+  claim every at, ride in journey.rides {
+    covered = ride.hops.count(hop => is_covered(hop.section, journey.date, passes))
+    if covered == ride.hops.size {
+      result.rides[at].amount == 0
+    } else if covered == 0 {
+      result.rides[at].amount == result.rides[at].ordinary_fare
+    }
+  }
+
   claim result.amount == result.rides.sum(ride => ride.amount)
   claim result.ordinary_fare == result.rides.sum(ride => ride.ordinary_fare)
 
@@ -75,7 +87,7 @@ pub spec fn RidePrice.is_for(
   opaque
   bands = fares.bands_on(ride.operator, date)
   fare_at(bands, total_meters(ride.hops)) == @ordinary_fare
-    and @amount == amount_due(@uncovered.sum(part => part.fare), @ordinary_fare)
+    and @is_paid_its_due()
     and are_stretches(@uncovered, ride.hops, bands, date, passes)
 }
 
@@ -104,6 +116,10 @@ pub spec fn fare_at(bands: [Band], meters: Int) -> u32? {
   bands.first_where(band => meters <= band.up_to_meters)?.yen
 }
 
+pub spec fn RidePrice.is_paid_its_due(self) -> Bool {
+  @amount == amount_due(@uncovered.sum(part => part.fare), @ordinary_fare)
+}
+
 // The stretches' fares, rounded up to ¥10, or the ordinary fare if that's less.
 pub spec fn amount_due(stretches: Int, whole_fare: Int) -> Int {
   min((stretches + 9) / 10 * 10, whole_fare)
@@ -119,7 +135,7 @@ fn price_ride(ride: Ride, date: Date, passes: [Coverage], fares: Fares) -> RideP
     part.fare == fare_for(fares.bands_on(ride.operator, date), length_of(hops))
   }
 
-  claim result.amount == amount_due(result.uncovered.sum(part => part.fare), result.ordinary_fare)
+  claim result.is_paid_its_due()
   claim if ride.hops.all(hop => is_covered(hop.section, date, passes)) { result.amount == 0 }
   claim if ride.hops.size > 0 and not ride.hops.any(hop => is_covered(hop.section, date, passes)) {
     result.amount == result.ordinary_fare

@@ -14,6 +14,16 @@ pub data RideStatement { operator: Text, whole: Stretch, uncovered: List<Stretch
 // The amount to reimburse and the ordinary fare, in yen, are totals over the rides.
 pub data Statement { amount: Int, ordinary_fare: Int, rides: List<RideStatement> }
 
+// Rounding takes nothing away, adds at most ¥9, and only stops short of a multiple of ¥10 at the
+// ordinary fare.
+pub spec fn RideStatement.is_fairly_rounded(self) -> Bool {
+  opaque
+  unrounded = min(@uncovered.sum(stretch => stretch.fare), @whole.fare)
+  unrounded <= @amount <= unrounded + 9
+    and @amount <= @whole.fare
+    and (@amount % 10 == 0 or @amount == @whole.fare)
+}
+
 // The statement has each ride and uncovered stretch, with its own stations, distance and fare.
 pub spec fn Statement.shows(self, journey: Journey, price: Price, network: Network) -> Bool {
   @rides.size == journey.rides.size and every at, ride in @rides {
@@ -39,6 +49,9 @@ spec fn Stretch.shows(self, hops: [Hop], fare: u32, network: Network) -> Bool {
 pub fn Statement.of(journey: Journey, price: Price, network: Network) -> Statement {
   claim result.amount == price.amount and result.ordinary_fare == price.ordinary_fare
   claim result.shows(journey, price, network)
+  claim if (every ride in price.rides { ride.is_paid_its_due() }) {
+    every ride in result.rides { ride.is_fairly_rounded() }
+  }
 
   rides = List.filled_by(
     journey.rides.size,
@@ -49,6 +62,7 @@ pub fn Statement.of(journey: Journey, price: Price, network: Network) -> Stateme
 
 fn describe_ride(ride: Ride, price: RidePrice, network: Network) -> RideStatement {
   claim result.shows(ride, price, network)
+  claim if price.is_paid_its_due() { result.is_fairly_rounded() }
 
   whole = describe_stretch(ride.hops, price.ordinary_fare, network)
   uncovered = price.uncovered.map(
