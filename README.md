@@ -95,9 +95,27 @@ freed, so you can build it again.
   it began. Track that's traveled twice is covered both times or priced both times.
 - A pass covers the track of its own route in both directions, from its first day through its last.
 - Each uncovered stretch of a ride is priced by its own distance. The ride is paid the sum of those
-  fares, or its ordinary fare if that's less. So a second pass that cuts a stretch in two may raise
-  a claim, within that limit.
+  fares, rounded as below, or its ordinary fare if that's less. So a second pass that cuts a stretch
+  in two may raise a claim, within that limit.
 - Each ride needs a fare even if it's fully covered, since its pass may later be removed.
+
+### Rounding
+An employee who rides beyond a pass settles at a machine that rounds up to ¥10. So if passes cover
+some of a ride, but not all of it, its amount is rounded up to a multiple of ¥10. That's done once
+for the ride, and not for each stretch or for the trip. It stops at the ride's ordinary fare.
+
+| Passes cover | Uncovered stretches | Ordinary fare | The ride is paid |
+|-|-|-|-|
+| Some of the ride | ¥142 | ¥208 | ¥150 |
+| Some of it | ¥150 | ¥208 | ¥150 |
+| Some of it | ¥142 and ¥163 | ¥406 | ¥310 |
+| Some of it | ¥201 | ¥208 | ¥208, and not ¥210 |
+| None of it | ¥208 | ¥208 | ¥208 |
+| All of it | None | ¥208 | ¥0 |
+
+A trip's amount is the total of its rides. Quotes, statements, reports, searches and audits all use
+the rounded amount, so a fare that goes from ¥142 to ¥149 in the first row isn't reported. A statement
+still shows each stretch's fare and each ordinary fare as the table has it.
 
 ## Searches and audits
 A search takes an employee, a date, two stations, the most legs (1 to 4), the most routes (1 to 20)
@@ -150,6 +168,9 @@ neighboring stops of one line.
 - **Amounts.** An amount is whole yen, at least zero and at most the trip's ordinary fare. A fully
   covered trip is paid nothing, and one with no cover its whole fare. Either is refused if its
   operator has no fare for it. All of this holds even if the trip crosses itself.
+- **Rounding.** A ride is paid its stretches' fares rounded up to ¥10, or its ordinary fare if that's
+  less. Rounding never lowers a ride's amount, and adds at most ¥9. A ride that's covered all the way
+  is paid nothing, and one with no cover its fare to the yen, whatever covers the trip's other rides.
 - **Rides.** A trip's rides hold each section once for each time that it's traveled, in order and
   under its line's operator. None is empty, and one only gives way to the next where the operator
   changes. No ride reaches a station twice, and no trip is refused just because two rides share one.
