@@ -159,24 +159,26 @@ once it can't beat the routes already found, which saves less when:
 An audit makes one search for each claim. With 5 lines at an interchange, 500 claims take 0.9 s.
 
 ## What's proved
-These hold for every call of the Stet library that returns. A *section* is the track between two
-neighboring stops of one line.
+These hold whenever the Stet library answers a call. It isn't proved that it always answers, or how
+soon, and the Go package around it is only tested. A *section* is the track between two neighboring
+stops of one line.
 - **Routes.** No two lines share a section. A route has exactly the sections that its legs pass over,
   leg by leg and the given way around a loop, and is as long as its stops' positions say.
 - **Passes.** A section is free exactly when the traveler has a pass that's valid on that date, and
   whose own route has that section. Someone whose passes are all for other lines gets the whole fare.
 - **Amounts.** An amount is whole yen, at least zero and at most the trip's ordinary fare. A fully
-  covered trip is paid nothing, and one with no cover its whole fare. Either is refused if its
-  operator has no fare for it. All of this holds even if the trip crosses itself.
-- **Rounding.** A ride is paid its stretches' fares rounded up to ¥10, or its ordinary fare if that's
-  less. Rounding never lowers a ride's amount, and adds at most ¥9. A ride that's covered all the way
-  is paid nothing, and one with no cover its fare to the yen, whatever covers the trip's other rides.
-- **Rides.** A trip's rides hold each section once for each time that it's traveled, in order and
-  under its line's operator. None is empty, and one only gives way to the next where the operator
-  changes. No ride reaches a station twice, and no trip is refused just because two rides share one.
+  covered trip is paid nothing, and one with no cover its whole fare. All of this holds even if the
+  trip crosses itself.
+- **Rounding.** A ride is paid the total of its uncovered stretches' fares, rounded up to a multiple
+  of ¥10, or its ordinary fare if that's less. Rounding never lowers a ride's amount, and adds at most
+  ¥9. A ride that's covered all the way is paid nothing, and one with no cover its fare to the yen,
+  whatever covers the trip's other rides.
+- **Rides.** A trip is split into rides exactly where its operator changes, and no track is lost,
+  added or put out of order. No ride reaches a station twice, and no trip is refused just because two
+  rides share a station.
 - **Stretches.** Every uncovered section of a ride is in exactly one of that ride's stretches. Each
   stretch has the fare of the first band that reaches its distance, in the operator's latest table
-  that has started.
+  that has started by the trip's date.
 - **Statements.** A statement has each ride and uncovered stretch, with its stations, distance and
   fare. A filed claim's statement is what its trip would be quoted now.
 - **Reports.** A change of pass or fare returns every claim whose amount it changed and no other,
@@ -193,16 +195,19 @@ neighboring stops of one line.
 - **Names.** No line, fare table, pass or claim is stored with an empty name or id, and no statement
   is made for an empty employee. `New`, `PutPass`, `PutClaim`, `Quote`, `Search` and `Audit` give
   `EmptyName` exactly when a name or id that they need is empty, whatever else is wrong.
-- **Refusals.** Each call's claims say exactly when it's refused, and it's accepted otherwise. A
-  refusal changes nothing, and no filed claim is ever left without a fare.
+- **Refusals.** A call is refused exactly when its input is invalid, it names something that isn't
+  there, or it would leave a trip or a filed claim without a fare. Even a fully covered trip needs
+  one. A refusal changes nothing.
 
-The claims share a few short helpers with the code, so a slip in one could change both. The main ones
-are `ordinary_fare`, `start_of` and `end_of`, which name a section's stations, and `trip_by` and
-`tariff_for`, which give a search its employee, date and passes. The models below check those by code
-of their own.
+These rules are written with a few of the library's own short functions, so a mistake in one could
+get past the proofs. The main ones look up a ride's ordinary fare (`ordinary_fare`), name a section's
+stations (`start_of`, `end_of`), and give a search its employee, date and passes (`trip_by`,
+`tariff_for`). The tests below check them against models that have their own code.
 
 ## What's only tested
 - Each refusal's message, and which reason it gives if that isn't `EmptyName`.
+- How long searches and audits take, and only on the networks that were measured above. Where
+  several lines share a long run of stations, they can take far longer (see REVIEWS.md).
 - The Go package, including its checks of dates and text, with several goroutines at once. In its
   largest test, 10,000 employees file 500,000 claims in about 5 s and 220 MB. A pass change then
   takes 60 µs, and a fare change 0.6 s.
@@ -214,6 +219,6 @@ model, on generated histories and generated networks. tests/search_model.tests d
 searches and audits, with a model that lists every route.
 
 ## What's checked at run time
-It isn't proved that every call returns. Indexes, sums, and that each stretch of a ride has a fare
-are checked as the library runs. If a check failed, Go would get `ErrStopped`, and a change would
-lose its register. Only the tests would catch a slip of that kind.
+As it runs, the library checks that indexes are in range, that sums don't overflow, and that each
+stretch of a ride has a fare. If a check failed, Go would get `ErrStopped`, and if the call was a
+change, the register would be closed. That these checks always pass is only tested.
