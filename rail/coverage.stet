@@ -1,7 +1,7 @@
 // Decides which parts of a journey an employee's passes cover.
 
 import time { Date }
-import ./network { Leg, Network, SectionId }
+import ./network { Hop, Leg, Network, SectionId }
 import ./problem { Problem }
 
 // A commuter pass. It's valid in both directions, from its first day through its last.
@@ -60,13 +60,39 @@ pub fn without_pass(passes: [Coverage], id: Str) -> List<Coverage> {
   passes.filter(coverage => coverage.id != id)
 }
 
-pub fn is_covered(section: SectionId, date: Date, passes: [Coverage]) -> Bool {
-  claim result == any pass in passes {
+pub spec fn is_covered(section: SectionId, date: Date, passes: [Coverage]) -> Bool {
+  any pass in passes {
     not date < pass.first_day and not pass.last_day < date and pass.sections.has(section)
   }
-
-  passes.any(pass => pass.first_day <= date <= pass.last_day and pass.sections.has(section))
 }
+
+// Old passes are kept for their claims, so each pass's dates are tested once and not for each hop.
+pub fn covered_hops(hops: [Hop], date: Date, passes: [Coverage]) -> List<Bool> {
+  claim result == hops.map(hop => is_covered(hop.section, date, passes))
+
+  var covered = List.filled(hops.size, false)
+  for done, pass in passes {
+    invariant covered.size == hops.size
+      and every at, hop in hops { covered[at] == is_covered(hop.section, date, passes[..done]) }
+
+    if not pass.is_valid_on(date) { continue }
+    for at, hop in hops {
+      if pass.sections.has(hop.section) { covered[at] = true }
+    }
+  }
+
+  covered
+}
+
+// Returns all that the passes cover on that date, for a search to look its hops up in.
+pub fn covered_sections(date: Date, passes: [Coverage]) -> List<SectionId> {
+  claim every section: SectionId { result.has(section) == is_covered(section, date, passes) }
+
+  passes.filter(pass => pass.is_valid_on(date)).flat_map(pass => pass.sections)
+}
+
+// The last day is tested first, since most of an employee's passes have ended.
+fn Coverage.is_valid_on(self, date: Date) -> Bool { date <= @last_day and @first_day <= date }
 
 // The hops from `start` up to, but not including, `end`.
 pub data Span { start: Size, end: Size }

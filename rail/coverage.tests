@@ -1,20 +1,23 @@
 import ./sample { day, leg, line, lines, pass }
 
 // Says for each hop of the route whether Aoi's pass from Biwa to Daigo covers it.
-fn covered_hops(route: Leg, date: Str) -> List<Bool> {
+fn cover_of(route: Leg, date: Str) -> List<Bool> {
   network = Network.new(lines())
   passes = [Coverage.of(pass("p", [leg("main", "Biwa", "Daigo")]), network)]
-  network.trace([route]).map(hop => is_covered(hop.section, day(date), passes))
+  hops = network.trace([route])
+  covered = covered_hops(hops, day(date), passes)
+  expect covered == hops.map(hop => covered_sections(day(date), passes).has(hop.section))
+  covered
 }
 
 test "a pass covers its own route, in both directions" {
-  expect covered_hops(leg("main", "Aoba", "Daigo"), "2026-05-01") == [false, true, true]
-  expect covered_hops(leg("main", "Ebisu", "Chiyo"), "2026-05-01") == [false, true]
+  expect cover_of(leg("main", "Aoba", "Daigo"), "2026-05-01") == [false, true, true]
+  expect cover_of(leg("main", "Ebisu", "Chiyo"), "2026-05-01") == [false, true]
 }
 
 test "a pass doesn't cover another line between the same stations" {
-  expect covered_hops(leg("rapid", "Biwa", "Daigo"), "2026-05-01") == [false]
-  expect covered_hops(leg("subway", "Biwa", "Daigo"), "2026-05-01") == [false, false]
+  expect cover_of(leg("rapid", "Biwa", "Daigo"), "2026-05-01") == [false]
+  expect cover_of(leg("subway", "Biwa", "Daigo"), "2026-05-01") == [false, false]
 }
 
 test "a pass for one half of a two-station loop doesn't cover the other" {
@@ -22,13 +25,13 @@ test "a pass for one half of a two-station loop doesn't cover the other" {
   out = Leg { line: "oval", from: "Aoba", to: "Biwa", direction: :forward }
   passes = [Coverage.of(pass("p", [out]), network)]
   hops = network.trace([out, Leg { ..out, from: "Biwa", to: "Aoba" }])
-  expect hops.map(hop => is_covered(hop.section, day("2026-05-01"), passes)) == [true, false]
+  expect covered_hops(hops, day("2026-05-01"), passes) == [true, false]
 }
 
 test "a pass counts on its first and last days, and on none outside them" {
   route = leg("main", "Biwa", "Chiyo")
-  expect covered_hops(route, each("2026-04-01", "2026-06-30")) == [true]
-  expect covered_hops(route, each("2026-03-31", "2026-07-01", "2027-05-01")) == [false]
+  expect cover_of(route, each("2026-04-01", "2026-06-30")) == [true]
+  expect cover_of(route, each("2026-03-31", "2026-07-01", "2027-05-01")) == [false]
 }
 
 test "a pass may last one day, but can't end before it starts" {

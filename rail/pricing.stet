@@ -1,7 +1,7 @@
 // Works out what the company pays for a journey.
 
 import time { Date }
-import ./coverage { Coverage, Span, is_covered, uncovered_spans }
+import ./coverage { Coverage, Span, covered_hops, is_covered, uncovered_spans }
 import ./fares { Band, Fares, fare_for }
 import ./journey { Journey, Ride, length_of }
 import ./network { Hop, total_meters }
@@ -143,7 +143,7 @@ fn price_ride(ride: Ride, date: Date, passes: [Coverage], fares: Fares) -> RideP
 
   bands = fares.bands_on(ride.operator, date)
   whole_fare = fare_of(ride.hops, bands)
-  spans = uncovered_spans(ride.hops.map(hop => is_covered(hop.section, date, passes)))
+  spans = uncovered_spans(covered_hops(ride.hops, date, passes))
   uncovered =
     spans.map(span => SpanPrice { span, fare: fare_of(ride.hops[span.start..span.end], bands) })
 

@@ -33,7 +33,8 @@ pub data Tally {
 }
 
 // Returns none if a ride would have no fare, however the path went on.
-pub fn Tally.after(self, hop: Hop, tariff: Tariff) -> Tally? {
+pub fn Tally.after(self, hop: Hop, is_free: Bool, tariff: Tariff) -> Tally? {
+  proved require is_free == is_covered(hop.section, tariff.date, tariff.passes)
   claim if tariff.network.has_hop(hop) { result?.exact() == @exact().after(hop, tariff) }
 
   operator = tariff.network.operator_of(hop)
@@ -45,7 +46,7 @@ pub fn Tally.after(self, hop: Hop, tariff: Tariff) -> Tally? {
   }
 
   next.ride_meters += hop.meters
-  if is_covered(hop.section, tariff.date, tariff.passes) {
+  if is_free {
     next.yen_for_earlier_stretches += try ticket(next.bands, next.stretch_meters)
     next.stretch_meters = 0
   } else {

@@ -1,4 +1,4 @@
-import ./coverage { Coverage }
+import ./coverage { Coverage, covered_sections }
 import ./journey { Journey }
 import ./pricing { price }
 import ./sample { day, fare_table, leg, lines, pass, trip }
@@ -28,7 +28,7 @@ test "a tally ends at the price, and its least amount is never more" (
   tariff = Tariff { network, fares, passes, date: day("2026-05-01") }
   var tally = Tally {}
   for hop in network.trace(journey.route) {
-    tally = try tally.after(hop, tariff)
+    tally = try tally.after(hop, covered_sections(tariff.date, passes).has(hop.section), tariff)
     expect (try tally.least_amount()) <= amount
   }
 

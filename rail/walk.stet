@@ -6,9 +6,12 @@
 
 part proofs/walk
 
+import ./coverage { covered_sections, is_covered }
 import ./graph { Graph, Step }
 import ./journey { never_returns }
-import ./network { Hop, Leg, a_route_is_read_back, a_route_keeps_to_its_lines, total_meters }
+import ./network {
+  Hop, Leg, SectionId, a_route_is_read_back, a_route_keeps_to_its_lines, total_meters,
+}
 import ./offer { Offer, Score, Shortlist, are_in_order }
 import ./search { Search, no_two_offers_tie }
 import ./tally { Tally, Tariff, a_tally_ends_at_the_price, no_part_rules_out_the_whole, reckon }
@@ -29,6 +32,7 @@ pub fn best_offers(search: Search, graph: Graph, tariff: Tariff) -> List<Offer> 
     search,
     graph,
     tariff,
+    covered: covered_sections(tariff.date, tariff.passes),
     start: graph.number_of(search.from),
     destination,
     legs_left: graph.legs_to(destination, search.most_legs),
@@ -53,6 +57,7 @@ data Walk {
   search: read Search,
   graph: read Graph,
   tariff: Tariff,
+  covered: List<SectionId>,
   start: Size,
   destination: Size,
   legs_left: List<Size>,
@@ -187,7 +192,7 @@ fn Walk.advance(self, before: Progress, step: Step, legs: Int, shortlist: Shortl
     return none
   }
 
-  tally = try before.tally.after(step.hop, @tariff)
+  tally = try before.tally.after(step.hop, @covered.has(step.hop.section), @tariff)
   amount = try if has_arrived { tally.amount() } else { tally.least_amount() }
   meters = before.meters + step.hop.meters
   if shortlist.rules_out(Score { amount, legs, meters }) { return none }

@@ -5,6 +5,9 @@ part of walk
 spec fn Walk.is_sound(self) -> Bool {
   @graph.is_of(@tariff.network, @search.avoided_lines)
     and @tariff.date == @search.date
+    and (every section: SectionId {
+      @covered.has(section) == is_covered(section, @tariff.date, @tariff.passes)
+    })
     and @graph.stations.position(@search.from) == @start
     and @graph.stations.position(@search.to) == @destination
     and @search.from != @search.to
