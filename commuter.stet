@@ -13,7 +13,10 @@ import ./rail/graph { Graph }
 import ./rail/journey { Journey, Trip }
 import ./rail/network { Line, Network, SectionId, are_valid_lines, total_meters }
 import ./rail/offer { Offer, are_in_order }
-import ./rail/pricing { check_fares, has_fares, is_fully_covered, is_fully_uncovered, price }
+import ./rail/pricing {
+  amount_for, check_fares, has_fares, is_fully_covered, is_fully_uncovered, may_use_table,
+  other_tables_set_the_price, price,
+}
 import ./rail/problem { Problem }
 import ./rail/search { Search }
 import ./rail/statement { Statement }
@@ -80,7 +83,7 @@ spec fn Register.amount(self, employee: Str, id: Str) -> Int? {
 
 spec fn amount_in(accounts: Map<Text, Account>, fares: Fares, employee: Str, id: Str) -> Int? {
   account = try accounts.get(employee)
-  price(try account.claims.get(id), account.passes, fares).amount
+  amount_for(try account.claims.get(id), account.passes, fares)
 }
 
 // The two have the same fares and passes, and every other claim has the same trip and amount.
@@ -153,7 +156,7 @@ export fn Register.put_fares(edit self, table: FareTable) -> List<Change> fails 
 
   // A misspelled operator would otherwise look like a fare change that affects nobody.
   if not @network.has_operator(table.operator) { fail :unknown_operator(table.operator) }
-  @replace_fares(@fares.with_table(table))
+  @replace_fares(@fares.with_table(table), table.operator, table.first_day)
 }
 
 export fn Register.remove_fares(edit self, operator: Str, first_day: Date) -> List<Change>
@@ -168,11 +171,17 @@ export fn Register.remove_fares(edit self, operator: Str, first_day: Date) -> Li
   claim @fares.matches_except(old @fares, operator, first_day)
   claim identical(@accounts, old @accounts)
 
-  @replace_fares(@fares.without_table(operator, first_day))
+  @replace_fares(@fares.without_table(operator, first_day), operator, first_day)
 }
 
-fn Register.replace_fares(edit self, take fares: Fares) -> List<Change> fails Problem {
-  proved require fares.has_no_empty_operator()
+// The new fares only differ in the operator's table that starts on that day.
+fn Register.replace_fares(
+  edit self,
+  take fares: Fares,
+  operator: Str,
+  first_day: Date,
+) -> List<Change> fails Problem {
+  proved require fares.has_no_empty_operator() and fares.matches_except(@fares, operator, first_day)
   claim if fails { identical(self, old self) } else { is_report(result, old self, self) }
   claim succeeds == can_price_all(@accounts, fares)
   claim if succeeds { identical(@fares, fares) }
@@ -188,6 +197,19 @@ fn Register.replace_fares(edit self, take fares: Fares) -> List<Change> fails Pr
       _rest.has(other)
         or @amount(other, id) == amount_in(@accounts, fares, other, id)
         or any change in changes { change.employee == other and change.claim_id == id }
+    }
+
+    // Every caller waits for a revision, so it passes over the employees whom it can't affect.
+    if not account.claims.any((_, journey) => may_use_table(journey, operator, first_day)) {
+      prove every _, journey in account.claims {
+        has_fares(journey, fares)
+          and amount_for(journey, account.passes, fares)
+            == amount_for(journey, account.passes, @fares)
+      } by {
+        other_tables_set_the_price(journey, account.passes, @fares, fares, operator, first_day)
+      }
+
+      continue
     }
 
     for id, journey in account.claims {

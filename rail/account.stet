@@ -3,7 +3,7 @@
 import ./coverage { Coverage }
 import ./fares { Fares }
 import ./journey { Journey }
-import ./pricing { price }
+import ./pricing { amount_for, price }
 
 // The claims are kept by id. No amount is stored, so none can be out of date.
 pub data Account { passes: List<Coverage> = [], claims: Map<Text, Journey> = Map() }
@@ -47,12 +47,12 @@ pub fn Account.changes(
     change.employee == employee
       and change.old_amount != change.new_amount
       and @claims.get(change.claim_id) is some(journey)
-      and change.old_amount == price(journey, @passes, old_fares).amount
-      and change.new_amount == price(journey, new_passes, new_fares).amount
+      and change.old_amount == amount_for(journey, @passes, old_fares)
+      and change.new_amount == amount_for(journey, new_passes, new_fares)
   }
 
   claim every id, journey in @claims {
-    price(journey, @passes, old_fares).amount == price(journey, new_passes, new_fares).amount
+    amount_for(journey, @passes, old_fares) == amount_for(journey, new_passes, new_fares)
       or any change in result { change.claim_id == id }
   }
 

@@ -7,7 +7,7 @@ import ./graph { Graph }
 import ./journey { Journey }
 import ./network { Network }
 import ./offer { Offer }
-import ./pricing { price }
+import ./pricing { amount_for, price }
 import ./problem { Problem }
 import ./search { Search, check_avoided_lines, check_limit }
 import ./tally { Tariff }
@@ -67,7 +67,7 @@ pub fn Audit.findings(self, account: Account, network: Network, fares: Fares) ->
   claim every id, journey in account.claims {
     every offer: Offer {
       if @could_replace(journey, offer, account, network, fares)
-          and offer.statement.amount < price(journey, account.passes, fares).amount {
+          and offer.statement.amount < amount_for(journey, account.passes, fares) {
         any finding in result { finding.claim_id == id }
       }
     }
@@ -100,7 +100,7 @@ pub spec fn Audit.rightly_lists(
 ) -> Bool {
   opaque
   account.claims.get(finding.claim_id) is some(journey)
-    and price(journey, account.passes, fares).amount == finding.amount
+    and amount_for(journey, account.passes, fares) == finding.amount
     and finding.cheaper.statement.amount < finding.amount
     and @is_best_for(journey, finding.cheaper, account, network, fares)
 }

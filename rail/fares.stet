@@ -108,6 +108,19 @@ pub fn Fares.bands_on(self, operator: Str, date: Date) -> [Band] {
   if latest.first_day <= date { latest.bands } else { [] }
 }
 
+// A table doesn't apply to another operator, or before its first day.
+pub proof fn a_table_has_no_other_effect(
+  before: Fares,
+  after: Fares,
+  operator: Str,
+  first_day: Date,
+  other: Str,
+  date: Date,
+) {
+  require after.matches_except(before, operator, first_day), other != operator or date < first_day
+  claim after.bands_on(other, date) == before.bands_on(other, date)
+}
+
 fn Fares.tables_of(self, operator: Str) -> [FareTable] {
   claim every table: FareTable {
     result.has(table) == (table.operator == operator and @has(table))

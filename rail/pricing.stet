@@ -2,7 +2,7 @@
 
 import time { Date }
 import ./coverage { Coverage, Span, covered_hops, is_covered, uncovered_spans }
-import ./fares { Band, Fares, fare_for }
+import ./fares { Band, Fares, a_table_has_no_other_effect, fare_for }
 import ./journey { Journey, Ride, length_of }
 import ./network { Hop, total_meters }
 import ./problem { Problem }
@@ -30,14 +30,54 @@ pub fn check_fares(journey: Journey, fares: Fares) fails Problem {
   }
 }
 
+// The amount of a journey's price, in terms that show which fares it depends on.
+pub spec fn amount_for(journey: Journey, passes: [Coverage], fares: Fares) -> Int {
+  journey.rides.sum(
+    ride => price_ride(
+      ride,
+      journey.date,
+      passes,
+      fares.bands_on(ride.operator, journey.date),
+    ).amount
+  )
+}
+
+// Whether the operator's table that starts on that day could set any of the journey's fares.
+pub fn may_use_table(journey: Journey, operator: Str, first_day: Date) -> Bool {
+  first_day <= journey.date and journey.rides.any(ride => ride.operator == operator)
+}
+
+pub proof fn other_tables_set_the_price(
+  journey: Journey,
+  passes: [Coverage],
+  before: Fares,
+  after: Fares,
+  operator: Str,
+  first_day: Date,
+) {
+  require after.matches_except(before, operator, first_day), has_fares(journey, before)
+  require not may_use_table(journey, operator, first_day)
+  claim has_fares(journey, after)
+  claim amount_for(journey, passes, after) == amount_for(journey, passes, before)
+
+  prove every ride in journey.rides {
+    after.bands_on(ride.operator, journey.date) == before.bands_on(ride.operator, journey.date)
+  } by {
+    a_table_has_no_other_effect(before, after, operator, first_day, ride.operator, journey.date)
+  }
+}
+
 // Call `check_fares` first.
 pub fn price(journey: Journey, passes: [Coverage], fares: Fares) -> Price {
   claim 0 <= result.amount <= result.ordinary_fare
+  claim result.amount == amount_for(journey, passes, fares)
   claim if is_fully_covered(journey, passes) { result.amount == 0 }
   claim if is_fully_uncovered(journey, passes) { result.amount == result.ordinary_fare }
-  claim result.rides == journey.rides.map(ride => price_ride(ride, journey.date, passes, fares))
+  claim result.rides == journey.rides.map(
+    ride => price_ride(ride, journey.date, passes, fares.bands_on(ride.operator, journey.date))
+  )
   claim every at, ride in journey.rides {
-    result.rides[at].is_for(ride, journey.date, passes, fares)
+    result.rides[at].is_for(ride, journey.date, passes, fares.bands_on(ride.operator, journey.date))
   }
 
   claim every ride in result.rides { ride.is_paid_its_due() }
@@ -55,7 +95,9 @@ pub fn price(journey: Journey, passes: [Coverage], fares: Fares) -> Price {
   claim result.amount == result.rides.sum(ride => ride.amount)
   claim result.ordinary_fare == result.rides.sum(ride => ride.ordinary_fare)
 
-  rides = journey.rides.map(ride => price_ride(ride, journey.date, passes, fares))
+  rides = journey.rides.map(
+    ride => price_ride(ride, journey.date, passes, fares.bands_on(ride.operator, journey.date))
+  )
   Price {
     ordinary_fare: rides.sum(ride => ride.ordinary_fare),
     rides,
@@ -82,10 +124,9 @@ pub spec fn RidePrice.is_for(
   ride: Ride,
   date: Date,
   passes: [Coverage],
-  fares: Fares,
+  bands: [Band],
 ) -> Bool {
   opaque
-  bands = fares.bands_on(ride.operator, date)
   fare_at(bands, total_meters(ride.hops)) == @ordinary_fare
     and @is_paid_its_due()
     and are_stretches(@uncovered, ride.hops, bands, date, passes)
@@ -125,14 +166,14 @@ pub spec fn amount_due(stretches: Int, whole_fare: Int) -> Int {
   min((stretches + 9) / 10 * 10, whole_fare)
 }
 
-fn price_ride(ride: Ride, date: Date, passes: [Coverage], fares: Fares) -> RidePrice {
-  claim result.is_for(ride, date, passes, fares)
-  claim result.ordinary_fare == ordinary_fare(ride, date, fares)
+fn price_ride(ride: Ride, date: Date, passes: [Coverage], bands: [Band]) -> RidePrice {
+  claim result.is_for(ride, date, passes, bands)
+  claim result.ordinary_fare == fare_for(bands, length_of(ride.hops))
   claim result.uncovered.map(part => part.span)
     == uncovered_spans(ride.hops.map(hop => is_covered(hop.section, date, passes)))
   claim every part in result.uncovered {
     hops = ride.hops[part.span.start..part.span.end]
-    part.fare == fare_for(fares.bands_on(ride.operator, date), length_of(hops))
+    part.fare == fare_for(bands, length_of(hops))
   }
 
   claim result.is_paid_its_due()
@@ -141,7 +182,6 @@ fn price_ride(ride: Ride, date: Date, passes: [Coverage], fares: Fares) -> RideP
     result.amount == result.ordinary_fare
   }
 
-  bands = fares.bands_on(ride.operator, date)
   whole_fare = fare_of(ride.hops, bands)
   spans = uncovered_spans(covered_hops(ride.hops, date, passes))
   uncovered =

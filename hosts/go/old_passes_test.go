@@ -9,13 +9,11 @@ import (
 	"time"
 )
 
-const timedRuns = 5
-
 // expectAboutAsFast compares the best of several runs of each, so that a busy machine doesn't matter.
 func expectAboutAsFast(t *testing.T, what string, plain, burdened func()) {
 	t.Helper()
 	best := [2]time.Duration{time.Hour, time.Hour}
-	for range timedRuns {
+	for range 5 {
 		for at, work := range []func(){plain, burdened} {
 			start := time.Now()
 			work()
@@ -64,16 +62,15 @@ func companyInTheCity(t *testing.T, operators, employees, passes int) *Register 
 func TestALargeRevisionForNextYearIsAsFastWithOldPasses(t *testing.T) {
 	const operators, employees = 30, 10_000
 	revision := func(passes int) func() {
-		register, operator := companyInTheCity(t, operators, employees, passes), 0
+		register := companyInTheCity(t, operators, employees, passes)
 		return func() {
-			for range operators / timedRuns {
+			for operator := range operators {
 				table := FareTable{fmt.Sprint("operator ", operator), Date{2027, 4, 1}, []Band{{120_000, 500}}}
 				expectEqual(t, must(register.PutFares(table)), nil)
-				operator++
 			}
 		}
 	}
-	expectAboutAsFast(t, "six of next year's 30 tables, with 1 pass each and with 60", revision(1), revision(60))
+	expectAboutAsFast(t, "next year's 30 tables, with 1 pass each and with 60", revision(1), revision(60))
 }
 
 // A pass that isn't valid on a trip's date should cost a glance at its dates, and not one at each

@@ -211,7 +211,13 @@ proof fn a_ride_adds_its_price(
   tariff: Tariff,
 ) {
   require before.amount() == amount, before.operator != ride.operator
-  require ride.is_on(tariff.network), priced.is_for(ride, tariff.date, tariff.passes, tariff.fares)
+  require ride.is_on(tariff.network),
+    priced.is_for(
+      ride,
+      tariff.date,
+      tariff.passes,
+      tariff.fares.bands_on(ride.operator, tariff.date),
+    )
   claim before.after_all(ride.hops, tariff) is some(next)
     and next.operator == ride.operator
     and next.amount() == amount + priced.amount
@@ -238,7 +244,13 @@ proof fn a_ride_adds_its_price(
 proof fn rides_add_up(rides: [Ride], prices: [RidePrice], tariff: Tariff) {
   require rides.size == prices.size
   require every at, ride in rides {
-    ride.is_on(tariff.network) and prices[at].is_for(ride, tariff.date, tariff.passes, tariff.fares)
+    ride.is_on(tariff.network)
+      and prices[at].is_for(
+        ride,
+        tariff.date,
+        tariff.passes,
+        tariff.fares.bands_on(ride.operator, tariff.date),
+      )
   }
 
   require every at in 1..rides.size { rides[at - 1].operator != rides[at].operator }
