@@ -3,6 +3,7 @@
 package commuter
 
 import (
+	"fmt"
 	"math/rand"
 	"testing"
 )
@@ -41,4 +42,38 @@ func TestALargeTableGivesTheSameRoutesAsFast(t *testing.T) {
 		lines = append(lines, leg.Line)
 	}
 	expectEqual(t, lines, []string{"line 42", "line 6", "line 60", "line 4"})
+}
+
+// Bands that no ride reaches should change neither an answer nor the time that it takes.
+func TestALargeTableSlowsNoCall(t *testing.T) {
+	for _, c := range []city{
+		{"one operator", 14, 1, risingFare},
+		{"30 operators", 14, 30, risingFare},
+		{"flat fares", 14, 8, flatFare},
+		{"fares that dip", 14, 8, func(km uint32) uint32 { return risingFare(km) - 40*(km%5/4) }},
+	} {
+		var answers [2][]any
+		calls := func(at int, lastKm uint32) func() {
+			random := rand.New(rand.NewSource(2))
+			register, network := c.build(t, random)
+			putKilometerBands(register, network, lastKm, c.yen)
+			must(register.PutPass(Pass{"aoi", "p", newYear, mayTrip.Date, legBetween(network[7], 5, 14)}))
+			var searches []Search
+			for range 10 {
+				from, to := network[random.Intn(cityRows)], network[cityRows+random.Intn(cityColumns)]
+				searches = append(searches, Search{"aoi", mayTrip.Date, from.Stops[1].Station, to.Stops[9].Station, 4, 20, nil})
+			}
+			return func() {
+				answers[at] = nil
+				for id, search := range searches {
+					offers := must(register.Search(search))
+					filed := must(register.PutClaim(fmt.Sprint(id), Trip{"aoi", search.Date, offers[len(offers)-1].Route}))
+					answers[at] = append(answers[at], offers, filed)
+				}
+				answers[at] = append(answers[at], must(register.Audit(auditOfMay)))
+			}
+		}
+		expectAboutAsFast(t, c.name+", with 120 bands and with 10,000", calls(0, 120), calls(1, 10_000))
+		expectEqual(t, answers[1], answers[0])
+	}
 }
