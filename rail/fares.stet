@@ -2,6 +2,7 @@
 
 import time { Date }
 import ./problem { Problem }
+import ./scale { Scale, are_lowest_fares, lowest_fares }
 
 // The fare for any distance up to and including `up_to_meters` that no earlier band reaches.
 pub data Band { up_to_meters: u32, yen: u32 }
@@ -14,19 +15,32 @@ pub spec fn FareTable.is_valid(self) -> Bool {
     and every at in 1..@bands.size { @bands[at - 1].up_to_meters < @bands[at].up_to_meters }
 }
 
-pub type Fares { tables: Map<Text, List<FareTable>> }
+pub spec fn are_rising(bands: [Band]) -> Bool {
+  every later, band in bands {
+    every earlier in 0..later { bands[earlier].up_to_meters < band.up_to_meters }
+  }
+}
+
+// A table, with what a search would otherwise have to read all of its bands for.
+type Revision { table: FareTable, lowest: List<u32> }
+  claim are_rising(@table.bands) and are_lowest_fares(@lowest, @table.bands)
+
+pub type Fares { tables: Map<Text, List<Revision>> }
   claim every operator, revisions in @tables {
-    every table in revisions { table.operator == operator }
+    every revision in revisions { revision.table.operator == operator }
   }
   // No two of an operator's tables start on the same day.
   claim every _, revisions in @tables {
     every later in 0..revisions.size {
-      every earlier in 0..later { revisions[earlier].first_day != revisions[later].first_day }
+      every earlier in 0..later {
+        revisions[earlier].table.first_day != revisions[later].table.first_day
+      }
     }
   }
 
 pub spec fn Fares.has(self, table: FareTable) -> Bool {
-  @tables.get(table.operator) is some(revisions) and revisions.has(table)
+  @tables.get(table.operator) is some(revisions)
+    and any revision in revisions { revision.table == table }
 }
 
 pub spec fn Fares.has_no_empty_operator(self) -> Bool {
@@ -37,7 +51,7 @@ pub spec fn Fares.has_no_empty_operator(self) -> Bool {
 
 pub spec fn Fares.has_table_from(self, operator: Str, first_day: Date) -> Bool {
   @tables.get(operator) is some(revisions)
-    and any table in revisions { table.first_day == first_day }
+    and any revision in revisions { revision.table.first_day == first_day }
 }
 
 // The two have the same tables, apart from the operator's one that starts on that day.
@@ -68,8 +82,8 @@ pub fn Fares.with_table(self, table: FareTable) -> Fares fails Problem {
 
   var tables = copy @tables
   edit revisions = tables.get_or_insert(table.operator, [])
-  revisions.retain(other => other.first_day != table.first_day)
-  revisions.push(table)
+  revisions.retain(other => other.table.first_day != table.first_day)
+  revisions.push(Revision { table, lowest: lowest_fares(table.bands) })
   Fares { tables }
 }
 
@@ -82,7 +96,7 @@ pub fn Fares.without_table(self, operator: Str, first_day: Date) -> Fares fails 
 
   var tables = copy @tables
   edit revisions = tables.get(operator) else fail :unknown_fare_table(operator, first_day)
-  at = revisions.find_where(table => table.first_day == first_day)
+  at = revisions.find_where(revision => revision.table.first_day == first_day)
     else fail :unknown_fare_table(operator, first_day)
   _ = revisions.remove(at)
   Fares { tables }
@@ -91,21 +105,34 @@ pub fn Fares.without_table(self, operator: Str, first_day: Date) -> Fares fails 
 // Returns the bands of the operator's latest table that has started by `date`. There are none
 // before its first table starts.
 pub fn Fares.bands_on(self, operator: Str, date: Date) -> [Band] {
-  spec tables = @tables_of(operator)
-
-  claim if tables.all(table => date < table.first_day) {
+  claim if (every table: FareTable { not @has_started(table, operator, date) }) {
     result.is_empty()
   } else {
-    any table in tables {
-      table.bands == result
-        and table.first_day <= date
-        and tables.all(other => other.first_day <= table.first_day or date < other.first_day)
+    any table: FareTable {
+      table.bands == result and @has_started(table, operator, date) and every other: FareTable {
+        if @has_started(other, operator, date) { other.first_day <= table.first_day }
+      }
     }
   }
 
-  latest =
-    @tables_of(operator).max_by(table => (table.first_day <= date, table.first_day)) else return []
-  if latest.first_day <= date { latest.bands } else { [] }
+  @scale_on(operator, date).bands
+}
+
+spec fn Fares.has_started(self, table: FareTable, operator: Str, date: Date) -> Bool {
+  @has(table) and table.operator == operator and table.first_day <= date
+}
+
+pub fn Fares.scale_on(self, operator: Str, date: Date) -> Scale {
+  from self
+
+  if @tables.get(operator) is some(revisions)
+      and revisions.max_by(each => (each.table.first_day <= date, each.table.first_day))
+        is some(latest)
+      and latest.table.first_day <= date {
+    Scale.new(latest.table.bands, latest.lowest)
+  } else {
+    Scale.new([], [])
+  }
 }
 
 // A table doesn't apply to another operator, or before its first day.
@@ -119,14 +146,6 @@ pub proof fn a_table_has_no_other_effect(
 ) {
   require after.matches_except(before, operator, first_day), other != operator or date < first_day
   claim after.bands_on(other, date) == before.bands_on(other, date)
-}
-
-fn Fares.tables_of(self, operator: Str) -> [FareTable] {
-  claim every table: FareTable {
-    result.has(table) == (table.operator == operator and @has(table))
-  }
-
-  if @tables.get(operator) is some(revisions) { revisions } else { [] }
 }
 
 // Returns none for a distance beyond the last band, since any fare for it would be a guess.

@@ -4,12 +4,13 @@ part proofs/tally
 
 import time { Date }
 import ./coverage { Coverage, is_covered }
-import ./fares { Band, Fares, fare_for }
+import ./fares { Band, Fares }
 import ./journey { Journey, Ride, Trip }
 import ./network { Hop, Network, total_meters }
 import ./pricing {
   RidePrice, SpanPrice, amount_due, are_stretches, check_fares, fare_at, price, ride_amount,
 }
+import ./scale { Scale, least_yen_for, yen_for }
 import ./statement { Statement }
 
 // All that decides what a path costs one employee on one date.
@@ -25,7 +26,7 @@ pub fn Tariff.statement_of(self, trip: Trip) -> Statement? {
 // The path's last ride and last uncovered stretch may still grow, so they're kept as distances.
 pub data Tally {
   operator: Str = "",
-  bands: [Band] = [],
+  scale: Scale = Scale.new([], []),
   yen_for_earlier_rides: Int = 0,
   ride_meters: Size = 0,
   yen_for_earlier_stretches: Int = 0,
@@ -41,13 +42,13 @@ pub fn Tally.after(self, hop: Hop, is_free: Bool, tariff: Tariff) -> Tally? {
   var next = if operator == @operator {
     self
   } else {
-    bands = tariff.fares.bands_on(operator, tariff.date)
-    Tally { operator, bands, yen_for_earlier_rides: try @amount() }
+    scale = tariff.fares.scale_on(operator, tariff.date)
+    Tally { operator, scale, yen_for_earlier_rides: try @amount() }
   }
 
   next.ride_meters += hop.meters
   if is_free {
-    next.yen_for_earlier_stretches += try ticket(next.bands, next.stretch_meters)
+    next.yen_for_earlier_stretches += try next.scale.fare(next.stretch_meters)
     next.stretch_meters = 0
   } else {
     next.stretch_meters += hop.meters
@@ -60,8 +61,8 @@ pub fn Tally.after(self, hop: Hop, is_free: Bool, tariff: Tariff) -> Tally? {
 pub fn Tally.amount(self) -> Int? {
   claim result == @exact().amount()
 
-  stretches = @yen_for_earlier_stretches + try ticket(@bands, @stretch_meters)
-  @yen_for_earlier_rides + ride_amount(stretches, try ticket(@bands, @ride_meters))
+  stretches = @yen_for_earlier_stretches + try @scale.fare(@stretch_meters)
+  @yen_for_earlier_rides + ride_amount(stretches, try @scale.fare(@ride_meters))
 }
 
 // Returns an amount that no path that goes on from here can be under, or none if none has a fare.
@@ -69,27 +70,6 @@ pub fn Tally.amount(self) -> Int? {
 pub fn Tally.least_amount(self) -> Int? {
   claim result == @exact().least_amount()
 
-  stretches = @yen_for_earlier_stretches + try cheapest_ticket(@bands, @stretch_meters)
-  @yen_for_earlier_rides + ride_amount(stretches, try cheapest_ticket(@bands, @ride_meters))
-}
-
-fn ticket(bands: [Band], meters: Size) -> u32? {
-  claim result == yen_for(bands, meters)
-
-  if meters == 0 { 0 } else { fare_for(bands, meters) }
-}
-
-// Returns the lowest fare for this distance or any longer one.
-fn cheapest_ticket(bands: [Band], meters: Size) -> u32? {
-  claim result == least_yen_for(bands, meters)
-
-  if meters == 0 { return 0 }
-  var lowest: u32? = none
-  for at, band in bands {
-    invariant lowest == least_yen_for(bands[..at], meters)
-
-    if meters <= band.up_to_meters { lowest = min(lowest else band.yen, band.yen) }
-  }
-
-  lowest
+  stretches = @yen_for_earlier_stretches + try @scale.least_fare(@stretch_meters)
+  @yen_for_earlier_rides + ride_amount(stretches, try @scale.least_fare(@ride_meters))
 }

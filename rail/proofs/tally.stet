@@ -15,7 +15,7 @@ pub spec data Reckoning {
 pub spec fn Tally.exact(self) -> Reckoning {
   Reckoning {
     operator: @operator,
-    bands: @bands,
+    bands: @scale.bands,
     earlier_rides: @yen_for_earlier_rides,
     ride_meters: @ride_meters,
     earlier_stretches: @yen_for_earlier_stretches,
@@ -70,25 +70,6 @@ pub spec fn Reckoning.amount(self) -> Int? {
 pub spec fn Reckoning.least_amount(self) -> Int? {
   stretches = @earlier_stretches + try least_yen_for(@bands, @stretch_meters)
   @earlier_rides + amount_due(stretches, try least_yen_for(@bands, @ride_meters))
-}
-
-spec fn yen_for(bands: [Band], meters: Int) -> u32? {
-  if meters <= 0 { 0 } else { fare_at(bands, meters) }
-}
-
-spec fn least_yen_for(bands: [Band], meters: Int) -> u32? {
-  claim every band in bands {
-    if meters <= band.up_to_meters { result is some(least) and least <= band.yen }
-  }
-
-  claim if meters > 0 and result is some(least) {
-    any band in bands { meters <= band.up_to_meters and band.yen == least }
-  }
-
-  if meters <= 0 { return 0 }
-  last = bands.last() else return none
-  lowest = least_yen_for(bands[..bands.size - 1], meters)
-  if meters <= last.up_to_meters { min(lowest else last.yen, last.yen) } else { lowest }
 }
 
 pub spec fn Reckoning.may_come_to(self, amount: Int) -> Bool {
