@@ -1,0 +1,133 @@
+//go:build !race
+
+package commuter
+
+import (
+	"fmt"
+	"strings"
+	"testing"
+	"time"
+)
+
+var aprilFirst, aprilTenth, aprilLast = Date{2026, 4, 1}, Date{2026, 4, 10}, Date{2026, 4, 30}
+
+func station(n int) string { return fmt.Sprint("S", n) }
+
+// corridor returns lines of operator E that all stop at the same stations, 1,500 m apart.
+func corridor(lineCount, stations int) []Line {
+	network := make([]Line, lineCount)
+	for n := range network {
+		network[n] = Line{Name: fmt.Sprint("L", n), Operator: "E"}
+		for at := range stations {
+			network[n].Stops = append(network[n].Stops, Stop{station(at), uint32(1500 * at)})
+		}
+	}
+	return network
+}
+
+// corridorFares has a band of the same width for every distance up to 400 km.
+func corridorFares(operator string, width uint32, yen func(km uint32) uint32) FareTable {
+	table := FareTable{Operator: operator, FirstDay: aprilFirst}
+	for km := width; km <= 400; km += width {
+		table.Bands = append(table.Bands, Band{km * 1000, yen(km)})
+	}
+	return table
+}
+
+func corridorRegister(t *testing.T, network []Line) *Register {
+	register := must(New(network))
+	t.Cleanup(register.Close)
+	for _, line := range network {
+		must(register.PutFares(corridorFares(line.Operator, 4, risingFare)))
+	}
+	return register
+}
+
+// quickSearch returns Sato's routes from S0, each as in "L0 to S12, L3 to S49: 1012".
+func quickSearch(t *testing.T, register *Register, to, routes int) []string {
+	t.Helper()
+	start := time.Now()
+	offers := must(register.Search(Search{"Sato", aprilTenth, "S0", station(to), 4, routes, nil}))
+	took := time.Since(start)
+	t.Logf("a search for %d: %v", routes, took)
+	if took > time.Second/2 {
+		t.Error("a search should take well under a second")
+	}
+
+	var found []string
+	for _, offer := range offers {
+		var legs []string
+		for _, leg := range offer.Route {
+			legs = append(legs, leg.Line+" to "+leg.To)
+		}
+		found = append(found, fmt.Sprint(strings.Join(legs, ", "), ": ", offer.Statement.Amount))
+	}
+	return found
+}
+
+func TestALargeCorridor(t *testing.T) {
+	register := corridorRegister(t, corridor(5, 50))
+	expectEqual(t, quickSearch(t, register, 49, 1), []string{"L0 to S49: 1012"})
+
+	var expected []string
+	for line := range 5 {
+		expected = append(expected, fmt.Sprintf("L%d to S49: 1012", line))
+	}
+	for _, change := range []string{"S1", "S10", "S11", "S12"} {
+		for line := 1; line < 5; line++ {
+			expected = append(expected, fmt.Sprintf("L0 to %s, L%d to S49: 1012", change, line))
+		}
+	}
+	expectEqual(t, quickSearch(t, register, 49, 20), expected[:20])
+
+	for n := range 10 {
+		route := []Leg{{Line: "L0", From: "S0", To: "S49"}}
+		must(register.PutClaim(fmt.Sprint(n), Trip{"Sato", Date{2026, 4, 10 + n}, route}))
+	}
+	start := time.Now()
+	expectEqual(t, must(register.Audit(Audit{"Sato", aprilFirst, aprilLast, 4, nil})), nil)
+	took := time.Since(start)
+	t.Logf("an audit of ten claims: %v", took)
+	if took > 5*time.Second {
+		t.Error("the audit should take under five seconds")
+	}
+}
+
+func TestALargeCorridorWhoseLinesDifferInLength(t *testing.T) {
+	network := corridor(5, 50)
+	for n, line := range network {
+		for at := range line.Stops {
+			line.Stops[at].Meters = uint32((1504 - n) * at)
+		}
+	}
+	expectEqual(t, quickSearch(t, corridorRegister(t, network), 49, 1), []string{"L4 to S49: 1012"})
+}
+
+func TestALargeCorridorOfAHundredStations(t *testing.T) {
+	expectEqual(t, quickSearch(t, corridorRegister(t, corridor(3, 100)), 99, 1), []string{"L0 to S99: 1924"})
+}
+
+var corridorPass = Pass{"Sato", "P", aprilFirst, aprilLast, []Leg{{Line: "L2", From: "S10", To: "S30"}}}
+
+func TestALargeCorridorWithAPass(t *testing.T) {
+	register := corridorRegister(t, corridor(5, 50))
+	must(register.PutPass(corridorPass))
+	expectEqual(t, quickSearch(t, register, 49, 3),
+		[]string{"L2 to S49: 780", "L0 to S1, L2 to S49: 780", "L0 to S10, L2 to S49: 780"})
+}
+
+func TestALargeCorridorWithAPassAndTwoOperators(t *testing.T) {
+	network := corridor(5, 50)
+	network[3].Operator, network[4].Operator = "W", "W"
+	register := corridorRegister(t, network)
+	must(register.PutPass(corridorPass))
+	expectEqual(t, quickSearch(t, register, 49, 1), []string{"L3 to S10, L2 to S28, L3 to S49: 776"})
+}
+
+func TestALargeDetourWhoseBandIsTheCheapest(t *testing.T) {
+	register := corridorRegister(t, append(corridor(5, 10), Line{"L5", "E", []Stop{{"S0", 0}, {"S9", 399_000}}}))
+	table := corridorFares("E", 4, risingFare)
+	table.Bands[len(table.Bands)-1].Yen = 200
+	must(register.PutFares(table))
+	expectEqual(t, quickSearch(t, register, 9, 2), []string{"L5 to S9: 200", "L0 to S9: 292"})
+}
