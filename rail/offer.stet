@@ -44,6 +44,13 @@ pub data Score { amount: Int, legs: Int, meters: Int }
 
 pub Score is Ordered
 
+// The offer's own score is this one or a higher one.
+pub spec fn Score.is_bound_for(self, offer: Offer) -> Bool {
+  if @amount != offer.statement.amount { return @amount < offer.statement.amount }
+  if @legs != offer.route.size { return @legs < offer.route.size }
+  @meters <= offer.meters()
+}
+
 fn Offer.score(self) -> Score {
   claim result.amount == @statement.amount
     and result.legs == @route.size
@@ -57,8 +64,17 @@ fn Offer.comes_before(self, other: Offer) -> Bool {
   claim result == @ranks_ahead_of(other)
 
   if @score() != other.score() { return @score() < other.score() }
-  for at, leg in @route {
-    rival = other.route[at]
+  has_earlier_names(@route, other.route)
+}
+
+// Whether the route wins a tie with every route that starts with these legs.
+fn has_earlier_names(route: [Leg], start: [Leg]) -> Bool {
+  claim result == any at in 0..min(route.size, start.size) {
+    (every earlier in 0..at { route[earlier] == start[earlier] }) and wins_tie(route[at], start[at])
+  }
+
+  for at, rival in start {
+    leg = route[at]
     if leg == rival { continue }
     if (leg.line, leg.to) != (rival.line, rival.to) {
       return (leg.line, leg.to) < (rival.line, rival.to)
@@ -82,18 +98,32 @@ pub spec fn Shortlist.accounts_for(self, offer: Offer) -> Bool {
 
 pub fn Shortlist.new(capacity: Size) -> Shortlist { Shortlist { offers: [], capacity } }
 
+// Returns the last offer's score if the list is full.
+pub fn Shortlist.cutoff(self) -> Score? {
+  if @offers.size == @capacity { @offers.last()?.score() } else { none }
+}
+
 // Whether the list is full of offers that are better than any with this score.
 pub fn Shortlist.rules_out(self, score: Score) -> Bool {
   claim every offer: Offer {
+    if result and score.is_bound_for(offer) { @accounts_for(offer) }
+  }
+
+  @cutoff() is some(worst) and worst < score
+}
+
+// Whether the last offer ranks ahead of any that has its score and starts with these legs.
+pub fn Shortlist.wins_tie_with(self, start: [Leg]) -> Bool {
+  claim every offer: Offer {
     if result
-        and score.amount <= offer.statement.amount
-        and score.legs <= offer.route.size
-        and score.meters <= offer.meters() {
+        and @cutoff() is some(worst)
+        and worst.is_bound_for(offer)
+        and start.is_prefix_of(offer.route) {
       @accounts_for(offer)
     }
   }
 
-  @offers.size == @capacity and @offers.last() is some(worst) and worst.score() < score
+  @offers.last() is some(worst) and has_earlier_names(worst.route, start)
 }
 
 pub fn Shortlist.consider(edit self, take offer: Offer) {

@@ -1,8 +1,9 @@
 // Finds the routes that cost the company least, given an employee's passes.
 //
 // A route that reaches no station twice is a path through the graph, with a new leg wherever the
-// line changes. The search walks those paths, and turns back from any that can no longer be among
-// the best. One that arrives is priced as a quote would price it.
+// line changes. The search walks those paths a leg at a time, trying the most promising legs first,
+// and turns back from any that can no longer be among the best. One that arrives is priced as a
+// quote would price it.
 
 part proofs/walk
 
@@ -10,7 +11,8 @@ import ./coverage { covered_sections, is_covered }
 import ./graph { Graph, Step }
 import ./journey { never_returns }
 import ./network {
-  Hop, Leg, SectionId, a_route_is_read_back, a_route_keeps_to_its_lines, total_meters,
+  Hop, Leg, SectionId, a_route_is_read_back, a_route_keeps_to_its_lines, a_line_does_not_fork,
+  earlier_legs_stay, total_meters,
 }
 import ./offer { Offer, Score, Shortlist, are_in_order }
 import ./search { Search, no_two_offers_tie }
@@ -47,7 +49,7 @@ pub fn best_offers(search: Search, graph: Graph, tariff: Tariff) -> List<Offer> 
       }
     }
 
-    walk.offer_routes(legs, edit shortlist)
+    walk.go_on([], Progress { station: walk.start }, legs, edit shortlist)
   }
 
   shortlist.offers
@@ -73,148 +75,285 @@ data Progress {
   path: ProofOnly<List<Hop>> = proof_only([]),
 }
 
-// A station on the path that's being walked, and how many of its departures have been tried.
-data Visit { progress: Progress, tried: Size = 0 }
+// A leg that could come next, and a score that no route that takes it can beat.
+data Branch { steps: [Step], progress: Progress, best: Score }
 
-// Offers the shortlist every route with exactly this many legs that could get onto it.
-fn Walk.offer_routes(self, legs: Int, edit shortlist: Shortlist) {
-  proved require @is_sound()
+// Offers the shortlist every route that could get onto it, of those that have exactly this many
+// legs and start a new one where the path ends.
+fn Walk.go_on(self, path: [Step], before: Progress, legs: Int, edit shortlist: Shortlist) {
+  proved require @is_sound() and @is_reached_by(before, path) and before.station != @destination
   proved require every offer in shortlist.offers { @search.is_met_by(offer, @tariff) }
   claim every offer in shortlist.offers { @search.is_met_by(offer, @tariff) }
   claim shortlist.capacity == old shortlist.capacity
   claim every offer: Offer {
-    if (old shortlist).accounts_for(offer)
-        or (offer.route.size == legs and @search.is_met_by(offer, @tariff)) {
+    if (old shortlist).accounts_for(offer) or @ends_a_leg(before.path, offer, legs) {
       shortlist.accounts_for(offer)
     }
   }
 
-  // A path may be as long as the network, which is too deep for a recursion.
-  var visits: List<Visit> = [Visit { progress: Progress { station: @start } }], path = List<Hop>()
-  var is_visited = List.filled(@graph.departures.size, false)
-  is_visited[@start] = true
-  prove @agrees_with(visits[0].progress)
-  prove every offer: Offer {
-    if @leads_to([], offer, legs) { @has_yet_to_try(visits[0], offer, legs) }
-  } by {
-    some_departure_goes_on(self, visits[0].progress, offer, legs)
-  }
-
-  while visits.last() is some(visit) {
-    invariant visits.is_empty() or path.size == visits.size - 1
-    invariant every at, each in visits {
-      each.progress.path == path[..at] and @agrees_with(each.progress)
-    }
-
-    invariant every station, is_marked in is_visited {
-      if is_marked {
-        any each in visits { each.progress.station == station }
+  runs = @runs_from(path, before, legs)
+  var branches = List<Branch>()
+  for at, run in runs {
+    invariant every branch in branches { @is_branch(branch, path, legs) }
+    invariant every offer: Offer {
+      if (any done in runs[..at] { @rides_along(done, before.path, offer, legs) }) {
+        shortlist.accounts_for(offer)
+          or any branch in branches { @ends_a_leg(branch.progress.path, offer, legs) }
       }
     }
 
+    branches.append(@branches_along(run, proof_only(path), before, legs, shortlist))
+  }
+
+  // The order only matters for speed. It's the shortlist's own, so the best routes are found first.
+  branches.sort_by(branch => {
+    last = branch.steps[branch.steps.size - 1].hop
+    (branch.best, @tariff.network.line_of(last), @tariff.network.end_of(last))
+  })
+
+  for at, branch in branches {
     invariant every offer in shortlist.offers { @search.is_met_by(offer, @tariff) }
+    invariant shortlist.capacity == old shortlist.capacity
     invariant every offer: Offer {
       if (old shortlist).accounts_for(offer) { shortlist.accounts_for(offer) }
     }
 
     invariant every offer: Offer {
-      if @leads_to([], offer, legs) {
-        shortlist.accounts_for(offer) or any each in visits { @has_yet_to_try(each, offer, legs) }
+      if @ends_a_leg(before.path, offer, legs) {
+        shortlist.accounts_for(offer) or any later in at..branches.size {
+          @ends_a_leg(branches[later].progress.path, offer, legs)
+        }
       }
     }
 
-    step = @graph.departures[visit.progress.station].get(visit.tried) else {
-      is_visited[visit.progress.station] = false
-      visits.pop()
-      path.pop()
-      continue
-    }
+    @follow(branch, path, legs, edit shortlist)
+  }
+}
 
-    prove @graph.steps.has(step)
-      and step.from == visit.progress.station
-      and visit.progress.path == path
-    prove every offer: Offer {
-      if is_visited.get(step.to) == true { not @leads_to(path + [step.hop], offer, legs) }
-    } by {
-      if visits.first_where(each => each.progress.station == step.to) is some(earlier) {
-        no_offer_comes_back(self, earlier.progress, path, step, offer, legs)
-      }
-    }
-
-    next = if is_visited[step.to] { none } else { @advance(visit.progress, step, legs, shortlist) }
-    visits[visits.size - 1].tried += 1
-    progress = next else continue
-    path.push(step.hop)
-    if step.to == @destination {
-      @offer(@tariff.network.route_along(path), edit shortlist)
-      path.pop()
-    } else {
-      is_visited[step.to] = true
-      visits.push(Visit { progress })
+// Offers the shortlist every route that takes the branch and could get onto it.
+fn Walk.follow(self, branch: Branch, before: [Step], legs: Int, edit shortlist: Shortlist) {
+  proved require @is_sound() and @is_branch(branch, before, legs)
+  proved require every offer in shortlist.offers { @search.is_met_by(offer, @tariff) }
+  claim every offer in shortlist.offers { @search.is_met_by(offer, @tariff) }
+  claim shortlist.capacity == old shortlist.capacity
+  claim every offer: Offer {
+    if (old shortlist).accounts_for(offer) or @ends_a_leg(branch.progress.path, offer, legs) {
+      shortlist.accounts_for(offer)
     }
   }
+
+  if shortlist.rules_out(branch.best) { return }
+  path = before + branch.steps
+  prove every offer: Offer {
+    if @ends_a_leg(branch.progress.path, offer, legs) { @starts_route_of(branch.progress, offer) }
+  } by {
+    whole_legs_start_the_route(self, branch.progress, offer, legs)
+  }
+
+  // Where lines run side by side, thousands of routes may differ only in their names.
+  if shortlist.cutoff() == branch.best and shortlist.wins_tie_with(@route_along(path)) { return }
+  if branch.progress.station == @destination {
+    @offer(@route_along(path), edit shortlist)
+  } else {
+    @go_on(path, branch.progress, legs, edit shortlist)
+  }
+}
+
+fn Walk.route_along(self, path: [Step]) -> List<Leg> {
+  claim if (every hop in hops_in(path) { @tariff.network.has_hop(hop) }) {
+    result == @tariff.network.legs_along(hops_in(path))
+  }
+
+  @tariff.network.route_along(path.map(step => step.hop))
+}
+
+// Returns the steps along each line that the next leg could take, as far as it could go.
+fn Walk.runs_from(self, path: [Step], before: Progress, legs: Int) -> List<List<Step>> {
+  proved require @is_sound() and @is_reached_by(before, path) and before.station != @destination
+  claim every run in result { @is_run(run) }
+  claim every offer: Offer {
+    if @ends_a_leg(before.path, offer, legs) {
+      any run in result { @rides_along(run, before.path, offer, legs) }
+    }
+  }
+
+  var is_visited = List.filled(@graph.departures.size, false)
+  is_visited[@start] = true
+  for step in path {
+    invariant @are_passed(is_visited, before.path)
+
+    is_visited[step.to] = true
+  }
+
+  var runs = List<List<Step>>()
+  departures = @graph.departures[before.station]
+  for at, first in departures {
+    invariant every run in runs { @is_run(run) }
+    invariant every done in departures[..at] {
+      if @can_board(before, done, legs) {
+        any run in runs { @is_run_from(run, done, is_visited) }
+      }
+    }
+
+    if @can_board(before, first, legs) { runs.push(@run_from(first, is_visited)) }
+  }
+
+  prove every offer: Offer {
+    if @ends_a_leg(before.path, offer, legs) {
+      any run in runs { @rides_along(run, before.path, offer, legs) }
+    }
+  } by {
+    some_run_is_taken(self, before, runs, is_visited, offer, legs)
+  }
+
+  runs
+}
+
+// Whether the step is on another line, from which the destination is few enough legs away.
+fn Walk.can_board(self, before: Progress, first: Step, legs: Int) -> Bool {
+  before.line != first.line and before.legs + @legs_left[first.line] < legs
+}
+
+fn Walk.run_from(self, first: Step, is_visited: [Bool]) -> List<Step> {
+  proved require @is_sound() and @graph.steps.has(first)
+  claim @is_run(result) and @is_run_from(result, first, is_visited)
+
+  var run = List<Step>(), next: Step? = first
+  while next is some(step) and not is_visited[step.to] {
+    invariant @is_run(run) and @is_start_of_run(run, first, next)
+
+    run.push(step)
+    next = @step_after(step)
+  }
+
+  run
+}
+
+// Returns the next step along the same line, unless this one arrives or the line ends.
+fn Walk.step_after(self, last: Step) -> Step? {
+  if last.to == @destination { return none }
+  steps = try @graph.departures.get(last.to)
+  steps.first_where(step => step.line == last.line and step.hop.direction == last.hop.direction)
+}
+
+// Returns a branch for each station of the run where it could be worth ending the leg.
+fn Walk.branches_along(
+  self,
+  run: [Step],
+  path: ProofOnly<[Step]>,
+  before: Progress,
+  legs: Int,
+  shortlist: Shortlist,
+) -> List<Branch> {
+  from self, run, before
+  proved require @is_sound() and @is_reached_by(before, path) and @is_run(run)
+  claim every branch in result { @is_branch(branch, path, legs) }
+  claim every offer: Offer {
+    if @rides_along(run, before.path, offer, legs) {
+      shortlist.accounts_for(offer)
+        or any branch in result { @ends_a_leg(branch.progress.path, offer, legs) }
+    }
+  }
+
+  var branches = List<Branch>(), progress = before
+  for at, step in run {
+    invariant @agrees_with(progress) and progress.path == before.path + hops_in(run[..at])
+    invariant every branch in branches { @is_branch(branch, path, legs) }
+    invariant every offer: Offer {
+      if @rides_along(run[..at], before.path, offer, legs) {
+        shortlist.accounts_for(offer)
+          or any branch in branches { @ends_a_leg(branch.progress.path, offer, legs) }
+      }
+    }
+
+    prove progress.path + [step.hop] == before.path + hops_in(run[..at + 1])
+    prove every offer: Offer {
+      if @rides_along(run, before.path, offer, legs) {
+        @rides_along(run[..at], before.path, offer, legs)
+          or @leads_to(progress.path + [step.hop], offer, legs)
+      }
+    } by {
+      a_leg_ends_or_goes_on(self, run, at, before.path, offer, legs)
+    }
+
+    progress = @advance(progress, step, legs, shortlist) else break
+    prove every offer: Offer {
+      if @rides_along(run[..at + 1], before.path, offer, legs) {
+        @rides_along(run[..at], before.path, offer, legs) or @ends_a_leg(progress.path, offer, legs)
+      }
+    }
+
+    best = @best_score(progress, legs) else continue
+    if shortlist.rules_out(best) { continue }
+    branch = Branch { steps: run[..at + 1], progress, best }
+    prove @is_branch(branch, path, legs)
+    branches.push(branch)
+  }
+
+  branches
 }
 
 // Takes a step, unless no route with that many legs that does so could get onto the shortlist.
 fn Walk.advance(self, before: Progress, step: Step, legs: Int, shortlist: Shortlist) -> Progress? {
   from self, before
-  proved require @is_sound() and @agrees_with(before)
-  proved require @graph.steps.has(step) and step.from == before.station
+  proved require @is_sound() and @agrees_with(before) and @graph.steps.has(step)
   spec path = before.path + [step.hop]
-  claim if result is some(next) {
-    next.path == path and next.station == step.to and @agrees_with(next)
-  }
-
+  claim if result is some(next) { next.path == path and @agrees_with(next) }
   claim every offer: Offer {
-    if @leads_to(path, offer, legs) {
-      match result {
-        none => shortlist.accounts_for(offer)
-        some(next) => if step.to == @destination {
-          offer.route == @tariff.network.legs_along(path) and @search.is_met_by(offer, @tariff)
-        } else {
-          @has_yet_to_try(Visit { progress: next }, offer, legs)
-        }
-      }
-    }
+    if result is none and @leads_to(path, offer, legs) { shortlist.accounts_for(offer) }
   }
 
-  legs_so_far = before.legs + if before.line == step.line { 0 } else { 1 }
-  prove legs_so_far == @tariff.network.legs_along(path).size
   prove reckon(path, @tariff) == before.tally.exact().after(step.hop, @tariff)
   prove every offer: Offer {
-    if @leads_to(path, offer, legs) { @is_bounded_by(path, step, offer, legs) }
+    if @leads_to(path, offer, legs) { @is_bounded_by(path, offer, legs) }
   } by {
-    a_step_bounds_its_offers(self, before.path, step, offer, legs)
-  }
-
-  has_arrived = step.to == @destination
-  if legs_so_far + @legs_left[step.line] > legs or (has_arrived and legs_so_far < legs) {
-    return none
+    a_path_bounds_its_offers(self, path, offer, legs)
   }
 
   tally = try before.tally.after(step.hop, @covered.has(step.hop.section), @tariff)
-  amount = try if has_arrived { tally.amount() } else { tally.least_amount() }
   meters = before.meters + step.hop.meters
-  if shortlist.rules_out(Score { amount, legs, meters }) { return none }
+  if shortlist.rules_out(Score { amount: try tally.least_amount(), legs, meters }) { return none }
   next = Progress {
     station: step.to,
     line: step.line,
-    legs: legs_so_far,
+    legs: before.legs + if before.line == step.line { 0 } else { 1 },
     meters,
     tally,
     path: proof_only(path),
   }
 
+  prove next.legs == @tariff.network.legs_along(path).size
   prove @agrees_with(next)
-  prove every offer: Offer {
-    if not has_arrived and @leads_to(path, offer, legs) {
-      @has_yet_to_try(Visit { progress: next }, offer, legs)
-    }
-  } by {
-    some_departure_goes_on(self, next, offer, legs)
+  next
+}
+
+// Returns a score that no route with that many legs can beat if one of them ends here, or none if
+// there's no such route.
+fn Walk.best_score(self, progress: Progress, legs: Int) -> Score? {
+  proved require @is_sound() and @agrees_with(progress)
+  claim every offer: Offer {
+    if @ends_a_leg(progress.path, offer, legs) { result is some(best) and best.is_bound_for(offer) }
   }
 
-  next
+  prove every offer: Offer {
+    if @ends_a_leg(progress.path, offer, legs) {
+      @is_bounded_by(progress.path, offer, legs) and @arrives_or_changes(progress, offer, legs)
+    }
+  } by {
+    a_path_bounds_its_offers(self, progress.path, offer, legs)
+    a_leg_arrives_or_changes(self, progress, offer, legs)
+  }
+
+  if progress.station == @destination {
+    if progress.legs < legs { return none }
+    return Score { amount: try progress.tally.amount(), legs, meters: progress.meters }
+  }
+
+  if not @graph.departures[progress.station].any(first => @can_board(progress, first, legs)) {
+    return none
+  }
+
+  Score { amount: try progress.tally.least_amount(), legs, meters: progress.meters }
 }
 
 // Puts a route to the shortlist if it qualifies. That's checked here from scratch, so a slip in the

@@ -2,7 +2,7 @@
 
 import ../commuter { Register }
 import ../rail/audit { Audit, Finding }
-import ../rail/network { Direction }
+import ../rail/network { Direction, Line, Stop }
 import ../rail/offer { Offer }
 import ../rail/search { Search }
 import ./model {
@@ -23,8 +23,7 @@ data Setup {
   revision: Step,
 }
 
-fn Setup.build(self) -> (Register, Model)? {
-  lines = lines_of(@plans)
+fn Setup.build(self, lines: [Line]) -> (Register, Model)? {
   if lines.is_empty() { return none }
   expect_agreement(lines, [
     :put_fares(:east, 1, @east),
@@ -103,7 +102,7 @@ test "a search gives the model's best routes" (
   most_routes: RouteLimit,
   line: u8,
 ) {
-  (register, model) = setup.build() else return
+  (register, model) = setup.build(lines_of(setup.plans)) else return
   (avoided_lines, tracks) = avoiding(model, line)
   stations = Set.of(all_tracks(model.lines).map(track => track.to)).keys()
   from = stations[Int(start) % stations.size]
@@ -124,13 +123,49 @@ test "a search gives the model's best routes" (
   }
 }
 
+// A line that runs beside the others. Its stops are a kilometer apart, or a meter more.
+data Service { is_east: Bool, is_longer: Bool, skipped: [u8; 2] }
+
+fn corridor_of(services: [Service]) -> List<Line> {
+  List.filled_by(services.size, number => {
+    service = services[number]
+    var stops = List<Stop>()
+    for at, station in ["g", "c", "a", "f", "b", "e", "d"] {
+      if service.skipped.any(skipped => skipped % 16 == at) { continue }
+      stops.push(Stop { station, meters: u32(at * if service.is_longer { 1001 } else { 1000 }) })
+    }
+
+    Line { name: "line {number}", operator: if service.is_east { "East" } else { "Metro" }, stops }
+  })
+}
+
+// Here many routes tie, and far more qualify than are asked for, so most are turned back from.
+test "it gives them along a corridor too" (
+  setup: Setup,
+  services: [Service; 3],
+  day: Day,
+  start: u8,
+  most_routes: RouteLimit,
+) {
+  (register, model) = setup.build(corridor_of(services)) else return
+  tracks = all_tracks(model.lines)
+  stations = Set.of(tracks.map(track => track.to)).keys()
+  from = stations[Int(start) % stations.size]
+  routes = routes_from(from, 4, tracks)
+  for to in stations.filter(station => station != from) {
+    search = Search { employee: "aoi", date: date_of(day), from, to, most_legs: 4, most_routes }
+    expect register.search(search)
+      == all_offers(model, :aoi, day, to, routes).first_items(most_routes)
+  }
+}
+
 test "an audit lists the claims for which the model has a cheaper route" (
   setup: Setup,
   days: (Day, Day),
   most_legs: LegLimit,
   line: u8,
 ) {
-  (register, model) = setup.build() else return
+  (register, model) = setup.build(lines_of(setup.plans)) else return
   (avoided_lines, tracks) = avoiding(model, line)
   (first_day, last_day) = (min(days.0, days.1), max(days.0, days.1))
   for employee in Employee.all {

@@ -63,3 +63,35 @@ proof fn a_leg_is_read_back(hops: [Hop], start: Int, end: Int, network: Network)
 
   if start + 1 < end { a_leg_is_read_back(hops, start, end - 1, network) }
 }
+
+// The legs before a change of line stay as they are, however the hops go on.
+pub proof fn earlier_legs_stay(hops: [Hop], change: Int, end: Int, network: Network) {
+  require 0 < change < end <= hops.size, every hop in hops { network.has_hop(hop) }
+  require network.line_of(hops[change - 1]) != network.line_of(hops[change])
+  decreases end
+
+  spec earlier = network.legs_along(hops[..change])
+  spec all = network.legs_along(hops[..end])
+  claim earlier.size < all.size and earlier.is_prefix_of(all)
+
+  prove hops[..end][..end - 1] == hops[..end - 1]
+  if change + 1 < end { earlier_legs_stay(hops, change, end - 1, network) }
+}
+
+// Only one of a line's sections starts at a station, and only one ends there.
+pub proof fn a_line_does_not_fork(hop: Hop, other: Hop, network: Network) {
+  require network.has_hop(hop),
+    network.has_hop(other),
+    network.line_of(hop) == network.line_of(other)
+  claim if hop.direction == other.direction {
+    if network.start_of(hop) == network.start_of(other) { hop == other }
+  } else if network.end_of(hop) == network.start_of(other) {
+    network.start_of(hop) == network.end_of(other)
+  }
+
+  (first, second) = (network.sections[hop.section], network.sections[other.section])
+  if network.layouts.get(first.line) is some(layout) {
+    prove if first.from == second.from { first.position == second.position }
+    prove if first.to == second.to { first.position == second.position }
+  }
+}

@@ -39,12 +39,72 @@ spec fn Walk.leads_to(self, path: [Hop], offer: Offer, legs: Int) -> Bool {
     and path.is_prefix_of(hops)
 }
 
-// One of the departures that haven't been tried leads to the offer.
-spec fn Walk.has_yet_to_try(self, visit: Visit, offer: Offer, legs: Int) -> Bool {
-  @graph.departures.get(visit.progress.station) is some(steps)
-    and any at in visit.tried..steps.size {
-      @leads_to(visit.progress.path + [steps[at].hop], offer, legs)
+// It leads to the offer, and ends between two of the offer's legs or at one of its ends.
+spec fn Walk.ends_a_leg(self, path: [Hop], offer: Offer, legs: Int) -> Bool {
+  opaque
+  network = @tariff.network
+  @leads_to(path, offer, legs)
+    and network.hops_of(offer.route) is some(hops)
+    and if path.last() is some(last) and hops.get(path.size) is some(next) {
+      network.has_hop(last)
+        and network.has_hop(next)
+        and network.line_of(last) != network.line_of(next)
     }
+}
+
+spec fn hops_in(steps: [Step]) -> [Hop] { steps.map(step => step.hop) }
+
+spec fn Walk.is_reached_by(self, progress: Progress, path: [Step]) -> Bool {
+  @agrees_with(progress) and progress.path == hops_in(path) and @is_run(path)
+}
+
+spec fn Walk.is_run(self, steps: [Step]) -> Bool {
+  every step in steps { @graph.steps.has(step) }
+}
+
+// The branch goes on from the path, and its score is as good as that of any offer that takes it.
+spec fn Walk.is_branch(self, branch: Branch, path: [Step], legs: Int) -> Bool {
+  opaque
+  @is_reached_by(branch.progress, path + branch.steps) and every offer: Offer {
+    if @ends_a_leg(branch.progress.path, offer, legs) { branch.best.is_bound_for(offer) }
+  }
+}
+
+// One of the offer's legs ends at a station of the run, which goes on from the path.
+spec fn Walk.rides_along(self, run: [Step], path: [Hop], offer: Offer, legs: Int) -> Bool {
+  opaque
+  any last in 0..run.size { @ends_a_leg(path + hops_in(run[..last + 1]), offer, legs) }
+}
+
+// The run follows a line from its first step, and `next` is the step that would come after it.
+spec fn Walk.is_start_of_run(self, run: [Step], first: Step, next: Step?) -> Bool {
+  (if next is some(step) { @graph.steps.has(step) })
+    and (every at in 1..run.size { @step_after(run[at - 1]) == run[at] })
+    and if run.is_empty() {
+      next == first
+    } else {
+      run[0] == first and next == @step_after(run[run.size - 1])
+    }
+}
+
+// The run only stops where there's no next step, or that would reach a station again.
+spec fn Walk.is_run_from(self, run: [Step], first: Step, is_visited: [Bool]) -> Bool {
+  opaque
+  next = if run.last() is some(last) { @step_after(last) } else { some(first) }
+  @is_start_of_run(run, first, next) and if next is some(step) { is_visited.get(step.to) == true }
+}
+
+spec fn Walk.has_passed(self, path: [Hop], station: Int) -> Bool {
+  station == @start or any hop in path {
+    @tariff.network.has_hop(hop)
+      and @graph.stations.position(@tariff.network.end_of(hop)) == station
+  }
+}
+
+spec fn Walk.are_passed(self, is_visited: [Bool], path: [Hop]) -> Bool {
+  every station, is_marked in is_visited {
+    if is_marked { @has_passed(path, station) }
+  }
 }
 
 // The hops are a path through the graph from the start to the destination.
@@ -82,39 +142,25 @@ proof fn no_more_legs_are_left(walk: Walk, hops: [Hop], count: Int, step: Step) 
   }
 }
 
-// The legs, distance and amount that `advance` goes by are no worse than the offer's.
-spec fn Walk.is_bounded_by(self, path: [Hop], last: Step, offer: Offer, legs: Int) -> Bool {
-  route = @tariff.network.legs_along(path)
+// The distance and amount that `advance` goes by are no worse than the offer's.
+spec fn Walk.is_bounded_by(self, path: [Hop], offer: Offer, legs: Int) -> Bool {
   offer.route.size == legs
-    and @legs_left.get(last.line) is some(legs_left)
-    and route.size + legs_left <= legs
     and total_meters(path) <= offer.meters()
     and reckon(path, @tariff) is some(reckoning)
-    and if last.to == @destination {
-      route == offer.route and reckoning.amount() == offer.statement.amount
-    } else {
-      reckoning.may_come_to(offer.statement.amount)
-    }
+    and reckoning.may_come_to(offer.statement.amount)
 }
 
-proof fn a_step_bounds_its_offers(walk: Walk, before: [Hop], step: Step, offer: Offer, legs: Int) {
-  require walk.is_sound(),
-    walk.graph.steps.has(step),
-    walk.leads_to(before + [step.hop], offer, legs)
-
-  spec path = before + [step.hop]
-  claim walk.is_bounded_by(path, step, offer, legs)
+proof fn a_path_bounds_its_offers(walk: Walk, path: [Hop], offer: Offer, legs: Int) {
+  require walk.is_sound(), walk.leads_to(path, offer, legs)
+  claim walk.is_bounded_by(path, offer, legs)
 
   if walk.tariff.network.hops_of(offer.route) is some(hops) {
     an_offer_is_a_path(walk, offer, hops)
-    prove path == hops[..path.size] and hops[path.size - 1] == step.hop
+    prove path == hops[..path.size]
 
     // The prover finds this by itself, but only after a long search.
     a_part_is_no_longer(hops, path.size)
-    no_more_legs_are_left(walk, hops, path.size, step)
     no_part_rules_out_the_whole(hops, path.size, walk.tariff, offer.statement.amount)
-    prove if step.to == walk.destination { path.size == hops.size }
-    prove if step.to == walk.destination { path == hops }
   }
 }
 
@@ -123,39 +169,230 @@ proof fn a_part_is_no_longer(hops: [Hop], count: Int) {
   claim total_meters(hops[..count]) <= total_meters(hops)
 }
 
-proof fn some_departure_goes_on(walk: Walk, progress: Progress, offer: Offer, legs: Int) {
-  require walk.is_sound(), walk.agrees_with(progress), progress.station != walk.destination
-  require walk.leads_to(progress.path, offer, legs)
-  claim walk.has_yet_to_try(Visit { progress }, offer, legs)
+// At the destination the path is the whole offer. Anywhere else, the offer boards another line.
+spec fn Walk.arrives_or_changes(self, progress: Progress, offer: Offer, legs: Int) -> Bool {
+  if progress.station == @destination {
+    progress.legs == legs and progress.tally.exact().amount() == offer.statement.amount
+  } else {
+    @graph.departures.get(progress.station) is some(steps) and any first in steps {
+      before_legs = progress.legs
+      progress.line != first.line
+        and @legs_left.get(first.line) is some(legs_left)
+        and before_legs + legs_left < legs
+        and @leads_to(progress.path + [first.hop], offer, legs)
+    }
+  }
+}
+
+proof fn only_the_whole_arrives(
+  walk: Walk,
+  progress: Progress,
+  offer: Offer,
+  hops: [Hop],
+  legs: Int,
+) {
+  require walk.is_sound(), walk.agrees_with(progress), walk.leads_to(progress.path, offer, legs)
+  require walk.tariff.network.hops_of(offer.route) is some(traced) and traced == hops
+  claim progress.path.size <= hops.size and progress.path == hops[..progress.path.size]
+  claim (progress.station == walk.destination) == (progress.path.size == hops.size)
+
+  an_offer_is_a_path(walk, offer, hops)
+  prove progress.path.size == 0
+    or hops[progress.path.size - 1] == progress.path[progress.path.size - 1]
+}
+
+proof fn a_leg_arrives_or_changes(walk: Walk, progress: Progress, offer: Offer, legs: Int) {
+  require walk.is_sound(), walk.agrees_with(progress), walk.ends_a_leg(progress.path, offer, legs)
+  claim walk.arrives_or_changes(progress, offer, legs)
 
   if walk.tariff.network.hops_of(offer.route) is some(hops) {
     an_offer_is_a_path(walk, offer, hops)
+    only_the_whole_arrives(walk, progress, offer, hops, legs)
     count = progress.path.size
-    prove count < hops.size
+    if count == hops.size {
+      prove progress.path == hops
+      return
+    }
+
+    prove progress.path + [hops[count]] == hops[..count + 1]
     prove walk.leads_to(progress.path + [hops[count]], offer, legs)
     prove any next in walk.graph.steps { next.hop == hops[count] }
     if walk.graph.steps.first_where(next => next.hop == hops[count]) is some(next) {
       prove next.from == progress.station
+      prove progress.line != next.line
+      prove walk.tariff.network.legs_along(hops[..count + 1]).size == progress.legs + 1
+      no_more_legs_are_left(walk, hops, count + 1, next)
+    }
+  }
+}
+
+// The legs so far are the offer's first ones, and at the destination they're all of them.
+spec fn Walk.starts_route_of(self, progress: Progress, offer: Offer) -> Bool {
+  route = @tariff.network.legs_along(progress.path)
+  @search.is_met_by(offer, @tariff)
+    and route.is_prefix_of(offer.route)
+    and if progress.station == @destination { route == offer.route }
+}
+
+proof fn whole_legs_start_the_route(walk: Walk, progress: Progress, offer: Offer, legs: Int) {
+  require walk.is_sound(), walk.agrees_with(progress), walk.ends_a_leg(progress.path, offer, legs)
+  claim walk.starts_route_of(progress, offer)
+
+  if walk.tariff.network.hops_of(offer.route) is some(hops) {
+    an_offer_is_a_path(walk, offer, hops)
+    only_the_whole_arrives(walk, progress, offer, hops, legs)
+    prove hops[..hops.size] == hops
+    if 0 < progress.path.size < hops.size {
+      prove progress.path[progress.path.size - 1] == hops[progress.path.size - 1]
+      earlier_legs_stay(hops, progress.path.size, hops.size, walk.tariff.network)
+    }
+  }
+}
+
+proof fn a_leg_ends_or_goes_on(
+  walk: Walk,
+  run: [Step],
+  count: Int,
+  path: [Hop],
+  offer: Offer,
+  legs: Int,
+) {
+  require 0 <= count < run.size, walk.rides_along(run, path, offer, legs)
+  claim walk.rides_along(run[..count], path, offer, legs)
+    or walk.leads_to(path + hops_in(run[..count + 1]), offer, legs)
+
+  prove every last in 0..run.size {
+    if walk.ends_a_leg(path + hops_in(run[..last + 1]), offer, legs) {
+      walk.rides_along(run[..count], path, offer, legs)
+        or walk.leads_to(path + hops_in(run[..count + 1]), offer, legs)
+    }
+  } by {
+    if last < count {
+      prove run[..count][..last + 1] == run[..last + 1]
+    } else {
+      prove (path + hops_in(run[..count + 1])).is_prefix_of(path + hops_in(run[..last + 1]))
+    }
+  }
+}
+
+proof fn some_run_is_taken(
+  walk: Walk,
+  before: Progress,
+  runs: [List<Step>],
+  is_visited: [Bool],
+  offer: Offer,
+  legs: Int,
+) {
+  require walk.is_sound(), walk.agrees_with(before), before.station != walk.destination
+  require walk.ends_a_leg(before.path, offer, legs), walk.are_passed(is_visited, before.path)
+  require every run in runs { walk.is_run(run) }
+  require walk.graph.departures.get(before.station) is some(steps) and every first in steps {
+    if walk.can_board(before, first, legs) {
+      any run in runs { walk.is_run_from(run, first, is_visited) }
+    }
+  }
+
+  claim any run in runs { walk.rides_along(run, before.path, offer, legs) }
+
+  a_leg_arrives_or_changes(walk, before, offer, legs)
+  prove every first in walk.graph.departures[before.station] {
+    every run in runs {
+      if walk.leads_to(before.path + [first.hop], offer, legs)
+          and walk.is_run_from(run, first, is_visited) {
+        walk.rides_along(run, before.path, offer, legs)
+      }
+    }
+  } by {
+    no_offer_comes_back(walk, before.path, before.path, first, offer, legs)
+    prove run.size > 0 and hops_in(run[..1]) == [first.hop]
+    a_leg_keeps_to_its_run(walk, before.path, run, is_visited, 1, offer, legs)
+  }
+}
+
+proof fn a_leg_keeps_to_its_run(
+  walk: Walk,
+  path: [Hop],
+  run: [Step],
+  is_visited: [Bool],
+  count: Int,
+  offer: Offer,
+  legs: Int,
+) {
+  require walk.is_sound(), walk.are_passed(is_visited, path), 1 <= count <= run.size
+  require walk.is_run(run), walk.is_run_from(run, run[0], is_visited)
+  require walk.leads_to(path + hops_in(run[..count]), offer, legs)
+  decreases run.size - count
+  claim walk.rides_along(run, path, offer, legs)
+
+  so_far = path + hops_in(run[..count])
+  if walk.ends_a_leg(so_far, offer, legs) {
+    prove walk.ends_a_leg(path + hops_in(run[..count - 1 + 1]), offer, legs)
+    return
+  }
+
+  prove so_far.last() == run[count - 1].hop
+  a_leg_goes_on_along_its_line(walk, so_far, run[count - 1], offer, legs)
+  if walk.step_after(run[count - 1]) is some(next) {
+    no_offer_comes_back(walk, path, so_far, next, offer, legs)
+    prove count < run.size and run[count] == next
+    prove so_far + [next.hop] == path + hops_in(run[..count + 1])
+    a_leg_keeps_to_its_run(walk, path, run, is_visited, count + 1, offer, legs)
+  }
+}
+
+proof fn a_leg_goes_on_along_its_line(
+  walk: Walk,
+  path: [Hop],
+  last: Step,
+  offer: Offer,
+  legs: Int,
+) {
+  require walk.is_sound(), walk.graph.steps.has(last), path.last() == last.hop
+  require walk.leads_to(path, offer, legs), not walk.ends_a_leg(path, offer, legs)
+  claim walk.step_after(last) is some(next)
+    and walk.graph.steps.has(next)
+    and walk.leads_to(path + [next.hop], offer, legs)
+
+  network = walk.tariff.network
+  if network.hops_of(offer.route) is some(hops) {
+    an_offer_is_a_path(walk, offer, hops)
+    count = path.size
+    prove count < hops.size and hops[count - 1] == last.hop
+    prove network.line_of(hops[count]) == network.line_of(last.hop)
+    prove network.start_of(hops[count]) == network.end_of(last.hop)
+    prove network.end_of(hops[count]) != network.start_of(last.hop) by { cases count == 1 }
+    prove last.to != walk.destination
+    a_line_does_not_fork(last.hop, hops[count], network)
+    prove hops[count].direction == last.hop.direction
+    prove walk.leads_to(path + [hops[count]], offer, legs)
+    prove any taken in walk.graph.steps { taken.hop == hops[count] }
+    if walk.graph.steps.first_where(taken => taken.hop == hops[count]) is some(taken) {
+      prove taken.from == last.to and taken.line == last.line
+      prove walk.step_after(last) is not none
+      if walk.step_after(last) is some(next) {
+        prove walk.graph.steps.has(next) and next.from == last.to and next.line == last.line
+        a_line_does_not_fork(next.hop, hops[count], network)
+        prove next.hop == hops[count]
+      }
     }
   }
 }
 
 proof fn no_offer_comes_back(
   walk: Walk,
-  earlier: Progress,
+  earlier: [Hop],
   before: [Hop],
   step: Step,
   offer: Offer,
   legs: Int,
 ) {
-  require walk.is_sound(), walk.agrees_with(earlier), earlier.path.is_prefix_of(before)
-  require walk.graph.steps.has(step), step.to == earlier.station
-  claim not walk.leads_to(before + [step.hop], offer, legs)
+  require walk.is_sound(), earlier.is_prefix_of(before), walk.graph.steps.has(step)
+  require walk.leads_to(before + [step.hop], offer, legs)
+  claim not walk.has_passed(earlier, step.to)
 
-  if walk.leads_to(before + [step.hop], offer, legs)
-      and walk.tariff.network.hops_of(offer.route) is some(hops) {
+  if walk.tariff.network.hops_of(offer.route) is some(hops) {
+    an_offer_is_a_path(walk, offer, hops)
     prove hops[before.size] == step.hop
-    prove earlier.path.size == 0
-      or hops[earlier.path.size - 1] == earlier.path[earlier.path.size - 1]
+    prove every at, hop in earlier { hops[at] == hop }
   }
 }
