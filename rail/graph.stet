@@ -1,4 +1,5 @@
-// The network as a search sees it, with numbered stations and the steps that leave each one.
+// The network as a search sees it, with numbered stations and the steps that leave and reach each
+// one.
 
 import ./network { Hop, Network }
 
@@ -11,6 +12,7 @@ pub data Graph {
   lines: Set<Str>,
   steps: List<Step>,
   departures: List<List<Step>>,
+  arrivals: List<List<Step>>,
 }
 
 pub spec fn Graph.has_numbered(self, step: Step, network: Network) -> Bool {
@@ -20,12 +22,13 @@ pub spec fn Graph.has_numbered(self, step: Step, network: Network) -> Bool {
     and @stations.position(network.end_of(step.hop)) == step.to
 }
 
-// There's a step for each hop that isn't on an avoided line, and it's among its station's
-// departures.
+// There's a step for each hop that isn't on an avoided line, and it's among its stations'
+// departures and arrivals.
 pub spec fn Graph.is_of(self, network: Network, avoided_lines: [Text]) -> Bool {
   (every step in @steps {
     @has_numbered(step, network) and @departures.get(step.from) is some(steps) and steps.has(step)
   })
+    and (every step in @steps { @arrivals.get(step.to) is some(steps) and steps.has(step) })
     and (every station, steps in @departures {
       every step in steps { @steps.has(step) and step.from == station }
     })
@@ -65,7 +68,16 @@ pub fn Graph.of(network: Network, avoided_lines: [Text]) -> Graph {
     departures[step.from].push(step)
   }
 
-  Graph { stations, lines, steps, departures }
+  var arrivals = List.filled(stations.size, List<Step>())
+  for at, step in steps {
+    invariant every done in steps[..at] {
+      arrivals.get(done.to) is some(listed) and listed.has(done)
+    }
+
+    arrivals[step.to].push(step)
+  }
+
+  Graph { stations, lines, steps, departures, arrivals }
 }
 
 pub fn Graph.number_of(self, station: Str) -> Size { number_in(@stations, station) }

@@ -201,7 +201,9 @@ fn price_ride(ride: Ride, date: Date, passes: [Coverage], bands: [Band]) -> Ride
 }
 
 // The machine by the gate, where an employee settles a ride beyond a pass, rounds up to this.
-const settlement_step_yen = 10
+pub const settlement_step_yen = 10
+
+pub fn rounded_up(yen: Int) -> Int { yen.round_up(settlement_step_yen) }
 
 // Returns what a ride is paid, given the total of its uncovered stretches' fares.
 //
@@ -211,7 +213,7 @@ const settlement_step_yen = 10
 pub fn ride_amount(stretches: Int, whole_fare: u32) -> u32 {
   claim if stretches >= 0 { result == amount_due(stretches, whole_fare) }
 
-  u32(min(stretches.round_up(settlement_step_yen), whole_fare))
+  u32(min(rounded_up(stretches), whole_fare))
 }
 
 fn fare_of(hops: [Hop], bands: [Band]) -> u32 {

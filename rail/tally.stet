@@ -6,7 +6,7 @@ import time { Date }
 import ./coverage { Coverage, is_covered }
 import ./fares { Band, Fares }
 import ./journey { Journey, Ride, Trip }
-import ./network { Hop, Network, total_meters }
+import ./network { Hop, Network, an_operator_has_a_name, total_meters }
 import ./pricing {
   RidePrice, SpanPrice, amount_due, are_stretches, check_fares, fare_at, price, ride_amount,
 }

@@ -5,9 +5,10 @@
 // and turns back from any that can no longer be among the best. One that arrives is priced as a
 // quote would price it.
 
-part proofs/walk
+part outlook, proofs/outlook, proofs/walk
 
 import ./coverage { covered_sections, is_covered }
+import ./ending { Ending, Need }
 import ./graph { Graph, Step }
 import ./journey { never_returns }
 import ./network {
@@ -16,7 +17,10 @@ import ./network {
 }
 import ./offer { Offer, Score, Shortlist, are_in_order }
 import ./search { Search, no_two_offers_tie }
-import ./tally { Tally, Tariff, a_tally_ends_at_the_price, no_part_rules_out_the_whole, reckon }
+import ./tally {
+  Tally, Tariff, a_reckoning_keeps_to_its_tariff, a_tally_ends_at_the_price,
+  no_part_rules_out_the_whole, one_more_hop, reckon,
+}
 
 pub fn best_offers(search: Search, graph: Graph, tariff: Tariff) -> List<Offer> {
   proved require graph.is_of(tariff.network, search.avoided_lines)
@@ -49,7 +53,8 @@ pub fn best_offers(search: Search, graph: Graph, tariff: Tariff) -> List<Offer> 
       }
     }
 
-    walk.go_on([], Progress { station: walk.start }, legs, edit shortlist)
+    outlook = walk.outlook(min(legs - 1, most_legs_in_an_ending), shortlist.cutoff()?.amount)
+    walk.go_on([], Progress { station: walk.start }, legs, outlook, edit shortlist)
   }
 
   shortlist.offers
@@ -80,8 +85,16 @@ data Branch { steps: [Step], progress: Progress, best: Score }
 
 // Offers the shortlist every route that could get onto it, of those that have exactly this many
 // legs and start a new one where the path ends.
-fn Walk.go_on(self, path: [Step], before: Progress, legs: Int, edit shortlist: Shortlist) {
-  proved require @is_sound() and @is_reached_by(before, path) and before.station != @destination
+fn Walk.go_on(
+  self,
+  path: [Step],
+  before: Progress,
+  legs: Int,
+  outlook: Outlook,
+  edit shortlist: Shortlist,
+) {
+  proved require @is_sound() and @can_rely_on(outlook)
+  proved require @is_reached_by(before, path) and before.station != @destination
   proved require every offer in shortlist.offers { @search.is_met_by(offer, @tariff) }
   claim every offer in shortlist.offers { @search.is_met_by(offer, @tariff) }
   claim shortlist.capacity == old shortlist.capacity
@@ -102,7 +115,7 @@ fn Walk.go_on(self, path: [Step], before: Progress, legs: Int, edit shortlist: S
       }
     }
 
-    branches.append(@branches_along(run, proof_only(path), before, legs, shortlist))
+    branches.append(@branches_along(run, proof_only(path), before, legs, outlook, shortlist))
   }
 
   // The order only matters for speed. It's the shortlist's own, so the best routes are found first.
@@ -126,13 +139,21 @@ fn Walk.go_on(self, path: [Step], before: Progress, legs: Int, edit shortlist: S
       }
     }
 
-    @follow(branch, path, legs, edit shortlist)
+    @follow(branch, path, legs, outlook, edit shortlist)
   }
 }
 
 // Offers the shortlist every route that takes the branch and could get onto it.
-fn Walk.follow(self, branch: Branch, before: [Step], legs: Int, edit shortlist: Shortlist) {
-  proved require @is_sound() and @is_branch(branch, before, legs)
+fn Walk.follow(
+  self,
+  branch: Branch,
+  before: [Step],
+  legs: Int,
+  outlook: Outlook,
+  edit shortlist: Shortlist,
+) {
+  proved require @is_sound() and @can_rely_on(outlook)
+  proved require @is_branch(branch, before, legs)
   proved require every offer in shortlist.offers { @search.is_met_by(offer, @tariff) }
   claim every offer in shortlist.offers { @search.is_met_by(offer, @tariff) }
   claim shortlist.capacity == old shortlist.capacity
@@ -155,7 +176,7 @@ fn Walk.follow(self, branch: Branch, before: [Step], legs: Int, edit shortlist: 
   if branch.progress.station == @destination {
     @offer(@route_along(path), edit shortlist)
   } else {
-    @go_on(path, branch.progress, legs, edit shortlist)
+    @go_on(path, branch.progress, legs, outlook, edit shortlist)
   }
 }
 
@@ -243,10 +264,12 @@ fn Walk.branches_along(
   path: ProofOnly<[Step]>,
   before: Progress,
   legs: Int,
+  outlook: Outlook,
   shortlist: Shortlist,
 ) -> List<Branch> {
   from self, run, before
-  proved require @is_sound() and @is_reached_by(before, path) and @is_run(run)
+  proved require @is_sound() and @can_rely_on(outlook)
+  proved require @is_reached_by(before, path) and @is_run(run)
   claim every branch in result { @is_branch(branch, path, legs) }
   claim every offer: Offer {
     if @rides_along(run, before.path, offer, legs) {
@@ -283,7 +306,7 @@ fn Walk.branches_along(
       }
     }
 
-    best = @best_score(progress, legs) else continue
+    best = @best_score(progress, legs, outlook) else continue
     if shortlist.rules_out(best) { continue }
     branch = Branch { steps: run[..at + 1], progress, best }
     prove @is_branch(branch, path, legs)
@@ -329,8 +352,9 @@ fn Walk.advance(self, before: Progress, step: Step, legs: Int, shortlist: Shortl
 
 // Returns a score that no route with that many legs can beat if one of them ends here, or none if
 // there's no such route.
-fn Walk.best_score(self, progress: Progress, legs: Int) -> Score? {
-  proved require @is_sound() and @agrees_with(progress)
+fn Walk.best_score(self, progress: Progress, legs: Int, outlook: Outlook) -> Score? {
+  proved require @is_sound() and @can_rely_on(outlook)
+  proved require @agrees_with(progress) and progress.path.size > 0
   claim every offer: Offer {
     if @ends_a_leg(progress.path, offer, legs) { result is some(best) and best.is_bound_for(offer) }
   }
@@ -353,7 +377,23 @@ fn Walk.best_score(self, progress: Progress, legs: Int) -> Score? {
     return none
   }
 
-  Score { amount: try progress.tally.least_amount(), legs, meters: progress.meters }
+  if legs - progress.legs > outlook.most_legs {
+    return Score { amount: try progress.tally.least_amount(), legs, meters: progress.meters }
+  }
+
+  proof a_reckoning_keeps_to_its_tariff(progress.path, @tariff)
+  prove every offer: Offer {
+    if @ends_a_leg(progress.path, offer, legs) {
+      any need: Need {
+        progress.has_need(need, offer, legs)
+          and (outlook.meets(progress.station, need) or not outlook.affords(need.amount))
+      }
+    }
+  } by {
+    the_outlook_allows_for_it(self, outlook, progress, offer, legs)
+  }
+
+  outlook.best_score(progress, legs)
 }
 
 // Puts a route to the shortlist if it qualifies. That's checked here from scratch, so a slip in the

@@ -110,3 +110,8 @@ proof fn stops_are_in_order(line: Line, earlier: Int, later: Int) {
 
   if earlier < later { stops_are_in_order(line, earlier, later - 1) }
 }
+
+pub proof fn an_operator_has_a_name(hop: Hop, network: Network) {
+  require network.has_hop(hop)
+  claim network.operator_of(hop) != ""
+}

@@ -43,16 +43,17 @@ spec fn Reckoning.after_all(self, hops: [Hop], tariff: Tariff) -> Reckoning? {
   (try @after_all(hops[..hops.size - 1], tariff)).after(last, tariff)
 }
 
-pub spec fn Reckoning.after(self, hop: Hop, tariff: Tariff) -> Reckoning? {
-  opaque
+// The ride that the hop is part of, which is a new one if the operator changes.
+pub spec fn Reckoning.ride_for(self, hop: Hop, tariff: Tariff) -> Reckoning? {
   if not tariff.network.has_hop(hop) { return none }
   operator = tariff.network.operator_of(hop)
-  ride = if operator == @operator {
-    self
-  } else {
-    new_ride(operator, tariff.fares.bands_on(operator, tariff.date), try @amount())
-  }
+  if operator == @operator { return self }
+  new_ride(operator, tariff.fares.bands_on(operator, tariff.date), try @amount())
+}
 
+pub spec fn Reckoning.after(self, hop: Hop, tariff: Tariff) -> Reckoning? {
+  opaque
+  ride = try @ride_for(hop, tariff)
   ride_meters = ride.ride_meters + hop.meters
   if is_covered(hop.section, tariff.date, tariff.passes) {
     earlier_stretches = ride.earlier_stretches + try yen_for(ride.bands, ride.stretch_meters)
@@ -70,6 +71,68 @@ pub spec fn Reckoning.amount(self) -> Int? {
 pub spec fn Reckoning.least_amount(self) -> Int? {
   stretches = @earlier_stretches + try least_yen_for(@bands, @stretch_meters)
   @earlier_rides + amount_due(stretches, try least_yen_for(@bands, @ride_meters))
+}
+
+// It's the reckoning of a path that has set off, and so has its operator's fares.
+pub spec fn Reckoning.is_under(self, tariff: Tariff) -> Bool {
+  @operator.size <= Size.max_items()
+    and @bands == tariff.fares.bands_on(@operator, tariff.date)
+    and @is_sane()
+}
+
+pub spec fn Reckoning.is_sane(self) -> Bool {
+  @earlier_rides >= 0 and @earlier_stretches >= 0 and 0 <= @stretch_meters <= @ride_meters
+}
+
+pub spec fn Reckoning.starts_after(self, before: Reckoning) -> Bool {
+  before.amount() is some(amount) and self == new_ride(@operator, @bands, amount)
+}
+
+// The later reckoning is this ride's after some uncovered track.
+pub spec fn Reckoning.pays_for(self, meters: Int, later: Reckoning) -> Bool {
+  @is_sane()
+    and later == Reckoning {
+      ..self,
+      ride_meters: @ride_meters + meters,
+      stretch_meters: @stretch_meters + meters,
+    }
+}
+
+// The later reckoning is this ride's after some covered track.
+pub spec fn Reckoning.rides_free(self, meters: Int, later: Reckoning) -> Bool {
+  @is_sane()
+    and yen_for(@bands, @stretch_meters) is some(fare)
+    and later == Reckoning {
+      ..self,
+      ride_meters: @ride_meters + meters,
+      earlier_stretches: @earlier_stretches + fare,
+      stretch_meters: 0,
+    }
+}
+
+pub proof fn a_hop_joins_the_ride(before: Reckoning, hop: Hop, later: Reckoning, tariff: Tariff) {
+  require before.is_under(tariff), before.after(hop, tariff) == later
+  claim later.is_sane()
+  claim before.ride_for(hop, tariff) is some(ride)
+    and ride.is_under(tariff)
+    and ride.operator == tariff.network.operator_of(hop)
+    and (if before.operator == ride.operator { ride == before } else { ride.starts_after(before) })
+    and if is_covered(hop.section, tariff.date, tariff.passes) {
+      ride.rides_free(hop.meters, later)
+    } else {
+      ride.pays_for(hop.meters, later)
+    }
+}
+
+pub proof fn a_reckoning_keeps_to_its_tariff(hops: [Hop], tariff: Tariff) {
+  decreases hops.size
+  claim if hops.size > 0 and reckon(hops, tariff) is some(reckoning) { reckoning.is_under(tariff) }
+
+  if hops.size == 0 { return }
+  a_reckoning_keeps_to_its_tariff(hops[..hops.size - 1], tariff)
+  if tariff.network.has_hop(hops[hops.size - 1]) {
+    an_operator_has_a_name(hops[hops.size - 1], tariff.network)
+  }
 }
 
 pub spec fn Reckoning.may_come_to(self, amount: Int) -> Bool {
@@ -246,7 +309,7 @@ proof fn rides_add_up(rides: [Ride], prices: [RidePrice], tariff: Tariff) {
   rides_add_up(rides[..last], prices[..last], tariff)
   after_both(new_ride("", [], 0), earlier, ride.hops, tariff)
   prove rides.flat_map(other => other.hops) == earlier + ride.hops
-  prove ride.operator != ""
+  an_operator_has_a_name(ride.hops[0], tariff.network)
   if reckon(earlier, tariff) is some(before) {
     a_ride_adds_its_price(
       before,
