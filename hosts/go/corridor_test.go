@@ -4,6 +4,7 @@ package commuter
 
 import (
 	"fmt"
+	"slices"
 	"strings"
 	"testing"
 	"time"
@@ -130,4 +131,21 @@ func TestALargeDetourWhoseBandIsTheCheapest(t *testing.T) {
 	table.Bands[len(table.Bands)-1].Yen = 200
 	must(register.PutFares(table))
 	expectEqual(t, quickSearch(t, register, 9, 2), []string{"L5 to S9: 200", "L0 to S9: 292"})
+}
+
+// The stations run from S99 down to S0, where only L0 stops, and then S100. So just five routes qualify,
+// and a path that goes on past S1 has blocked its own way back.
+func TestALargeCorridorWithFewRoutesFromALocalStop(t *testing.T) {
+	network := corridor(5, 101)
+	for n := range network {
+		for at := range network[n].Stops {
+			network[n].Stops[at].Station = station(100 - (at+1)%101)
+		}
+		if n > 0 {
+			network[n].Stops = slices.Delete(network[n].Stops, 99, 100)
+		}
+	}
+	found := quickSearch(t, corridorRegister(t, network), 100, 20)
+	expectEqual(t, found, []string{"L0 to S100: 148", "L0 to S1, L1 to S100: 196", "L0 to S1, L2 to S100: 196",
+		"L0 to S1, L3 to S100: 196", "L0 to S1, L4 to S100: 196"})
 }
