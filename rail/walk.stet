@@ -104,7 +104,20 @@ fn Walk.go_on(
     }
   }
 
-  runs = @runs_from(path, before, legs)
+  var is_visited = List.filled(@graph.departures.size, false)
+  is_visited[@start] = true
+  for step in path {
+    invariant @are_passed(is_visited, before.path)
+
+    is_visited[step.to] = true
+  }
+
+  // Until the list is full, no score rules out the many ways to go on from a dead end.
+  if shortlist.cutoff() is none and legs - before.legs > 1 and @is_cut_off(before, is_visited) {
+    return
+  }
+
+  runs = @runs_from(before, is_visited, legs)
   var branches = List<Branch>()
   for at, run in runs {
     invariant every branch in branches { @is_branch(branch, path, legs) }
@@ -188,22 +201,54 @@ fn Walk.route_along(self, path: [Step]) -> List<Leg> {
   @tariff.network.route_along(path.map(step => step.hop))
 }
 
+// Whether every way on to the destination would reach a station again.
+fn Walk.is_cut_off(self, progress: Progress, is_visited: [Bool]) -> Bool {
+  proved require @is_sound() and @agrees_with(progress) and progress.station != @destination
+  proved require @are_passed(is_visited, progress.path)
+  claim every offer: Offer, legs: Int {
+    if result { not @leads_to(progress.path, offer, legs) }
+  }
+
+  var can_arrive = List.filled(is_visited.size, false), pending: List<Size> = [@destination]
+  can_arrive[@destination] = true
+  while pending.pop() is some(station) {
+    invariant can_arrive.get(@destination) == true
+    invariant every step in @graph.steps {
+      pending.has(step.to) or is_followed_back(step, can_arrive, is_visited, progress.station)
+    }
+
+    arrivals = @graph.arrivals[station]
+    for at, step in arrivals {
+      invariant can_arrive.get(@destination) == true
+      invariant every other in @graph.steps {
+        pending.has(other.to)
+          or (other.to == station and arrivals[at..].has(other))
+          or is_followed_back(other, can_arrive, is_visited, progress.station)
+      }
+
+      if step.from == progress.station { return false }
+      if is_visited[step.from] or can_arrive[step.from] { continue }
+      can_arrive[step.from] = true
+      pending.push(step.from)
+    }
+  }
+
+  prove every offer: Offer, legs: Int { not @leads_to(progress.path, offer, legs) } by {
+    no_offer_is_cut_off(self, progress, can_arrive, is_visited, offer, legs)
+  }
+
+  true
+}
+
 // Returns the steps along each line that the next leg could take, as far as it could go.
-fn Walk.runs_from(self, path: [Step], before: Progress, legs: Int) -> List<List<Step>> {
-  proved require @is_sound() and @is_reached_by(before, path) and before.station != @destination
+fn Walk.runs_from(self, before: Progress, is_visited: [Bool], legs: Int) -> List<List<Step>> {
+  proved require @is_sound() and @agrees_with(before) and before.station != @destination
+  proved require @are_passed(is_visited, before.path)
   claim every run in result { @is_run(run) }
   claim every offer: Offer {
     if @ends_a_leg(before.path, offer, legs) {
       any run in result { @rides_along(run, before.path, offer, legs) }
     }
-  }
-
-  var is_visited = List.filled(@graph.departures.size, false)
-  is_visited[@start] = true
-  for step in path {
-    invariant @are_passed(is_visited, before.path)
-
-    is_visited[step.to] = true
   }
 
   var runs = List<List<Step>>()

@@ -396,3 +396,66 @@ proof fn no_offer_comes_back(
     prove every at, hop in earlier { hops[at] == hop }
   }
 }
+
+// If the step leads to a station that can arrive, it leaves from another or from one that's been
+// passed, but not from the end of the path.
+spec fn is_followed_back(step: Step, can_arrive: [Bool], is_visited: [Bool], end: Size) -> Bool {
+  if can_arrive.get(step.to) == true {
+    step.from != end and (is_visited.get(step.from) == true or can_arrive.get(step.from) == true)
+  }
+}
+
+proof fn no_offer_is_cut_off(
+  walk: Walk,
+  progress: Progress,
+  can_arrive: [Bool],
+  is_visited: [Bool],
+  offer: Offer,
+  legs: Int,
+) {
+  require walk.is_sound(), walk.agrees_with(progress), progress.station != walk.destination
+  require walk.are_passed(is_visited, progress.path), can_arrive.get(walk.destination) == true
+  require every step in walk.graph.steps {
+    is_followed_back(step, can_arrive, is_visited, progress.station)
+  }
+
+  claim not walk.leads_to(progress.path, offer, legs)
+
+  if walk.leads_to(progress.path, offer, legs)
+      and walk.tariff.network.hops_of(offer.route) is some(hops) {
+    an_offer_is_a_path(walk, offer, hops)
+    only_the_whole_arrives(walk, progress, offer, hops, legs)
+    count = progress.path.size
+    prove any step in walk.graph.steps { step.hop == hops[count] }
+    if walk.graph.steps.first_where(step => step.hop == hops[count]) is some(step) {
+      prove step.from == progress.station
+      the_rest_can_arrive(walk, hops, count, count, step, can_arrive, is_visited, progress.station)
+    }
+  }
+}
+
+proof fn the_rest_can_arrive(
+  walk: Walk,
+  hops: [Hop],
+  passed: Int,
+  at: Int,
+  step: Step,
+  can_arrive: [Bool],
+  is_visited: [Bool],
+  end: Size,
+) {
+  require walk.is_sound(), walk.can_take(hops), never_returns(hops, walk.tariff.network)
+  require 0 <= passed <= at < hops.size, walk.graph.steps.has(step), step.hop == hops[at]
+  require walk.are_passed(is_visited, hops[..passed]), can_arrive.get(walk.destination) == true
+  require every other in walk.graph.steps { is_followed_back(other, can_arrive, is_visited, end) }
+  decreases hops.size - at
+  claim can_arrive.get(step.to) == true
+
+  if at + 1 == hops.size { return }
+  prove any next in walk.graph.steps { next.hop == hops[at + 1] }
+  if walk.graph.steps.first_where(next => next.hop == hops[at + 1]) is some(next) {
+    the_rest_can_arrive(walk, hops, passed, at + 1, next, can_arrive, is_visited, end)
+    prove next.from == step.to
+    prove not walk.has_passed(hops[..passed], step.to)
+  }
+}
