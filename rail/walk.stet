@@ -45,15 +45,20 @@ pub fn best_offers(search: Search, graph: Graph, tariff: Tariff) -> List<Offer> 
   }
 
   // Routes with few legs are quick to find, and usually rule out most of the rest.
-  var shortlist = Shortlist.new(search.most_routes)
+  var shortlist = Shortlist.new(search.most_routes), outlook = walk.outlook(0, none)
   for legs in 1..search.most_legs + 1 {
+    invariant walk.can_rely_on(outlook)
     invariant every offer: Offer {
       if search.is_met_by(offer, tariff) and offer.route.size < legs {
         shortlist.accounts_for(offer)
       }
     }
 
-    outlook = walk.outlook(min(legs - 1, most_legs_in_an_ending), shortlist.cutoff()?.amount)
+    // The listed routes all have fewer legs, so only a cheaper one could get onto a full list.
+    if outlook.most_legs < min(legs - 1, most_legs_in_an_ending) {
+      outlook = walk.outlook(legs - 1, shortlist.cutoff().map(worst => worst.amount - 1))
+    }
+
     walk.go_on([], Progress { station: walk.start }, legs, outlook, edit shortlist)
   }
 
