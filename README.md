@@ -77,6 +77,11 @@ go to different goroutines can be handled out of order, so settle by adding `New
 and not by saving `NewAmount`. A claim whose amount stays the same isn't reported, even if its
 stretches change, so call `Statement` when you show them.
 
+**Give each period of a pass its own id,** so a card's number won't do. The register can't tell a
+renewal from a correction. If May's pass is put under April's id, it replaces April's, and the trips
+that April's covered become payable. **Give each claim its own id too.** Filing under an id that the
+employee has already used replaces that claim, and nothing reports it.
+
 A pass or a claim needs an employee and an id. A quote, a search or an audit needs an employee, and a
 line needs a name, an operator and a name for each station. If one is empty, the reason is `EmptyName`
 and the message says which. That comes before any other refusal, but after `ErrInvalid`. Nothing is
@@ -135,8 +140,16 @@ claim on those days, it searches between the claim's first and last stations, on
 the claim if the best route costs strictly less than the claim is worth now, in order of id. A claim
 that ends where it began is never listed, and all claims are still paid as filed.
 
-They're refused with `UnknownStation`, `DestinationIsStart`, `UnknownLine`, `LimitOutOfRange` or
-`AuditEndsBeforeStart`. Both only read, so they run beside quotes, and a change waits for them.
+An audit has three limits that it doesn't warn of:
+- It lists nothing for a misspelled employee, just as for one whose claims are all in order.
+- It can't offer a line whose operator has no fares on the claim's date, so it lists nothing if that
+  line is the only cheaper way.
+- It compares only a claim's first and last stations. So the route that it offers may skip the place
+  that the employee had to visit.
+
+Searches and audits are refused with `UnknownStation`, `DestinationIsStart`, `UnknownLine`,
+`LimitOutOfRange` or `AuditEndsBeforeStart`. Both only read, so they run beside quotes, and a change
+waits for them.
 
 ### How long they take
 These are searches for 4 legs and 20 routes on 100 lines and 1,500 stations, of which 300 are

@@ -4,7 +4,7 @@ import ../commuter { Register }
 import ../rail/audit { Audit }
 import ../rail/journey { Trip }
 import ../rail/network { Leg }
-import ../rail/sample { day, leg }
+import ../rail/sample { day, fare_table, leg }
 import ./four_lines { backward, forward, new_register }
 import ./two_lines { pass, trip }
 
@@ -67,6 +67,22 @@ test "an audit goes by the passes that there are now" {
   var register = register_with_claims()
   _ = register.remove_pass("Sato", "P")
   expect listed(register, spring) == [("10", 360, [backward("Rapid", "D", "A")], 200)]
+}
+
+test "an audit says nothing of a misspelled employee, or of a line that has no fares" {
+  var register = new_register()
+  _ = register.put_claim("1", trip([leg("Main", "A", "D")]))
+  expect listed(register, spring) == []
+
+  _ = register.put_fares(fare_table("Bay", "2026-04-01", [(3, 100)]))
+  expect listed(register, spring) == [("1", 200, [forward("Port", "A", "D")], 100)]
+  expect listed(register, Audit { ..spring, employee: "Sato " }) == []
+}
+
+test "an audit may offer a route that skips where the claim went" {
+  var register = new_register()
+  _ = register.put_claim("1", trip([forward("Ring", "B", "D"), leg("Rapid", "D", "A")]))
+  expect listed(register, spring) == [("1", 410, [backward("Main", "B", "A")], 150)]
 }
 
 test "an audit with no claims still checks its arguments" {

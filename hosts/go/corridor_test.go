@@ -149,3 +149,15 @@ func TestALargeCorridorWithFewRoutesFromALocalStop(t *testing.T) {
 	expectEqual(t, found, []string{"L0 to S100: 148", "L0 to S1, L1 to S100: 196", "L0 to S1, L2 to S100: 196",
 		"L0 to S1, L3 to S100: 196", "L0 to S1, L4 to S100: 196"})
 }
+
+func TestALargeCorridorsPassNeedsANewIDForEachMonth(t *testing.T) {
+	register := corridorRegister(t, corridor(5, 50))
+	route := []Leg{{Line: "L0", From: "S0", To: "S2"}}
+	must(register.PutPass(Pass{"Sato", "P", aprilFirst, aprilLast, route}))
+	expectEqual(t, must(register.PutClaim("1", Trip{"Sato", aprilTenth, route})).Amount, 0)
+
+	may := Pass{"Sato", "Q", Date{2026, 5, 1}, Date{2026, 5, 31}, route}
+	expectEqual(t, must(register.PutPass(may)), nil)
+	may.ID = "P"
+	expectEqual(t, must(register.PutPass(may)), []Change{{"Sato", "1", 0, 148}})
+}

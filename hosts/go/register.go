@@ -88,7 +88,8 @@ func (r *Register) RemoveFares(operator string, firstDay Date) ([]Change, error)
 	})
 }
 
-// PutPass adds a pass, or replaces the employee's pass that has the same ID.
+// PutPass adds a pass, or replaces the employee's pass that has the same ID. So a renewal needs a
+// new ID, or the trips that the old period covered become payable.
 func (r *Register) PutPass(pass Pass) ([]Change, error) {
 	var args arguments
 	lent := args.pass(pass)
