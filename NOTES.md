@@ -1,11 +1,7 @@
 # Notes
 
-## Open question
-- May rounding take a ride above its ordinary fare? The ticket rounds up every partly covered ride,
-  so one that comes to its whole fare of ¥208 would be paid ¥210. That breaks rule 1 and SPEC.md,
-  which the ticket doesn't lift. So rounding stops at the ride's ordinary fare, and it's paid ¥208.
-  That limit is still on each ride, even where another ride leaves room under the trip's fare. If the
-  machine does charge ¥210 there, the employee is ¥2 short, and is never more than ¥9 short on a ride.
+## Open questions
+There are none.
 
 ## Rules that must always hold
 1. I'm paid whole yen, never less than zero and never more than the trip's ordinary fare, even when
@@ -30,11 +26,13 @@
 14. Rounding never lowers what I'm paid, and adds at most ¥9 to a ride.
 15. A ride that my passes cover all the way, or not at all, is never rounded. It's paid nothing, or
     its ordinary fare to the yen.
+16. Rounding stops at each ride's ordinary fare, so ¥201 of a ¥208 ride is paid ¥208. That's so even
+    where another ride leaves room under the trip's fare.
+17. A search is never cut short to save time.
 
 ## Other rules
 - A ride that passes cover in part is rounded up to a multiple of ¥10, once for the whole ride. That's
   its amount everywhere, and the fares on its statement stay as the table has them.
-- The ordinary fare limits each ride, even after rounding, and not just the whole trip.
 - Each uncovered stretch is priced by itself, so a second pass may raise a claim, within that limit.
 - A claim whose amount stays the same isn't reported, even if its stretches change.
 - A trip whose operator has no fare for its date or its distance is refused. A fully covered trip
@@ -59,8 +57,17 @@
   of its memory, and so does a change that returns `ErrStopped`.
 - The two halves of a loop that has only two stations are different track.
 - The network is fixed for the life of a register.
-- A search takes well under a second with up to five lines at an average interchange. On a denser
-  network it may take longer, but it stays exact and is never cut short.
+- A search takes well under a second in a city with up to five lines at an average interchange, and
+  where up to five lines run side by side for 50 stations. For 100 stations it takes under a second.
+  These kinds are slower:
+  - Lines side by side, where a longer ride costs less than the one that's wanted: 7 s for five lines
+    of 50 stations, and 2 minutes for 100.
+  - Lines side by side, where a pass covers part of a ride that's too long to have a fare: 3 s for
+    five lines of 50 stations, and 30 s for 100.
+  - Lines of several operators side by side for well over 100 stations: 6 s for 400.
+  - A denser city whose fares fall with distance: up to 23 s with ten lines at an interchange.
+- Bands that no ride reaches hardly slow a search or an audit, unless one is cheaper than an earlier
+  band. Old passes hardly slow them either, or a fare revision.
 - A station that's only on avoided lines is still known, so a search for it gives an empty list.
 - A line to avoid that doesn't exist is refused as `UnknownLine`, as a leg on it would be. The limits
   on legs and on routes share the reason `LimitOutOfRange`, and the message says which it was.

@@ -157,19 +157,31 @@ interchanges (hosts/go/city_test.go). Each time is the average of 20, with the s
 
 | Lines at an average interchange | 8 operators | 1 operator | 1 operator whose fares fall all the way |
 |-|-|-|-|
-| 3 | 3 ms (6 ms) | | |
-| 5 | 9 ms (18 ms) | 12 ms (60 ms) | 60 ms (0.2 s) |
-| 10 | 65 ms (0.4 s) | 0.15 s (0.6 s) | 9.5 s (26 s), measured by hand |
+| 3 | 3 ms (4 ms) | | |
+| 5 | 4 ms (11 ms) | 3 ms (7 ms) | 40 ms (0.13 s) |
+| 10 | 12 ms (24 ms) | 10 ms (27 ms) | 8.5 s (23 s), measured by hand |
 
-The time grows with the number of paths, and each further leg multiplies that by the interchanges on
-a line and the lines at each. Other stations only add in proportion. A search turns back from a path
-once it can't beat the routes already found, which saves less when:
-- A longer ride can cost much less than a shorter one, as in the last column.
-- Fewer routes qualify than were asked for. With 10 lines at an interchange, a search for a station
-  whose operator has no fares took up to 1.6 s.
-- Many routes tie on amount, legs and meters, since each of those is priced in full.
+An audit makes one search for each claim. With 5 lines at an interchange, 500 claims take 0.6 s. A
+table with a band for every km up to 3,000 km takes about as long as its first 120 bands do.
 
-An audit makes one search for each claim. With 5 lines at an interchange, 500 claims take 0.9 s.
+A *corridor* is a run of stations that several lines share. Along five lines of 50 stations, a search
+from end to end takes about 10 ms, even with a pass or a second operator, and an audit of ten claims
+takes under 0.1 s (hosts/go/corridor_test.go). Drawn corridors have three to five lines, with expresses,
+up to five operators and up to three passes (hosts/go/drawn_corridor_test.go). Their searches take 2 ms
+on average for 50 stations, and 5 ms for 100. The slowest of 12,000 on 100 stations took 0.8 s.
+
+A search works out the least that a route could cost from each station on, and turns back from a path
+that can't beat the routes already found. **Some searches are still slow,** mostly where that least
+is below what any route costs. These were measured by hand, from end to end of five lines:
+
+| Corridor | Time |
+|-|-|
+| A longer ride costs less than the one that's wanted. One cheaper band is enough, even if no route reaches it | 7 s for 50 stations, and 2 min for 100 |
+| A pass covers part of a ride that's longer than the table's last band, so that ride has no fare | 3 s for 50 stations, and 30 s for 100 |
+| Two operators share well over 100 stations | 0.7 s for 200 stations, and 6 s for 400 |
+
+Such a search stays exact and is never cut short. An audit takes that long for each such claim. A
+change waits for it, and other calls then wait behind the change.
 
 ## What's proved
 These hold whenever the Stet library answers a call. It isn't proved that it always answers, or how
@@ -219,17 +231,19 @@ stations (`start_of`, `end_of`), and give a search its employee, date and passes
 
 ## What's only tested
 - Each refusal's message, and which reason it gives if that isn't `EmptyName`.
-- How long searches and audits take, and only on the networks that were measured above. Where
-  several lines share a long run of stations, they can take far longer (see REVIEWS.md).
+- How long searches and audits take, and only on the networks that were measured above.
 - The Go package, including its checks of dates and text, with several goroutines at once. In its
-  largest test, 10,000 employees file 500,000 claims in about 5 s and 220 MB. A pass change then
-  takes 60 µs, and a fare change 0.6 s.
+  largest test, 10,000 employees file 500,000 claims in about 4 s and 220 MB. A pass change then
+  takes 50 µs, and a fare change that affects a fifth of the employees 0.2 s.
+- How long a fare revision takes with old passes. For 500,000 claims, next year's tables for 30
+  operators take 0.2 s in all, whether each employee has one pass or 60. A revision that changes
+  claims takes about a quarter longer with 60 (hosts/go/old_passes_test.go).
 - `ErrStopped`, and that it leaks nothing, by failing each of a call's allocations in turn
   (hosts/go/internal/lowmemory).
 
 tests/model.tests also compares whole statements, reports and which calls are refused with a slow
 model, on generated histories and generated networks. tests/search_model.tests does the same for
-searches and audits, with a model that lists every route.
+searches and audits, with a model that lists every route, and for searches along small corridors.
 
 ## What's checked at run time
 As it runs, the library checks that indexes are in range, that sums don't overflow, and that each
