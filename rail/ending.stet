@@ -26,7 +26,7 @@ pub data Ending {
   ticket_meters: Size = 0,
   yen_for_later_stretches: Size? = none,
   yen_for_later_rides: Size = 0,
-  yen_by_itself: Size = 0,
+  yen_by_itself: Size = 0,  // What it would cost as a whole trip.
 }
 
 // Returns the endings that start a step earlier: one that rides it on the first ticket, and one
@@ -65,12 +65,9 @@ pub fn Ending.before(self, step: Step, is_free: Bool, tariff: Tariff) -> [Ending
     if earlier.so_far.ride_for(step.hop, tariff) is some(ride)
         and @least_after(later.so_far) is some(least) {
       prove ride.bands == scale.bands and ride.operator == operator
-      prove keeps_to(next, later.so_far, least) by { cases operator == @operator }
+      prove keeps_to(next, later.so_far, least)
       goal = Amount { yen: least }
-      prove keeps_to(next, later.so_far, goal.yen)
-      prove keeps_to(by_ticket, ride, goal.yen) or keeps_to(by_pass, ride, goal.yen) by {
-        cases is_free
-      }
+      prove keeps_to(by_ticket, ride, goal.yen) or keeps_to(by_pass, ride, goal.yen)
 
       if by_ticket is some(way) { a_ride_is_shared_or_starts(way, earlier.so_far, ride, least) }
       if by_pass is some(way) { a_ride_is_shared_or_starts(way, earlier.so_far, ride, least) }

@@ -6,7 +6,8 @@
 
 part of walk
 
-// Endings of a third leg take longer to find than they save, so the walk tries every first of four.
+// Endings of three legs take longer to find than they save. So a route of four has none to go by
+// until its second change.
 const most_legs_in_an_ending = 2
 
 // For each station, there's an ending that's as good as any that a route of up to `most_yen` has.
@@ -84,12 +85,6 @@ fn Walk.extend(self, candidate: Candidate, outlook: Outlook, edit pending: Deque
 
   arrivals = @graph.arrivals[candidate.station]
   for at, step in arrivals {
-    invariant every station: Size, need: Need {
-      if is_awaited((old pending).items(), station, need) {
-        is_awaited(pending.items(), station, need)
-      }
-    }
-
     invariant every done: Step, earlier: Need, later: Need {
       if arrivals[..at].has(done)
           and @works_back(outlook, done, earlier, later)

@@ -60,6 +60,7 @@ pub proof fn other_tables_set_the_price(
   claim has_fares(journey, after)
   claim amount_for(journey, passes, after) == amount_for(journey, passes, before)
 
+  // Each ride is priced from the same bands, so it comes to the same amount.
   prove every ride in journey.rides {
     after.bands_on(ride.operator, journey.date) == before.bands_on(ride.operator, journey.date)
   } by {

@@ -2,8 +2,8 @@
 //
 // A route that reaches no station twice is a path through the graph, with a new leg wherever the
 // line changes. The search walks those paths a leg at a time, trying the most promising legs first,
-// and turns back from any that can no longer be among the best. One that arrives is priced as a
-// quote would price it.
+// and turns back from any that can no longer be among the best, going by the outlook from where it
+// has got to. One that arrives is priced as a quote would price it.
 
 part outlook, proofs/outlook, proofs/walk
 
@@ -144,10 +144,6 @@ fn Walk.go_on(
 
   for at, branch in branches {
     invariant every offer in shortlist.offers { @search.is_met_by(offer, @tariff) }
-    invariant shortlist.capacity == old shortlist.capacity
-    invariant every offer: Offer {
-      if (old shortlist).accounts_for(offer) { shortlist.accounts_for(offer) }
-    }
 
     invariant every offer: Offer {
       if @ends_a_leg(before.path, offer, legs) {
@@ -217,14 +213,12 @@ fn Walk.is_cut_off(self, progress: Progress, is_visited: [Bool]) -> Bool {
   var can_arrive = List.filled(is_visited.size, false), pending: List<Size> = [@destination]
   can_arrive[@destination] = true
   while pending.pop() is some(station) {
-    invariant can_arrive.get(@destination) == true
     invariant every step in @graph.steps {
       pending.has(step.to) or is_followed_back(step, can_arrive, is_visited, progress.station)
     }
 
     arrivals = @graph.arrivals[station]
     for at, step in arrivals {
-      invariant can_arrive.get(@destination) == true
       invariant every other in @graph.steps {
         pending.has(other.to)
           or (other.to == station and arrivals[at..].has(other))
@@ -258,14 +252,7 @@ fn Walk.runs_from(self, before: Progress, is_visited: [Bool], legs: Int) -> List
 
   var runs = List<List<Step>>()
   departures = @graph.departures[before.station]
-  for at, first in departures {
-    invariant every run in runs { @is_run(run) }
-    invariant every done in departures[..at] {
-      if @can_board(before, done, legs) {
-        any run in runs { @is_run_from(run, done, is_visited) }
-      }
-    }
-
+  for first in departures {
     if @can_board(before, first, legs) { runs.push(@run_from(first, is_visited)) }
   }
 
@@ -395,7 +382,6 @@ fn Walk.advance(self, before: Progress, step: Step, legs: Int, shortlist: Shortl
     path: proof_only(path),
   }
 
-  prove next.legs == @tariff.network.legs_along(path).size
   prove @agrees_with(next)
   next
 }

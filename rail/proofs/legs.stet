@@ -74,7 +74,6 @@ pub proof fn earlier_legs_stay(hops: [Hop], change: Int, end: Int, network: Netw
   spec all = network.legs_along(hops[..end])
   claim earlier.size < all.size and earlier.is_prefix_of(all)
 
-  prove hops[..end][..end - 1] == hops[..end - 1]
   if change + 1 < end { earlier_legs_stay(hops, change, end - 1, network) }
 }
 
@@ -92,6 +91,5 @@ pub proof fn a_line_does_not_fork(hop: Hop, other: Hop, network: Network) {
   (first, second) = (network.sections[hop.section], network.sections[other.section])
   if network.layouts.get(first.line) is some(layout) {
     prove if first.from == second.from { first.position == second.position }
-    prove if first.to == second.to { first.position == second.position }
   }
 }

@@ -112,7 +112,6 @@ proof fn every_need_is_met(
     and if need.legs <= outlook.most_legs { outlook.meets(station, need) }
 
   if count == hops.size {
-    prove hops[..count] == hops
     a_reckoning_keeps_to_its_tariff(hops, walk.tariff)
     prove walk.need_after(hops, count, amount) is some(need) and (Ending {}).meets(need)
     return

@@ -130,6 +130,8 @@ pub proof fn a_reckoning_keeps_to_its_tariff(hops: [Hop], tariff: Tariff) {
 
   if hops.size == 0 { return }
   a_reckoning_keeps_to_its_tariff(hops[..hops.size - 1], tariff)
+
+  // The first hop starts a ride, since only the empty reckoning has no operator.
   if tariff.network.has_hop(hops[hops.size - 1]) {
     an_operator_has_a_name(hops[hops.size - 1], tariff.network)
   }

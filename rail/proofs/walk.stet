@@ -196,7 +196,6 @@ proof fn only_the_whole_arrives(
   claim progress.path.size <= hops.size and progress.path == hops[..progress.path.size]
   claim (progress.station == walk.destination) == (progress.path.size == hops.size)
 
-  an_offer_is_a_path(walk, offer, hops)
   prove progress.path.size == 0
     or hops[progress.path.size - 1] == progress.path[progress.path.size - 1]
 }
@@ -209,10 +208,7 @@ proof fn a_leg_arrives_or_changes(walk: Walk, progress: Progress, offer: Offer, 
     an_offer_is_a_path(walk, offer, hops)
     only_the_whole_arrives(walk, progress, offer, hops, legs)
     count = progress.path.size
-    if count == hops.size {
-      prove progress.path == hops
-      return
-    }
+    if count == hops.size { return }
 
     prove progress.path + [hops[count]] == hops[..count + 1]
     prove walk.leads_to(progress.path + [hops[count]], offer, legs)
@@ -241,7 +237,6 @@ proof fn whole_legs_start_the_route(walk: Walk, progress: Progress, offer: Offer
   if walk.tariff.network.hops_of(offer.route) is some(hops) {
     an_offer_is_a_path(walk, offer, hops)
     only_the_whole_arrives(walk, progress, offer, hops, legs)
-    prove hops[..hops.size] == hops
     if 0 < progress.path.size < hops.size {
       prove progress.path[progress.path.size - 1] == hops[progress.path.size - 1]
       earlier_legs_stay(hops, progress.path.size, hops.size, walk.tariff.network)
@@ -260,19 +255,6 @@ proof fn a_leg_ends_or_goes_on(
   require 0 <= count < run.size, walk.rides_along(run, path, offer, legs)
   claim walk.rides_along(run[..count], path, offer, legs)
     or walk.leads_to(path + hops_in(run[..count + 1]), offer, legs)
-
-  prove every last in 0..run.size {
-    if walk.ends_a_leg(path + hops_in(run[..last + 1]), offer, legs) {
-      walk.rides_along(run[..count], path, offer, legs)
-        or walk.leads_to(path + hops_in(run[..count + 1]), offer, legs)
-    }
-  } by {
-    if last < count {
-      prove run[..count][..last + 1] == run[..last + 1]
-    } else {
-      prove (path + hops_in(run[..count + 1])).is_prefix_of(path + hops_in(run[..last + 1]))
-    }
-  }
 }
 
 proof fn some_run_is_taken(
@@ -304,7 +286,6 @@ proof fn some_run_is_taken(
     }
   } by {
     no_offer_comes_back(walk, before.path, before.path, first, offer, legs)
-    prove run.size > 0 and hops_in(run[..1]) == [first.hop]
     a_leg_keeps_to_its_run(walk, before.path, run, is_visited, 1, offer, legs)
   }
 }
@@ -325,17 +306,11 @@ proof fn a_leg_keeps_to_its_run(
   claim walk.rides_along(run, path, offer, legs)
 
   so_far = path + hops_in(run[..count])
-  if walk.ends_a_leg(so_far, offer, legs) {
-    prove walk.ends_a_leg(path + hops_in(run[..count - 1 + 1]), offer, legs)
-    return
-  }
+  if walk.ends_a_leg(so_far, offer, legs) { return }
 
-  prove so_far.last() == run[count - 1].hop
   a_leg_goes_on_along_its_line(walk, so_far, run[count - 1], offer, legs)
   if walk.step_after(run[count - 1]) is some(next) {
     no_offer_comes_back(walk, path, so_far, next, offer, legs)
-    prove count < run.size and run[count] == next
-    prove so_far + [next.hop] == path + hops_in(run[..count + 1])
     a_leg_keeps_to_its_run(walk, path, run, is_visited, count + 1, offer, legs)
   }
 }
@@ -358,21 +333,16 @@ proof fn a_leg_goes_on_along_its_line(
     an_offer_is_a_path(walk, offer, hops)
     count = path.size
     prove count < hops.size and hops[count - 1] == last.hop
-    prove network.line_of(hops[count]) == network.line_of(last.hop)
     prove network.start_of(hops[count]) == network.end_of(last.hop)
-    prove network.end_of(hops[count]) != network.start_of(last.hop) by { cases count == 1 }
     prove last.to != walk.destination
     a_line_does_not_fork(last.hop, hops[count], network)
     prove hops[count].direction == last.hop.direction
     prove walk.leads_to(path + [hops[count]], offer, legs)
-    prove any taken in walk.graph.steps { taken.hop == hops[count] }
     if walk.graph.steps.first_where(taken => taken.hop == hops[count]) is some(taken) {
-      prove taken.from == last.to and taken.line == last.line
       prove walk.step_after(last) is not none
       if walk.step_after(last) is some(next) {
         prove walk.graph.steps.has(next) and next.from == last.to and next.line == last.line
         a_line_does_not_fork(next.hop, hops[count], network)
-        prove next.hop == hops[count]
       }
     }
   }
@@ -426,7 +396,6 @@ proof fn no_offer_is_cut_off(
     an_offer_is_a_path(walk, offer, hops)
     only_the_whole_arrives(walk, progress, offer, hops, legs)
     count = progress.path.size
-    prove any step in walk.graph.steps { step.hop == hops[count] }
     if walk.graph.steps.first_where(step => step.hop == hops[count]) is some(step) {
       prove step.from == progress.station
       the_rest_can_arrive(walk, hops, count, count, step, can_arrive, is_visited, progress.station)
