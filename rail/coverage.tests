@@ -1,9 +1,11 @@
-import ./sample { day, leg, line, lines, pass }
+import ./helpers { day, leg, line, pass }
+import ./sample { lines }
 
-// Says for each hop of the route whether Aoi's pass from Biwa to Daigo covers it.
+// Says for each hop of the route whether a pass from Biwa to Daigo, for April to June, covers it.
 fn cover_of(route: Leg, date: Str) -> List<Bool> {
   network = Network.new(lines())
-  passes = [Coverage.of(pass("p", [leg("main", "Biwa", "Daigo")]), network)]
+  quarter = pass("p", [leg("main", "Biwa", "Daigo")], last_day: "2026-06-30")
+  passes = [Coverage.of(quarter, network)]
   hops = network.trace([route])
   covered = covered_hops(hops, day(date), passes)
   expect covered == hops.map(hop => covered_sections(day(date), passes).has(hop.section))
@@ -21,11 +23,11 @@ test "a pass doesn't cover another line between the same stations" {
 }
 
 test "a pass for one half of a two-station loop doesn't cover the other" {
-  network = Network.new([line("oval", "East", [("Aoba", 0), ("Biwa", 1), ("Aoba", 4)])])
+  network = Network.new([line("oval", "East", [("Aoba", 0), ("Biwa", 1000), ("Aoba", 4000)])])
   out = Leg { line: "oval", from: "Aoba", to: "Biwa", direction: :forward }
   passes = [Coverage.of(pass("p", [out]), network)]
   hops = network.trace([out, Leg { ..out, from: "Biwa", to: "Aoba" }])
-  expect covered_hops(hops, day("2026-05-01"), passes) == [true, false]
+  expect covered_hops(hops, day("2026-04-10"), passes) == [true, false]
 }
 
 test "a pass counts on its first and last days, and on none outside them" {
@@ -36,10 +38,10 @@ test "a pass counts on its first and last days, and on none outside them" {
 
 test "a pass may last one day, but can't end before it starts" {
   network = Network.new(lines())
-  quarter = pass("p", [leg("main", "Biwa", "Daigo")])
-  expect Coverage.of(Pass { ..quarter, last_day: day("2026-04-01") }, network).sections.size == 2
+  april = pass("p", [leg("main", "Biwa", "Daigo")])
+  expect Coverage.of(Pass { ..april, last_day: day("2026-04-01") }, network).sections.size == 2
   expect Coverage.of(
-    Pass { ..quarter, last_day: day("2026-03-31") },
+    Pass { ..april, last_day: day("2026-03-31") },
     network,
   ) fails :pass_ends_before_start
 }

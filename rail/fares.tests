@@ -1,4 +1,5 @@
-import ./sample { day, east_fares, fare_table }
+import ./helpers { day, fare_table }
+import ./sample { east_fares }
 
 test "a band includes its limit, and the next one starts a meter later" {
   bands = east_fares().bands

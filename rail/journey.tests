@@ -1,8 +1,8 @@
-import ./sample { day, leg, lines }
+import ./helpers { leg, trip }
+import ./sample { lines }
 
 fn rides_of(route: [Leg]) -> Text {
-  trip = Trip { employee: "aoi", date: day("2026-05-01"), route }
-  rides = Journey.of(trip, Network.new(lines())).rides
+  rides = Journey.of(trip(route), Network.new(lines())).rides
   rides.map(ride => "{ride.operator} {length_of(ride.hops)}").join(", ")
 }
 

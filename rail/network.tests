@@ -1,13 +1,10 @@
-import ./sample { leg, line, lines }
+import ./helpers { backward, forward, leg, line }
+import ./sample { lines }
 
 fn traced(route: [Leg]) -> Text {
   network = Network.new(lines())
   hops = network.trace(route)
   hops.map(hop => "{network.start_of(hop)} {hop.meters} {network.end_of(hop)}").join(", ")
-}
-
-fn ring(from: Str, to: Str, direction: Direction) -> Leg {
-  Leg { line: "ring", from, to, direction }
 }
 
 test "a leg runs either way along its line" {
@@ -21,16 +18,16 @@ test "a route changes lines where they meet" {
 }
 
 test "a leg on a loop goes the way that it says, even past the first stop" {
-  expect traced([ring("Hino", "Joto", :forward)]) == "Hino 2000 Ise, Ise 3000 Joto"
-  expect traced([ring("Hino", "Joto", :backward)]) == "Hino 1000 Gion, Gion 4000 Joto"
-  expect traced([ring("Joto", "Hino", :forward)]) == "Joto 4000 Gion, Gion 1000 Hino"
+  expect traced([forward("ring", "Hino", "Joto")]) == "Hino 2000 Ise, Ise 3000 Joto"
+  expect traced([backward("ring", "Hino", "Joto")]) == "Hino 1000 Gion, Gion 4000 Joto"
+  expect traced([forward("ring", "Joto", "Hino")]) == "Joto 4000 Gion, Gion 1000 Hino"
   expect traced([leg("ring", "Hino", "Joto")]) fails :direction_needed("ring")
 }
 
 test "a section is the same in both directions, and belongs to one line" {
   network = Network.new([
-    line("local", "East", [("Aoba", 0), ("Biwa", 2)]),
-    line("express", "East", [("Aoba", 0), ("Biwa", 2)]),
+    line("local", "East", [("Aoba", 0), ("Biwa", 2000)]),
+    line("express", "East", [("Aoba", 0), ("Biwa", 2000)]),
   ])
 
   section = network.trace([leg("local", "Aoba", "Biwa")])[0].section
@@ -44,9 +41,7 @@ test "a route that can't be traveled is refused" {
   expect traced([leg("rapid", "Chiyo", "Daigo")]) fails :not_on_line("rapid", "Chiyo")
   expect traced([leg("rapid", "Biwa", "Chiyo")]) fails :not_on_line("rapid", "Chiyo")
   expect traced([leg("main", "Biwa", "Biwa")]) fails :empty_leg("Biwa")
-  expect traced([
-    Leg { ..leg("main", "Aoba", "Biwa"), direction: :backward },
-  ]) fails :wrong_direction("main")
+  expect traced([backward("main", "Aoba", "Biwa")]) fails :wrong_direction("main")
   expect traced([
     leg("main", "Aoba", "Biwa"),
     leg("subway", "Fuji", "Gion"),

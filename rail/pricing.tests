@@ -1,9 +1,9 @@
-import ./journey { Trip }
+import ./helpers { fare_table, leg, pass, trip }
 import ./network { Leg, Network }
-import ./sample { day, east_fares, fare_table, leg, lines, metro_fares, pass }
+import ./sample { east_fares, lines, metro_fares }
 
 fn journey_on(date: Str, route: [Leg]) -> Journey {
-  Journey.of(Trip { employee: "aoi", date: day(date), route }, Network.new(lines()))
+  Journey.of(trip(route, date), Network.new(lines()))
 }
 
 fn sample_fares() -> Fares {
@@ -14,7 +14,7 @@ fn sample_fares() -> Fares {
 fn paid(route: [Leg], passes: [Leg]) -> (Int, Int) {
   network = Network.new(lines())
   coverages = passes.map(covered => Coverage.of(pass("p", [covered]), network))
-  priced = price(journey_on("2026-05-01", route), coverages, sample_fares())
+  priced = price(journey_on("2026-04-10", route), coverages, sample_fares())
   (priced.amount, priced.ordinary_fare)
 }
 
@@ -37,7 +37,7 @@ test "stretches on either side of a pass are priced separately" {
   route = [leg("main", "Aoba", "Ebisu")]
   cheap_start = fare_table("East", "2026-01-01", [(3, 100), (6, 120), (15, 320)])
   coverage = Coverage.of(pass("p", [leg("main", "Biwa", "Daigo")]), Network.new(lines()))
-  priced = price(journey_on("2026-05-01", route), [coverage], Fares.new().with_table(cheap_start))
+  priced = price(journey_on("2026-04-10", route), [coverage], Fares.new().with_table(cheap_start))
   expect priced.rides[0].uncovered.map(part => part.fare) == [100, 120]
   expect priced.amount == 220
 }

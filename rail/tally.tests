@@ -1,7 +1,8 @@
 import ./coverage { Coverage, covered_sections }
+import ./helpers { fare_table, leg, pass, trip }
 import ./journey { Journey }
 import ./pricing { price }
-import ./sample { day, fare_table, leg, lines, pass, trip }
+import ./sample { lines }
 
 type Yen = u32 where it <= 500
 
@@ -23,9 +24,9 @@ test "a tally ends at the price, and its least amount is never more" (
     if covered[at] { passes.push(Coverage.of(pass("{at}", [part]), network)) }
   }
 
-  journey = trip("2026-05-01", [leg("main", "Aoba", "Daigo"), leg("subway", "Daigo", "Biwa")])
+  journey = trip([leg("main", "Aoba", "Daigo"), leg("subway", "Daigo", "Biwa")])
   amount = price(Journey.of(journey, network), passes, fares).amount
-  tariff = Tariff { network, fares, passes, date: day("2026-05-01") }
+  tariff = Tariff { network, fares, passes, date: journey.date }
   var tally = Tally {}
   for hop in network.trace(journey.route) {
     tally = try tally.after(hop, covered_sections(tariff.date, passes).has(hop.section), tariff)

@@ -2,18 +2,11 @@
 
 import ../commuter { Register }
 import ../rail/audit { Audit }
-import ../rail/journey { Trip }
+import ../rail/helpers { audit_of, backward, day, fare_table, forward, leg, pass, trip }
 import ../rail/network { Leg }
-import ../rail/sample { day, fare_table, leg }
-import ./four_lines { backward, forward, new_register }
-import ./two_lines { pass, trip }
+import ./four_lines { new_register }
 
-const spring: Audit = Audit {
-  employee: "Sato",
-  first_day: day("2026-04-01"),
-  last_day: day("2026-05-31"),
-  most_legs: 4,
-}
+const spring: Audit = audit_of("2026-04-01", "2026-05-31")
 
 const first_claim: (Text, Int, List<Leg>, Int) = ("1", 200, [forward("Main", "A", "D")], 150)
 const tenth_claim: (Text, Int, List<Leg>, Int) = ("10", 210, [backward("Main", "D", "A")], 150)
@@ -25,10 +18,10 @@ fn register_with_claims() -> Register {
   back = [forward("Ring", "D", "B"), leg("Main", "B", "A")]
 
   // They're filed out of order.
-  _ = register.put_claim("10", Trip { ..trip(back), date: day("2026-04-30") })
+  _ = register.put_claim("10", trip(back, "2026-04-30"))
   _ = register.put_claim("1", trip(out))
   _ = register.put_claim("2", trip([leg("Main", "A", "D")]))
-  _ = register.put_claim("3", Trip { ..trip(out), date: day("2026-05-01") })
+  _ = register.put_claim("3", trip(out, "2026-05-01"))
   _ = register.put_claim("4", trip(out[..] + back))
   register
 }

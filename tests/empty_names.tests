@@ -1,9 +1,9 @@
 import ../commuter { Register }
 import ../rail/coverage { Pass }
+import ../rail/helpers { day, fare_table, leg, line, pass, trip }
 import ../rail/journey { Trip }
 import ../rail/network { Leg, Line }
-import ../rail/sample { day, fare_table, leg, line }
-import ./two_lines { main_line, new_register, pass, trip }
+import ./two_lines { main_line, new_register }
 
 fn a_to_c() -> List<Leg> { [leg("Main", "A", "C")] }
 
@@ -31,7 +31,7 @@ test "a pass needs an id and an employee" {
 }
 
 test "a line needs a name, an operator and a name for each station" {
-  unnamed_stop = line("Main", "East", [("A", 0), ("", 2), ("C", 5)])
+  unnamed_stop = line("Main", "East", [("A", 0), ("", 2000), ("C", 5000)])
   expect Register.new([Line { ..main_line(), name: "" }]) fails :empty_name(:line)
   expect Register.new([Line { ..main_line(), operator: "" }]) fails :empty_name(:operator("Main"))
   expect Register.new([unnamed_stop]) fails :empty_name(:station("Main"))
@@ -67,7 +67,7 @@ test "elsewhere, an empty name is refused as any unknown one is" {
 }
 
 test "no name is trimmed" {
-  var register = Register.new([line(" ", " ", [(" ", 0), ("  ", 2)])])
+  var register = Register.new([line(" ", " ", [(" ", 0), ("  ", 2000)])])
   route = [leg(" ", " ", "  ")]
   _ = register.put_fares(fare_table(" ", "2026-04-01", [(3, 150)]))
   _ = register.put_pass(Pass { ..pass(" ", route), employee: " " })

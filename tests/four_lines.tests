@@ -6,13 +6,7 @@
 //   Port  (Bay)    A 1 G 1.5 D, which has no fares
 
 import ../commuter { Register }
-import ../rail/network { Leg, Line, Stop }
-import ../rail/sample { day, fare_table }
-import ../rail/search { Search }
-
-fn line(name: Str, operator: Str, stops: [(Str, u32)]) -> Line {
-  Line { name, operator, stops: stops.map(((station, meters)) => Stop { station, meters }) }
-}
+import ../rail/helpers { fare_table, line }
 
 pub fn new_register() -> Register {
   var register = Register.new([
@@ -25,16 +19,4 @@ pub fn new_register() -> Register {
   _ = register.put_fares(fare_table("East", "2026-04-01", [(3, 150), (10, 200)]))
   _ = register.put_fares(fare_table("Metro", "2026-04-01", [(3, 170), (10, 210)]))
   register
-}
-
-pub fn forward(name: Str, from: Str, to: Str) -> Leg {
-  Leg { line: name, from, to, direction: :forward }
-}
-
-pub fn backward(name: Str, from: Str, to: Str) -> Leg {
-  Leg { line: name, from, to, direction: :backward }
-}
-
-pub fn between(from: Str, to: Str) -> Search {
-  Search { employee: "Sato", date: day("2026-04-10"), from, to, most_legs: 4, most_routes: 20 }
 }

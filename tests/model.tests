@@ -6,6 +6,7 @@ import ../commuter { Register }
 import ../rail/account { Change }
 import ../rail/coverage { Pass }
 import ../rail/fares { Band, FareTable }
+import ../rail/helpers
 import ../rail/journey { Trip }
 import ../rail/network { Direction, Leg, Line, Stop }
 import ../rail/sample
@@ -362,8 +363,16 @@ test "they agree on generated networks too" (plans: [LinePlan; 4], steps: List<S
 
 // Generated steps seldom cut one ride into several stretches, so this does it on purpose.
 test "they agree wherever two short passes cut a trip around a loop" {
-  stops: [(Str, u32)] = [("A", 0), ("B", 1), ("C", 3), ("D", 6), ("E", 7), ("F", 9), ("A", 13)]
-  lines = [sample.line("ring", "Metro", stops)]
+  stops: [(Str, u32)] = [
+    ("A", 0),
+    ("B", 1000),
+    ("C", 3000),
+    ("D", 6000),
+    ("E", 7000),
+    ("F", 9000),
+    ("A", 13_000),
+  ]
+  lines = [helpers.line("ring", "Metro", stops)]
   tracks = all_tracks(lines)
   trip = Walk { choices: [u8(each(0..12)); 6], length: 5 }
 

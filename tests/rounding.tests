@@ -1,56 +1,17 @@
-// Rounding up to ¥10 for a ride beyond a pass, with fares in single yen. The distances are in
-// kilometers.
-//
-//   Main (East)   A 2 B 3 C 3 D 4 E
-//   Sub  (Metro)  D 2 F 4 G
-//   Port (Bay)    A ---- 9 ---- D
+// Rounding up to ¥10 for a ride beyond a pass.
 
-import ../commuter { Register }
-import ../rail/account { Change }
-import ../rail/audit { Audit }
-import ../rail/fares { FareTable }
+import ../rail/helpers { audit_of, between, change, fare_table, forward, leg, pass, trip }
 import ../rail/journey { Trip }
-import ../rail/sample { day, fare_table, leg, line }
 import ../rail/search { Search }
 import ../rail/statement { RideStatement, Statement, Stretch }
-import ./four_lines { between, forward }
-import ./two_lines { pass, trip }
-
-fn east_fares(first_fare: u32) -> FareTable {
-  fare_table("East", "2026-04-01", [(3, first_fare), (6, 163), (10, 208), (15, 406)])
-}
-
-fn new_register() -> Register {
-  var register = Register.new([
-    line("Main", "East", [("A", 0), ("B", 2), ("C", 5), ("D", 8), ("E", 12)]),
-    line("Sub", "Metro", [("D", 0), ("F", 2), ("G", 6)]),
-    line("Port", "Bay", [("A", 0), ("D", 9)]),
-  ])
-
-  _ = register.put_fares(east_fares(142))
-  _ = register.put_fares(fare_table("Metro", "2026-04-01", [(4, 171), (10, 209)]))
-  _ = register.put_fares(fare_table("Bay", "2026-04-01", [(10, 145)]))
-  register
-}
-
-fn register_with_main_pass(from: Str, to: Str) -> Register {
-  var register = new_register()
-  _ = register.put_pass(pass("main", [leg("Main", from, to)]))
-  register
-}
-
-fn on_main(from: Str, to: Str) -> Trip { trip([leg("Main", from, to)]) }
-
-fn change(old_amount: Int, new_amount: Int) -> Change {
-  Change { employee: "Sato", claim_id: "1", old_amount, new_amount }
-}
+import ./three_lines { east_fares, new_register, on_main, register_with_main_pass }
 
 fn ride_amounts(statement: Statement) -> List<u32> { statement.rides.map(ride => ride.amount) }
 
 test "a ride beyond a pass is rounded up, and its statement keeps the table's fares" {
   var register = new_register()
   expect register.put_claim("1", on_main("A", "D")).amount == 208
-  expect register.put_pass(pass("main", [leg("Main", "A", "C")])) == [change(208, 150)]
+  expect register.put_pass(pass("main", [leg("Main", "A", "C")])) == [change("1", 208, 150)]
   expect register.statement("Sato", "1") == Statement {
     amount: 150,
     ordinary_fare: 208,
@@ -64,7 +25,7 @@ test "a ride beyond a pass is rounded up, and its statement keeps the table's fa
     ],
   }
 
-  expect register.remove_pass("Sato", "main") == [change(150, 208)]
+  expect register.remove_pass("Sato", "main") == [change("1", 150, 208)]
 }
 
 test "a ride that's covered all the way, or not at all, isn't rounded" {
@@ -72,7 +33,7 @@ test "a ride that's covered all the way, or not at all, isn't rounded" {
   expect register.quote(on_main("A", "C")).amount == 0
   expect register.quote(on_main("C", "D")).amount == 142
   expect register.quote(Trip { ..on_main("A", "D"), employee: "Ito" }).amount == 208
-  expect register.quote(Trip { ..on_main("A", "D"), date: day("2026-05-01") }).amount == 208
+  expect register.quote(trip([leg("Main", "A", "D")], "2026-05-01")).amount == 208
 }
 
 test "a ride is rounded once, and not for each stretch" {
@@ -85,7 +46,7 @@ test "each ride is rounded by itself, and the trip isn't" {
   var register = register_with_main_pass("A", "C")
   filed = register.put_claim("1", trip([leg("Main", "A", "D"), leg("Sub", "D", "G")]))
   expect filed.amount == 359 and ride_amounts(filed) == [150, 209]
-  expect register.put_pass(pass("sub", [leg("Sub", "D", "F")])) == [change(359, 330)]
+  expect register.put_pass(pass("sub", [leg("Sub", "D", "F")])) == [change("1", 359, 330)]
   expect ride_amounts(register.statement("Sato", "1")) == [150, 180]
 }
 
@@ -97,7 +58,7 @@ test "a fare change is only reported if it changes the rounded amount" {
   expect statement.rides[0].uncovered == [Stretch { from: "C", to: "D", meters: 3000, fare: 149 }]
   expect statement.amount == 150
   expect register.put_fares(east_fares(150)).is_empty()
-  expect register.put_fares(east_fares(151)) == [change(150, 160)]
+  expect register.put_fares(east_fares(151)) == [change("1", 150, 160)]
 }
 
 test "a search and an audit go by the rounded amount" {
@@ -110,13 +71,7 @@ test "a search and an audit go by the rounded amount" {
 
   _ = register.put_claim("1", trip(by_main))
   _ = register.put_claim("2", trip(by_port))
-  april = Audit {
-    employee: "Sato",
-    first_day: day("2026-04-01"),
-    last_day: day("2026-04-30"),
-    most_legs: 4,
-  }
-
+  april = audit_of("2026-04-01", "2026-04-30")
   expect register.audit(april).map(found => (found.claim_id, found.amount, found.cheaper))
     == [("1", 150, offers[0])]
 }

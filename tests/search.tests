@@ -1,11 +1,10 @@
 // Searches for the cheapest routes.
 
 import ../commuter { Register }
+import ../rail/helpers { backward, between, day, fare_table, forward, leg, line, pass, trip }
 import ../rail/network { Leg }
-import ../rail/sample { day, fare_table, leg, line }
 import ../rail/search { Search }
-import ./four_lines { backward, forward, new_register, between }
-import ./two_lines { pass, trip }
+import ./four_lines { new_register }
 
 const by_main: List<Leg> = [forward("Main", "A", "D")]
 const by_rapid: List<Leg> = [forward("Rapid", "A", "D")]
@@ -68,7 +67,7 @@ test "a route that lacks a fare is left out" {
     (via_f + [back], 460),
   ]
 
-  expect found(register, Search { ..between("A", "G"), date: day("2026-04-09") }) == []
+  expect found(register, between("A", "G", "2026-04-09")) == []
   expect found(register, Search { ..between("A", "G"), avoided_lines: ["Port"] }) == []
   expect found(register, a_to_d) == without_passes
 }
@@ -90,7 +89,7 @@ test "a route may use a line again, but reaches no station twice" {
 }
 
 test "ties are broken by line and then by last station, byte for byte" {
-  stops: [(Str, u32)] = [("A", 0), ("b", 1), ("C", 2), ("D", 3)]
+  stops: [(Str, u32)] = [("A", 0), ("b", 1000), ("C", 2000), ("D", 3000)]
   var register = Register.new([line("a", "East", stops), line("Z", "East", stops)])
   _ = register.put_fares(fare_table("East", "2026-04-01", [(3, 150)]))
   expect register.search(Search { ..a_to_d, most_legs: 2 }).map(offer => offer.route[0]) == [
