@@ -12,7 +12,7 @@ import ../rail/network { Direction, Leg, Line, Stop }
 import ../rail/sample
 import ../rail/statement { RideStatement, Statement, Stretch }
 
-// There are few of each of these, so that steps often meet.
+// There are few of each of these, so that calls often meet.
 pub type Employee = aoi | ben
 pub type Id = first | second
 pub type Operator = east | metro
@@ -52,16 +52,17 @@ pub fn lines_of(plans: [LinePlan]) -> List<Line> {
 }
 
 // A route, given as a choice of track at each station.
-pub data Walk { choices: [u8; 6], length: Length, revisits: Revisits = :nowhere }
+pub data RoutePlan { choices: [u8; 6], length: Length, revisits: Revisits = :nowhere }
 pub type Length = Int where 1 <= it <= 6
 
-// Where a walk may come back to a station.
+// Where a route may come back to a station.
 pub type Revisits = on_another_ride | nowhere | anywhere
 
-pub type Step =
-  | put_pass(Employee, Id, Day, Day, Walk)
+// A call that changes the register.
+pub type Call =
+  | put_pass(Employee, Id, Day, Day, RoutePlan)
   | remove_pass(Employee, Id)
-  | put_claim(Employee, Id, Day, Walk)
+  | put_claim(Employee, Id, Day, RoutePlan)
   | remove_claim(Employee, Id)
   | put_fares(Operator, Day, [(Km, u8); 3])
   | remove_fares(Operator, Day)
@@ -100,8 +101,8 @@ pub fn all_tracks(lines: [Line]) -> List<Track> {
   tracks
 }
 
-// A walk stops early at a dead end.
-fn Walk.tracks(self, lines: [Line]) -> List<Track> {
+// The route stops early at a dead end.
+fn RoutePlan.tracks(self, lines: [Line]) -> List<Track> {
   var route = List<Track>(), options = all_tracks(lines)
   for choice in @choices[..@length] {
     if options.is_empty() { break }
@@ -113,7 +114,7 @@ fn Walk.tracks(self, lines: [Line]) -> List<Track> {
   route
 }
 
-fn Walk.allows(self, route: [Track]) -> Bool {
+fn RoutePlan.allows(self, route: [Track]) -> Bool {
   match @revisits {
     :on_another_ride => not has_returning_ride(route)
     :nowhere => not repeats_a_station(route)
@@ -218,17 +219,17 @@ pub fn Model.amount(self, employee: Employee, filed: ModelClaim) -> Int? {
   @statement(employee, filed)?.amount
 }
 
-// Returns the model after a step, or none if the step should be refused.
-fn Model.after(self, step: Step) -> Model? {
+// Returns the model after a call, or none if the call should be refused.
+fn Model.after(self, call: Call) -> Model? {
   var next = copy self
-  match step {
-    :put_pass(employee, id, first_day, last_day, walk) => {
+  match call {
+    :put_pass(employee, id, first_day, last_day, plan) => {
       if first_day > last_day { return none }
-      next.passes[(employee, id)] = ModelPass { first_day, last_day, tracks: walk.tracks(@lines) }
+      next.passes[(employee, id)] = ModelPass { first_day, last_day, tracks: plan.tracks(@lines) }
     }
     :remove_pass(employee, id) => _ = try next.passes.swap_remove((employee, id))
-    :put_claim(employee, id, day, walk) => {
-      tracks = walk.tracks(@lines)
+    :put_claim(employee, id, day, plan) => {
+      tracks = plan.tracks(@lines)
       if has_returning_ride(tracks) { return none }
       next.claims[(employee, id)] = ModelClaim { day, tracks }
     }
@@ -277,21 +278,21 @@ fn bands_of(widths: [(Km, u8)]) -> List<Band> {
   bands
 }
 
-fn apply(edit register: Register, lines: [Line], step: Step) -> List<Change> {
-  match step {
-    :put_pass(employee, id, first_day, last_day, walk) => register.put_pass(Pass {
+fn apply(edit register: Register, lines: [Line], call: Call) -> List<Change> {
+  match call {
+    :put_pass(employee, id, first_day, last_day, plan) => register.put_pass(Pass {
       employee: employee.name,
       id: id.name,
       first_day: date_of(first_day),
       last_day: date_of(last_day),
-      route: legs_of(walk.tracks(lines)),
+      route: legs_of(plan.tracks(lines)),
     })
     :remove_pass(employee, id) => register.remove_pass(employee.name, id.name)
-    :put_claim(employee, id, day, walk) => {
+    :put_claim(employee, id, day, plan) => {
       trip = Trip {
         employee: employee.name,
         date: date_of(day),
-        route: legs_of(walk.tracks(lines)),
+        route: legs_of(plan.tracks(lines)),
       }
 
       filed = register.put_claim(id.name, trip)
@@ -312,8 +313,8 @@ fn apply(edit register: Register, lines: [Line], step: Step) -> List<Change> {
   }
 }
 
-fn changes_unless_refused(edit register: Register, lines: [Line], step: Step) -> List<Change>? {
-  apply(edit register, lines, step) catch _ { return none }
+fn changes_unless_refused(edit register: Register, lines: [Line], call: Call) -> List<Change>? {
+  apply(edit register, lines, call) catch _ { return none }
 }
 
 fn statement_if_filed(register: Register, employee: Employee, id: Id) -> Statement? {
@@ -321,18 +322,18 @@ fn statement_if_filed(register: Register, employee: Employee, id: Id) -> Stateme
 }
 
 // Starting with fares lets most of the generated claims be filed.
-const opening_steps: List<Step> = [
+const opening_calls: List<Call> = [
   :put_fares(:east, 1, [(3, 150), (4, 190), (12, 250)]),
   :put_fares(:metro, 1, [(2, 90), (4, 200), (12, 210)]),
 ]
 
-// Returns the register and the model as the steps leave them.
-pub fn expect_agreement(lines: [Line], steps: [Step]) -> ignorable (Register, Model) {
+// Returns the register and the model as the calls leave them.
+pub fn expect_agreement(lines: [Line], calls: [Call]) -> ignorable (Register, Model) {
   var register = Register.new(lines), model = Model { lines }
-  for step in opening_steps + steps {
-    next = model.after(step)
+  for call in opening_calls + calls {
+    next = model.after(call)
     expected = next.map(changed => changes_between(model, changed))
-    expect changes_unless_refused(edit register, lines, step) == expected
+    expect changes_unless_refused(edit register, lines, call) == expected
     if next is some(changed) { model = changed }
 
     for employee in Employee.all {
@@ -351,17 +352,17 @@ pub fn expect_agreement(lines: [Line], steps: [Step]) -> ignorable (Register, Mo
   (register, model)
 }
 
-test "the register agrees with the model after every step" (steps: List<Step>) {
-  expect_agreement(sample.lines(), steps)
+test "the register agrees with the model after every call" (calls: List<Call>) {
+  expect_agreement(sample.lines(), calls)
 }
 
-test "they agree on generated networks too" (plans: [LinePlan; 4], steps: List<Step>) {
+test "they agree on generated networks too" (plans: [LinePlan; 4], calls: List<Call>) {
   lines = lines_of(plans)
   if lines.is_empty() { return }
-  expect_agreement(lines, steps)
+  expect_agreement(lines, calls)
 }
 
-// Generated steps seldom cut one ride into several stretches, so this does it on purpose.
+// Generated calls seldom cut one ride into several stretches, so this does it on purpose.
 test "they agree wherever two short passes cut a trip around a loop" {
   stops: [(Str, u32)] = [
     ("A", 0),
@@ -374,18 +375,18 @@ test "they agree wherever two short passes cut a trip around a loop" {
   ]
   lines = [helpers.line("ring", "Metro", stops)]
   tracks = all_tracks(lines)
-  trip = Walk { choices: [u8(each(0..12)); 6], length: 5 }
+  trip = RoutePlan { choices: [u8(each(0..12)); 6], length: 5 }
 
   // These fares let two short stretches cost less than a through ticket, and three cost more.
-  var steps: List<Step> = [
+  var calls: List<Call> = [
     :put_fares(:metro, 1, [(2, 90), (4, 120), (12, 250)]),
     :put_claim(:aoi, :first, 1, trip),
   ]
 
   for id in Id.all {
-    start = tracks.find(trip.tracks(lines)[each(0..5)]) else panic("a walk stays on the tracks")
-    steps.push(:put_pass(:aoi, id, 1, 1, Walk { choices: [u8(start); 6], length: each(1, 2) }))
+    start = tracks.find(trip.tracks(lines)[each(0..5)]) else panic("a route stays on the tracks")
+    calls.push(:put_pass(:aoi, id, 1, 1, RoutePlan { choices: [u8(start); 6], length: each(1, 2) }))
   }
 
-  expect_agreement(lines, steps)
+  expect_agreement(lines, calls)
 }

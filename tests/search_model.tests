@@ -6,7 +6,7 @@ import ../rail/network { Direction, Line, Stop }
 import ../rail/offer { Offer }
 import ../rail/search { Search }
 import ./model {
-  Day, Employee, Id, Km, LinePlan, Model, ModelClaim, Step, Track, Walk, all_tracks, date_of,
+  Call, Day, Employee, Id, Km, LinePlan, Model, ModelClaim, RoutePlan, Track, all_tracks, date_of,
   expect_agreement, legs_of, lines_of, repeats_a_station,
 }
 
@@ -18,9 +18,9 @@ data Setup {
   plans: [LinePlan; 4],
   east: [(Km, u8); 3],
   metro: [(Km, u8); 3],
-  passes: [Walk; 2],
-  claims: [(Day, Walk); 2],
-  revision: Step,
+  passes: [RoutePlan; 2],
+  claims: [(Day, RoutePlan); 2],
+  last_call: Call,
 }
 
 fn Setup.build(self, lines: [Line]) -> (Register, Model)? {
@@ -32,7 +32,7 @@ fn Setup.build(self, lines: [Line]) -> (Register, Model)? {
     :put_pass(:aoi, :second, 1, 3, @passes[1]),
     :put_claim(:aoi, :second, @claims[0].0, @claims[0].1),
     :put_claim(:aoi, :first, @claims[1].0, @claims[1].1),
-    @revision,
+    @last_call,
   ])
 }
 
@@ -89,24 +89,27 @@ fn all_offers(
 }
 
 // Avoids the line with this number, if there is one.
-fn avoiding(model: Model, number: u8) -> (List<Text>, List<Track>) {
-  avoided = model.lines.filter(line => line.name == "line {number % 8}").map(line => line.name)
-  (avoided, all_tracks(model.lines).filter(track => not avoided.has(track.line)))
+fn avoiding(model: Model, number: u8) -> List<Text> {
+  model.lines.filter(line => line.name == "line {number % 8}").map(line => line.name)
 }
 
-test "a search gives the model's best routes" (
-  setup: Setup,
+fn tracks_without(model: Model, avoided_lines: [Text]) -> List<Track> {
+  all_tracks(model.lines).filter(track => not avoided_lines.has(track.line))
+}
+
+// Compares the searches from one station, which `start` picks, to each of the others.
+fn expect_same_routes(
+  register: Register,
+  model: Model,
   day: Day,
   start: u8,
   most_legs: LegLimit,
   most_routes: RouteLimit,
-  line: u8,
+  avoided_lines: [Text],
 ) {
-  (register, model) = setup.build(lines_of(setup.plans)) else return
-  (avoided_lines, tracks) = avoiding(model, line)
   stations = Set.of(all_tracks(model.lines).map(track => track.to)).keys()
   from = stations[Int(start) % stations.size]
-  routes = routes_from(from, most_legs, tracks)
+  routes = routes_from(from, most_legs, tracks_without(model, avoided_lines))
   for to in stations.filter(station => station != from) {
     search = Search {
       employee: "aoi",
@@ -121,6 +124,18 @@ test "a search gives the model's best routes" (
     expect register.search(search)
       == all_offers(model, :aoi, day, to, routes).first_items(most_routes)
   }
+}
+
+test "a search gives the model's best routes" (
+  setup: Setup,
+  day: Day,
+  start: u8,
+  most_legs: LegLimit,
+  most_routes: RouteLimit,
+  line: u8,
+) {
+  (register, model) = setup.build(lines_of(setup.plans)) else return
+  expect_same_routes(register, model, day, start, most_legs, most_routes, avoiding(model, line))
 }
 
 // A line that runs beside the others. Its stops are a kilometer apart, or a meter more.
@@ -148,15 +163,7 @@ test "it gives them along a corridor too" (
   most_routes: RouteLimit,
 ) {
   (register, model) = setup.build(corridor_of(services)) else return
-  tracks = all_tracks(model.lines)
-  stations = Set.of(tracks.map(track => track.to)).keys()
-  from = stations[Int(start) % stations.size]
-  routes = routes_from(from, 4, tracks)
-  for to in stations.filter(station => station != from) {
-    search = Search { employee: "aoi", date: date_of(day), from, to, most_legs: 4, most_routes }
-    expect register.search(search)
-      == all_offers(model, :aoi, day, to, routes).first_items(most_routes)
-  }
+  expect_same_routes(register, model, day, start, 4, most_routes, [])
 }
 
 test "an audit lists the claims for which the model has a cheaper route" (
@@ -166,7 +173,8 @@ test "an audit lists the claims for which the model has a cheaper route" (
   line: u8,
 ) {
   (register, model) = setup.build(lines_of(setup.plans)) else return
-  (avoided_lines, tracks) = avoiding(model, line)
+  avoided_lines = avoiding(model, line)
+  tracks = tracks_without(model, avoided_lines)
   (first_day, last_day) = (min(days.0, days.1), max(days.0, days.1))
   for employee in Employee.all {
     var expected = List<Finding>()
