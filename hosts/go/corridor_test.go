@@ -10,50 +10,13 @@ import (
 	"time"
 )
 
-var aprilFirst, aprilTenth, aprilLast = Date{2026, 4, 1}, Date{2026, 4, 10}, Date{2026, 4, 30}
-
-func station(n int) string { return fmt.Sprint("S", n) }
-
-// corridor returns lines of operator E that all stop at the same stations, 1,500 m apart.
-func corridor(lineCount, stations int) []Line {
-	network := make([]Line, lineCount)
-	for n := range network {
-		network[n] = Line{Name: fmt.Sprint("L", n), Operator: "E"}
-		for at := range stations {
-			network[n].Stops = append(network[n].Stops, Stop{station(at), uint32(1500 * at)})
-		}
-	}
-	return network
-}
-
-// corridorFares has a band of the same width for every distance up to 400 km.
-func corridorFares(operator string, width uint32, yen func(km uint32) uint32) FareTable {
-	table := FareTable{Operator: operator, FirstDay: aprilFirst}
-	for km := width; km <= 400; km += width {
-		table.Bands = append(table.Bands, Band{km * 1000, yen(km)})
-	}
-	return table
-}
-
-func corridorRegister(t *testing.T, network []Line) *Register {
-	register := must(New(network))
-	t.Cleanup(register.Close)
-	for _, line := range network {
-		must(register.PutFares(corridorFares(line.Operator, 4, risingFare)))
-	}
-	return register
-}
-
 // quickSearch returns Sato's routes from S0, each as in "L0 to S12, L3 to S49: 1012".
 func quickSearch(t *testing.T, register *Register, to, routes int) []string {
 	t.Helper()
-	start := time.Now()
-	offers := must(register.Search(Search{"Sato", aprilTenth, "S0", station(to), 4, routes, nil}))
-	took := time.Since(start)
-	t.Logf("a search for %d: %v", routes, took)
-	if took > time.Second/2 {
-		t.Error("a search should take well under a second")
-	}
+	var offers []Offer
+	expectWithin(t, fmt.Sprint("a search for ", routes), time.Second/2, func() {
+		offers = must(register.Search(Search{"Sato", aprilTenth, "S0", station(to), 4, routes, nil}))
+	})
 
 	var found []string
 	for _, offer := range offers {
@@ -85,13 +48,9 @@ func TestALargeCorridor(t *testing.T) {
 		route := []Leg{{Line: "L0", From: "S0", To: "S49"}}
 		must(register.PutClaim(fmt.Sprint(n), Trip{"Sato", Date{2026, 4, 10 + n}, route}))
 	}
-	start := time.Now()
-	expectEqual(t, must(register.Audit(Audit{"Sato", aprilFirst, aprilLast, 4, nil})), nil)
-	took := time.Since(start)
-	t.Logf("an audit of ten claims: %v", took)
-	if took > 5*time.Second {
-		t.Error("the audit should take under five seconds")
-	}
+	expectWithin(t, "an audit of ten claims", 5*time.Second, func() {
+		expectEqual(t, must(register.Audit(Audit{"Sato", aprilFirst, aprilLast, 4, nil})), nil)
+	})
 }
 
 func TestALargeCorridorWhoseLinesDifferInLength(t *testing.T) {

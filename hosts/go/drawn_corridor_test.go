@@ -65,23 +65,20 @@ func drawCorridor(random *rand.Rand, stations int) *Register {
 func TestALargeNumberOfCorridors(t *testing.T) {
 	for _, stations := range []int{50, 100} {
 		const corridors = 100
-		var total, slowest time.Duration
+		var times searchTimes
 		for seed := range corridors {
 			random := rand.New(rand.NewSource(int64(seed)))
 			register := drawCorridor(random, stations)
 			drawn, near := random.Perm(stations), random.Intn(stations-1)
 			for _, ends := range [][2]int{{0, stations - 1}, {drawn[0], drawn[1]}, {near + 1, near}} {
 				search := Search{"Sato", aprilTenth, station(ends[0]), station(ends[1]), 4, drawFrom(random, 1, 20), nil}
-				start := time.Now()
-				offers := must(register.Search(search))
-				took := time.Since(start)
-				total, slowest = total+took, max(slowest, took)
-				if len(offers) == 0 || took > time.Second {
-					t.Fatalf("%d stations, seed %d: %v found %d routes in %v", stations, seed, search, len(offers), took)
+				offers := times.search(register, search)
+				if len(offers) == 0 || times.slowest > time.Second {
+					t.Fatalf("%d stations, seed %d: %v found %d routes, and %v", stations, seed, search, len(offers), times)
 				}
 			}
 			register.Close()
 		}
-		t.Logf("%d stations: a search takes %v, and at most %v", stations, total/(3*corridors), slowest)
+		t.Logf("%d stations: %v", stations, times)
 	}
 }

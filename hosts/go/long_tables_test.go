@@ -9,11 +9,8 @@ import (
 )
 
 // putKilometerBands gives each operator a table that has a band for every km, up to the last.
-func putKilometerBands(register *Register, network []Line, lastKm uint32, yen func(km uint32) uint32) {
-	var bands []Band
-	for km := uint32(1); km <= lastKm; km++ {
-		bands = append(bands, Band{km * 1000, yen(km)})
-	}
+func putKilometerBands(register *Register, network []Line, lastKm uint32, yen fareRule) {
+	bands := bandsEvery(1, lastKm, yen)
 	isPut := map[string]bool{}
 	for _, line := range network {
 		if !isPut[line.Operator] {

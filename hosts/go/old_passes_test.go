@@ -9,23 +9,6 @@ import (
 	"time"
 )
 
-// expectAboutAsFast compares the best of several runs of each, so that a busy machine doesn't matter.
-func expectAboutAsFast(t *testing.T, what string, plain, burdened func()) {
-	t.Helper()
-	best := [2]time.Duration{time.Hour, time.Hour}
-	for range 5 {
-		for at, work := range []func(){plain, burdened} {
-			start := time.Now()
-			work()
-			best[at] = min(best[at], time.Since(start))
-		}
-	}
-	t.Logf("%s: %v and %v", what, best[0], best[1])
-	if best[1] > 2*best[0] {
-		t.Errorf("%s: these should take about as long", what)
-	}
-}
-
 // monthlyPasses returns a pass for May 2026, and as many more as are asked for from 2022 to 2026.
 func monthlyPasses(employee string, count int, route []Leg) []Pass {
 	var passes []Pass
@@ -36,10 +19,6 @@ func monthlyPasses(employee string, count int, route []Leg) []Pass {
 		passes = append(passes, Pass{employee, fmt.Sprint(n), first, last, route})
 	}
 	return passes
-}
-
-func legBetween(line Line, from, to int) []Leg {
-	return []Leg{{Line: line.Name, From: line.Stops[from].Station, To: line.Stops[to].Station}}
 }
 
 // companyInTheCity gives each employee monthly passes, and 50 claims in May 2026 along the same line.

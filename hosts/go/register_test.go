@@ -1,61 +1,9 @@
 package commuter
 
 import (
-	"errors"
 	"math"
-	"reflect"
 	"testing"
 )
-
-var (
-	newYear = Date{2026, 1, 1}
-	lines   = []Line{
-		{"本線", "East", []Stop{{"青葉", 0}, {"琵琶", 2000}, {"千代", 5000}, {"醍醐", 9000}}},
-		{"環状線", "Metro", []Stop{{"醍醐", 0}, {"日野", 1000}, {"伊勢", 3000}, {"醍醐", 10000}}},
-	}
-	eastFares  = FareTable{"East", newYear, []Band{{3000, 150}, {6000, 190}, {10000, 230}}}
-	metroFares = FareTable{"Metro", newYear, []Band{{6000, 180}, {10000, 210}}}
-	springPass = Pass{"aoi", "spring", Date{2026, 4, 1}, Date{2026, 6, 30}, mainLine("琵琶", "醍醐")}
-	mayTrip    = Trip{"aoi", Date{2026, 5, 1}, mainLine("青葉", "醍醐")}
-)
-
-func mainLine(from, to string) []Leg { return []Leg{{Line: "本線", From: from, To: to}} }
-
-func must[T any](value T, err error) T {
-	if err != nil {
-		panic(err)
-	}
-	return value
-}
-
-func errorOf[T any](_ T, err error) error { return err }
-
-func sampleRegister(t *testing.T) *Register {
-	register := must(New(lines))
-	t.Cleanup(register.Close)
-	must(register.PutFares(eastFares))
-	must(register.PutFares(metroFares))
-	return register
-}
-
-func expectEqual[T any](t *testing.T, got, want T) {
-	t.Helper()
-	if !reflect.DeepEqual(got, want) {
-		t.Errorf("got %+v, want %+v", got, want)
-	}
-}
-
-func expectError(t *testing.T, err, want error) {
-	t.Helper()
-	if !errors.Is(err, want) {
-		t.Errorf("got %v, want %v", err, want)
-	}
-}
-
-func expectRefusal(t *testing.T, err error, reason Reason, message string) {
-	t.Helper()
-	expectEqual[error](t, err, &Refusal{reason, message})
-}
 
 func TestAStatementArrivesWhole(t *testing.T) {
 	register := sampleRegister(t)
@@ -119,11 +67,10 @@ func TestAnInvalidArgumentComesBeforeAnEmptyName(t *testing.T) {
 
 func TestTheLargestFaresAndDistancesAddUpExactly(t *testing.T) {
 	const most = math.MaxUint32
-	register := must(New([]Line{
+	register := openRegister(t, []Line{
 		{"a", "A", []Stop{{"x", 0}, {"y", most}}},
 		{"b", "B", []Stop{{"y", 0}, {"z", most}}},
-	}))
-	defer register.Close()
+	})
 	must(register.PutFares(FareTable{"A", newYear, []Band{{most, most}}}))
 	must(register.PutFares(FareTable{"B", newYear, []Band{{most, most}}}))
 	trip := Trip{"aoi", Date{9999, 12, 31}, []Leg{{"a", "x", "y", Implied}, {"b", "y", "z", Implied}}}

@@ -20,16 +20,8 @@ func TestALargeCompany(t *testing.T) {
 		return Leg{Line: name("line", line), From: name("station", first+from), To: name("station", first+to)}
 	}
 	fares := func(operator int, firstDay Date, yenPerKm uint32) FareTable {
-		table := FareTable{Operator: name("operator", operator), FirstDay: firstDay}
-		for km := uint32(1); km <= sections; km++ {
-			table.Bands = append(table.Bands, Band{km * 1000, km * yenPerKm})
-		}
-		return table
-	}
-	timed := func(what string, work func()) {
-		start := time.Now()
-		work()
-		t.Logf("%s: %v", what, time.Since(start))
+		bands := bandsEvery(1, sections, func(km uint32) uint32 { return km * yenPerKm })
+		return FareTable{name("operator", operator), firstDay, bands}
 	}
 
 	network := make([]Line, lineCount)
@@ -39,15 +31,14 @@ func TestALargeCompany(t *testing.T) {
 			network[n].Stops = append(network[n].Stops, Stop{name("station", n*sections+km), uint32(km * 1000)})
 		}
 	}
-	register := must(New(network))
-	defer register.Close()
+	register := openRegister(t, network)
 	for operator := range operators {
 		must(register.PutFares(fares(operator, newYear, 10)))
 	}
 
 	// Each trip has 10 km on the employee's home line, and 5 km on the next.
 	homeLine := func(employee int) int { return employee % (lineCount / 2) }
-	timed("filing every claim", func() {
+	logTime(t, "filing every claim", func() {
 		for employee := range employees {
 			route := []Leg{leg(homeLine(employee), 19, 29), leg(homeLine(employee)+1, 0, 5)}
 			for n := range claimsEach {
@@ -57,7 +48,7 @@ func TestALargeCompany(t *testing.T) {
 		}
 	})
 
-	timed("a half-year pass for everyone", func() {
+	logTime(t, "a half-year pass for everyone", func() {
 		for employee := range employees {
 			route := []Leg{leg(homeLine(employee), 21, 25)}
 			pass := Pass{name("employee", employee), "p", newYear, Date{2026, 6, 30}, route}
@@ -67,7 +58,7 @@ func TestALargeCompany(t *testing.T) {
 		}
 	})
 
-	timed("one operator's fare revision", func() {
+	logTime(t, "one operator's fare revision", func() {
 		changes := must(register.PutFares(fares(0, Date{2026, 4, 1}, 11)))
 		expectEqual(t, len(changes), employees*2/operators*claimsEach*7/10)
 	})
@@ -77,8 +68,7 @@ func TestALargeCompany(t *testing.T) {
 func TestALargeTripOnASmallNetwork(t *testing.T) {
 	const laps = 100_000
 	subway := Line{"地下鉄", "Metro", []Stop{{"醍醐", 0}, {"青葉", 5000}}}
-	register := must(New([]Line{lines[0], subway}))
-	defer register.Close()
+	register := openRegister(t, []Line{lines[0], subway})
 	must(register.PutFares(eastFares))
 	must(register.PutFares(metroFares))
 
@@ -96,8 +86,7 @@ func TestALargeNumberOfStopsOnOneRoute(t *testing.T) {
 	for n := range stops {
 		line.Stops = append(line.Stops, Stop{fmt.Sprint(n), uint32(n)})
 	}
-	register := must(New([]Line{line}))
-	defer register.Close()
+	register := openRegister(t, []Line{line})
 	must(register.PutFares(FareTable{"East", newYear, []Band{{stops, 900}}}))
 
 	last := fmt.Sprint(stops - 1)

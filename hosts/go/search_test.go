@@ -7,10 +7,9 @@ import (
 
 var (
 	// The long way around the loop costs 210 yen, and the short way 180.
-	longWay    = []Leg{{"環状線", "伊勢", "醍醐", Forward}, {"本線", "醍醐", "琵琶", Backward}}
-	shortWay   = []Leg{{"環状線", "伊勢", "醍醐", Backward}, {"本線", "醍醐", "琵琶", Backward}}
-	maySearch  = Search{"aoi", mayTrip.Date, "伊勢", "琵琶", 4, 20, nil}
-	auditOfMay = Audit{"aoi", Date{2026, 5, 1}, Date{2026, 5, 31}, 4, nil}
+	longWay   = []Leg{{"環状線", "伊勢", "醍醐", Forward}, {"本線", "醍醐", "琵琶", Backward}}
+	shortWay  = []Leg{{"環状線", "伊勢", "醍醐", Backward}, {"本線", "醍醐", "琵琶", Backward}}
+	maySearch = Search{"aoi", mayTrip.Date, "伊勢", "琵琶", 4, 20, nil}
 )
 
 func TestAnOfferArrivesWholeAndCanBeFiled(t *testing.T) {
