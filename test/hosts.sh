@@ -7,5 +7,6 @@ cd hosts/go
 go vet ./...
 go test -count=1 -race ./...
 
-# The race detector is too slow for the large tests, which are left out above.
-go test -count=1 -run TestALarge -v .
+# The race detector is too slow for the large and timed tests, so their files begin with
+# "//go:build !race" and are left out above. This runs them too, and prints their times.
+go test -count=1 -v .

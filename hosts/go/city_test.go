@@ -10,7 +10,7 @@ import (
 )
 
 // Aoi has a pass for the middle of the city's middle row. Searches are for the most that's allowed.
-func TestALargeCity(t *testing.T) {
+func TestSearchesInACityAreQuickAndCanBeFiled(t *testing.T) {
 	const searches = 20
 	for _, c := range []city{
 		{"2.9 lines at an interchange", 4, 8, risingFare},
@@ -47,7 +47,7 @@ func TestALargeCity(t *testing.T) {
 }
 
 // Each claim takes a search's last route, so it's listed unless that costs as little as the first.
-func TestALargeAudit(t *testing.T) {
+func TestAnAuditOfManyClaimsInACity(t *testing.T) {
 	const claims = 500
 	random := rand.New(rand.NewSource(1))
 	register, network := city{length: 14, operators: 8, yen: risingFare}.build(t, random)

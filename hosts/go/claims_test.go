@@ -34,6 +34,18 @@ func TestAClaimHoldsItsFaresUntilItIsRemoved(t *testing.T) {
 	expectEqual(t, must(register.RemoveFares("East", newYear)), nil)
 }
 
+func TestAPassNeedsANewIDForEachMonth(t *testing.T) {
+	register := corridorRegister(t, corridor(5, 50))
+	route := []Leg{{Line: "L0", From: "S0", To: "S2"}}
+	must(register.PutPass(Pass{"Sato", "P", aprilFirst, aprilLast, route}))
+	expectEqual(t, must(register.PutClaim("1", Trip{"Sato", aprilTenth, route})).Amount, 0)
+
+	may := Pass{"Sato", "Q", Date{2026, 5, 1}, Date{2026, 5, 31}, route}
+	expectEqual(t, must(register.PutPass(may)), nil)
+	may.ID = "P"
+	expectEqual(t, must(register.PutPass(may)), []Change{{"Sato", "1", 0, 148}})
+}
+
 func TestTheRegisterKeepsNothingOfGosMemory(t *testing.T) {
 	register := sampleRegister(t)
 	must(register.PutClaim("c1", mayTrip))

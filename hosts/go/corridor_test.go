@@ -29,7 +29,7 @@ func quickSearch(t *testing.T, register *Register, to, routes int) []string {
 	return found
 }
 
-func TestALargeCorridor(t *testing.T) {
+func TestSearchesAndAnAuditAlongACorridor(t *testing.T) {
 	register := corridorRegister(t, corridor(5, 50))
 	expectEqual(t, quickSearch(t, register, 49, 1), []string{"L0 to S49: 1012"})
 
@@ -53,7 +53,7 @@ func TestALargeCorridor(t *testing.T) {
 	})
 }
 
-func TestALargeCorridorWhoseLinesDifferInLength(t *testing.T) {
+func TestACorridorWhoseLinesDifferInLength(t *testing.T) {
 	network := corridor(5, 50)
 	for n, line := range network {
 		for at := range line.Stops {
@@ -63,20 +63,20 @@ func TestALargeCorridorWhoseLinesDifferInLength(t *testing.T) {
 	expectEqual(t, quickSearch(t, corridorRegister(t, network), 49, 1), []string{"L4 to S49: 1012"})
 }
 
-func TestALargeCorridorOfAHundredStations(t *testing.T) {
+func TestACorridorOfAHundredStations(t *testing.T) {
 	expectEqual(t, quickSearch(t, corridorRegister(t, corridor(3, 100)), 99, 1), []string{"L0 to S99: 1924"})
 }
 
 var corridorPass = Pass{"Sato", "P", aprilFirst, aprilLast, []Leg{{Line: "L2", From: "S10", To: "S30"}}}
 
-func TestALargeCorridorWithAPass(t *testing.T) {
+func TestACorridorWithAPass(t *testing.T) {
 	register := corridorRegister(t, corridor(5, 50))
 	must(register.PutPass(corridorPass))
 	expectEqual(t, quickSearch(t, register, 49, 3),
 		[]string{"L2 to S49: 780", "L0 to S1, L2 to S49: 780", "L0 to S10, L2 to S49: 780"})
 }
 
-func TestALargeCorridorWithAPassAndTwoOperators(t *testing.T) {
+func TestACorridorWithAPassAndTwoOperators(t *testing.T) {
 	network := corridor(5, 50)
 	network[3].Operator, network[4].Operator = "W", "W"
 	register := corridorRegister(t, network)
@@ -84,7 +84,7 @@ func TestALargeCorridorWithAPassAndTwoOperators(t *testing.T) {
 	expectEqual(t, quickSearch(t, register, 49, 1), []string{"L3 to S10, L2 to S28, L3 to S49: 776"})
 }
 
-func TestALargeDetourWhoseBandIsTheCheapest(t *testing.T) {
+func TestADetourWhoseBandIsTheCheapest(t *testing.T) {
 	register := corridorRegister(t, append(corridor(5, 10), Line{"L5", "E", []Stop{{"S0", 0}, {"S9", 399_000}}}))
 	table := corridorFares("E", 4, risingFare)
 	table.Bands[len(table.Bands)-1].Yen = 200
@@ -94,7 +94,7 @@ func TestALargeDetourWhoseBandIsTheCheapest(t *testing.T) {
 
 // The stations run from S99 down to S0, where only L0 stops, and then S100. So just five routes qualify,
 // and a path that goes on past S1 has blocked its own way back.
-func TestALargeCorridorWithFewRoutesFromALocalStop(t *testing.T) {
+func TestACorridorWithFewRoutesFromALocalStop(t *testing.T) {
 	network := corridor(5, 101)
 	for n := range network {
 		for at := range network[n].Stops {
@@ -107,16 +107,4 @@ func TestALargeCorridorWithFewRoutesFromALocalStop(t *testing.T) {
 	found := quickSearch(t, corridorRegister(t, network), 100, 20)
 	expectEqual(t, found, []string{"L0 to S100: 148", "L0 to S1, L1 to S100: 196", "L0 to S1, L2 to S100: 196",
 		"L0 to S1, L3 to S100: 196", "L0 to S1, L4 to S100: 196"})
-}
-
-func TestALargeCorridorsPassNeedsANewIDForEachMonth(t *testing.T) {
-	register := corridorRegister(t, corridor(5, 50))
-	route := []Leg{{Line: "L0", From: "S0", To: "S2"}}
-	must(register.PutPass(Pass{"Sato", "P", aprilFirst, aprilLast, route}))
-	expectEqual(t, must(register.PutClaim("1", Trip{"Sato", aprilTenth, route})).Amount, 0)
-
-	may := Pass{"Sato", "Q", Date{2026, 5, 1}, Date{2026, 5, 31}, route}
-	expectEqual(t, must(register.PutPass(may)), nil)
-	may.ID = "P"
-	expectEqual(t, must(register.PutPass(may)), []Change{{"Sato", "1", 0, 148}})
 }

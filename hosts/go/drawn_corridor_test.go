@@ -62,7 +62,7 @@ func drawCorridor(random *rand.Rand, stations int) *Register {
 }
 
 // Each corridor is searched from end to end, between two drawn stations, and to the next station.
-func TestALargeNumberOfCorridors(t *testing.T) {
+func TestSearchesAlongDrawnCorridorsAreQuick(t *testing.T) {
 	for _, stations := range []int{50, 100} {
 		const corridors = 100
 		var times searchTimes

@@ -20,7 +20,7 @@ func putKilometerBands(register *Register, network []Line, lastKm uint32, yen fa
 	}
 }
 
-func TestALargeTableGivesTheSameRoutesAsFast(t *testing.T) {
+func TestALongTableGivesTheSameRoutesAsFast(t *testing.T) {
 	var offers [2][]Offer
 	search := func(at int, lastKm uint32) func() {
 		register, network := city{length: 14, operators: 1, yen: risingFare}.build(t, rand.New(rand.NewSource(1)))
@@ -42,7 +42,7 @@ func TestALargeTableGivesTheSameRoutesAsFast(t *testing.T) {
 }
 
 // Bands that no ride reaches should change neither an answer nor the time that it takes.
-func TestALargeTableSlowsNoCall(t *testing.T) {
+func TestALongTableSlowsNoCall(t *testing.T) {
 	for _, c := range []city{
 		{"one operator", 14, 1, risingFare},
 		{"30 operators", 14, 30, risingFare},

@@ -38,7 +38,7 @@ func companyInTheCity(t *testing.T, operators, employees, passes int) *Register 
 	return register
 }
 
-func TestALargeRevisionForNextYearIsAsFastWithOldPasses(t *testing.T) {
+func TestARevisionForNextYearIsAsFastWithOldPasses(t *testing.T) {
 	const operators, employees = 30, 10_000
 	revision := func(passes int) func() {
 		register := companyInTheCity(t, operators, employees, passes)
@@ -54,7 +54,7 @@ func TestALargeRevisionForNextYearIsAsFastWithOldPasses(t *testing.T) {
 
 // A pass that isn't valid on a trip's date should cost a glance at its dates, and not one at each
 // section. These calls all price many sections for one employee, on drawn routes.
-func TestALargeHistoryOfPassesSlowsNoPricing(t *testing.T) {
+func TestOldPassesSlowNoPricing(t *testing.T) {
 	calls := func(passes int) map[string]func() {
 		random := rand.New(rand.NewSource(1))
 		register, network := city{length: 14, operators: 1, yen: fallingFare}.build(t, random)

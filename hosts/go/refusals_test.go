@@ -32,6 +32,7 @@ func TestEachRuleHasItsOwnReasonAndMessage(t *testing.T) {
 		{quote(), EmptyRoute, "the route has no legs"},
 		{quote(leg("支線", "青葉", "琵琶")), UnknownLine, "there is no line named 支線"},
 		{quote(leg("本線", "日野", "青葉")), NotOnLine, "line 本線 doesn't stop at 日野"},
+		{quote(leg("本線", "青葉", "日野")), NotOnLine, "line 本線 doesn't stop at 日野"},
 		{quote(leg("本線", "青葉", "青葉")), EmptyLeg, "a leg starts and ends at 青葉"},
 		{quote(leg("環状線", "日野", "伊勢")), DirectionNeeded, "line 環状線 is a loop, so a leg on it needs a direction"},
 		{quote(Leg{"本線", "青葉", "琵琶", Backward}), WrongDirection, "a leg on line 本線 heads away from its destination"},

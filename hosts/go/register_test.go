@@ -24,13 +24,6 @@ func TestAStatementArrivesWhole(t *testing.T) {
 		Statement{0, 230, []Ride{{"East", Stretch{"琵琶", "醍醐", 7000, 230}, nil, 0}}})
 }
 
-func TestARefusalHasAReasonAndAMessage(t *testing.T) {
-	register := sampleRegister(t)
-	expectRefusal(t, errorOf(New([]Line{lines[0], lines[0]})), DuplicateLine, "two lines are named 本線")
-	expectRefusal(t, errorOf(register.Quote(Trip{"aoi", newYear, mainLine("青葉", "日野")})),
-		NotOnLine, "line 本線 doesn't stop at 日野")
-}
-
 func TestEmptyValuesCrossSafely(t *testing.T) {
 	register := sampleRegister(t)
 	must(New(nil)).Close()

@@ -65,7 +65,7 @@ func TestALargeCompany(t *testing.T) {
 }
 
 // Rides may share track, so the size of the network doesn't limit the length of a trip.
-func TestALargeTripOnASmallNetwork(t *testing.T) {
+func TestALongTripOnASmallNetwork(t *testing.T) {
 	const laps = 100_000
 	subway := Line{"地下鉄", "Metro", []Stop{{"醍醐", 0}, {"青葉", 5000}}}
 	register := openRegister(t, []Line{lines[0], subway})
@@ -80,7 +80,7 @@ func TestALargeTripOnASmallNetwork(t *testing.T) {
 }
 
 // A search keeps its path in a list, so a long one can't overflow the stack.
-func TestALargeNumberOfStopsOnOneRoute(t *testing.T) {
+func TestARouteWithVeryManyStops(t *testing.T) {
 	const stops = 200_000
 	line := Line{Name: "long", Operator: "East"}
 	for n := range stops {
