@@ -20,7 +20,7 @@ import ./rail/pricing {
 import ./rail/problem { Problem }
 import ./rail/search { Search }
 import ./rail/statement { Statement }
-import ./rail/tally { Tariff }
+import ./rail/tariff { Tariff }
 import ./rail/walk { best_offers }
 
 pub type Register { network: Network, fares: Fares, accounts: Map<Text, Account> }

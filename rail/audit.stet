@@ -10,7 +10,7 @@ import ./offer { Offer }
 import ./pricing { amount_for, price }
 import ./problem { Problem }
 import ./search { Search, check_avoided_lines, check_limit }
-import ./tally { Tariff }
+import ./tariff { Tariff }
 import ./walk { best_offers }
 
 // The limit on legs and the avoided lines apply to the routes that are offered, and not to claims.

@@ -11,7 +11,8 @@ import ./fares { Band }
 import ./graph { Step }
 import ./pricing { amount_due, rounded_up, settlement_step_yen }
 import ./scale { Scale, least_yen_for }
-import ./tally { Reckoning, Tally, Tariff, a_hop_joins_the_ride }
+import ./tally { Reckoning, Tally, a_hop_joins_the_ride }
+import ./tariff { Tariff }
 
 // The way from some station to the destination.
 //

@@ -5,7 +5,7 @@ import ./journey { Trip, is_one_way, never_returns }
 import ./network { Leg, Network }
 import ./offer { Offer }
 import ./problem { Limit, Problem }
-import ./tally { Tariff }
+import ./tariff { Tariff }
 
 pub data Search {
   employee: Text,

@@ -2,26 +2,14 @@
 
 part proofs/tally
 
-import time { Date }
-import ./coverage { Coverage, is_covered }
-import ./fares { Band, Fares }
+import ./coverage { is_covered }
+import ./fares { Band }
 import ./journey { Journey, Ride, Trip }
 import ./network { Hop, Network, an_operator_has_a_name, total_meters }
-import ./pricing {
-  RidePrice, SpanPrice, amount_due, are_stretches, check_fares, fare_at, price, ride_amount,
-}
+import ./pricing { RidePrice, SpanPrice, amount_due, are_stretches, fare_at, price, ride_amount }
 import ./scale { Scale, least_yen_for, yen_for }
 import ./statement { Statement }
-
-// All that decides what a path costs one employee on one date.
-pub data Tariff { network: read Network, fares: read Fares, passes: [Coverage], date: Date }
-
-// Returns none if a quote for the trip would be refused.
-pub fn Tariff.statement_of(self, trip: Trip) -> Statement? {
-  journey = Journey.of(trip, @network) catch _ { return none }
-  check_fares(journey, @fares) catch _ { return none }
-  Statement.of(journey, price(journey, @passes, @fares), @network)
-}
+import ./tariff { Tariff }
 
 // The path's last ride and last uncovered stretch may still grow, so they're kept as distances.
 pub data Tally {

@@ -1,4 +1,5 @@
 import ./coverage { Coverage, covered_sections }
+import ./fares { Fares }
 import ./helpers { fare_table, leg, pass, trip }
 import ./journey { Journey }
 import ./pricing { price }

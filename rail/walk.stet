@@ -18,9 +18,10 @@ import ./network {
 import ./offer { Offer, Score, Shortlist, are_in_order }
 import ./search { Search, no_two_offers_tie }
 import ./tally {
-  Tally, Tariff, a_reckoning_keeps_to_its_tariff, a_tally_ends_at_the_price,
-  no_part_rules_out_the_whole, one_more_hop, reckon,
+  Tally, a_reckoning_keeps_to_its_tariff, a_tally_ends_at_the_price, no_part_rules_out_the_whole,
+  one_more_hop, reckon,
 }
+import ./tariff { Tariff }
 
 pub fn best_offers(search: Search, graph: Graph, tariff: Tariff) -> List<Offer> {
   proved require graph.is_of(tariff.network, search.avoided_lines)
