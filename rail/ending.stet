@@ -7,10 +7,9 @@
 part proofs/ending
 
 import ./coverage { is_covered }
-import ./fares { Band }
 import ./graph { Step }
 import ./pricing { amount_due, rounded_up, settlement_step_yen }
-import ./scale { Scale, least_yen_for }
+import ./scale { Band, Scale, least_yen_for }
 import ./tally { Reckoning, Tally, a_hop_joins_the_ride }
 import ./tariff { Tariff }
 

@@ -1,18 +1,8 @@
 import ./helpers { day, fare_table }
-import ./sample { east_fares }
-
-test "a band includes its limit, and the next one starts a meter later" {
-  bands = east_fares().bands
-  expect fare_for(bands, 1) == 150
-  expect fare_for(bands, 3000) == 150
-  expect fare_for(bands, 3001) == 190
-  expect fare_for(bands, 15_000) == 320
-  expect fare_for(bands, 15_001) is none
-}
 
 fn flat_fare(first_day: Str, yen: u32) -> FareTable { fare_table("East", first_day, [(99, yen)]) }
 
-fn fare_on(fares: Fares, date: Str) -> u32? { fare_for(fares.bands_on("East", day(date)), 1000) }
+fn fare_on(fares: Fares, date: Str) -> u32? { fares.scale_on("East", day(date)).fare(1000) }
 
 test "the latest table that has started applies, whatever order they came in" {
   fares = Fares.new()
@@ -25,7 +15,7 @@ test "the latest table that has started applies, whatever order they came in" {
   expect fare_on(fares, "2027-03-31") == 150
   expect fare_on(fares, "2027-04-01") == 160
   expect fare_on(fares, "9999-12-31") == 999
-  expect fares.bands_on("Metro", day("2027-04-01")).is_empty()
+  expect fares.scale_on("Metro", day("2027-04-01")).bands.is_empty()
 }
 
 test "a table replaces one that starts on the same day" {

@@ -5,9 +5,10 @@ import time { Date }
 import ./account { Change }
 import ./audit { Audit }
 import ./coverage { Pass }
-import ./fares { Band, FareTable }
+import ./fares { FareTable }
 import ./journey { Trip }
 import ./network { Leg, Line, Stop }
+import ./scale { Band }
 import ./search { Search }
 
 pub fn day(text: Str) -> Date { Date.read(text) else panic("{text} isn't a date") }

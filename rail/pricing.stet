@@ -2,10 +2,11 @@
 
 import time { Date }
 import ./coverage { Coverage, Span, covered_hops, is_covered, uncovered_spans }
-import ./fares { Band, Fares, a_table_has_no_other_effect, fare_for }
+import ./fares { Fares, a_table_has_no_other_effect }
 import ./journey { Journey, Ride, length_of }
 import ./network { Hop, total_meters }
 import ./problem { Problem }
+import ./scale { Band, Scale, fare_at }
 
 pub data SpanPrice { span: Span, fare: u32 }
 pub data RidePrice { ordinary_fare: u32, uncovered: List<SpanPrice>, amount: u32 }
@@ -13,7 +14,7 @@ pub data Price { ordinary_fare: Int, rides: List<RidePrice>, amount: Int }
 
 // Returns what the ride costs without a pass, if its operator has a fare for it.
 pub fn ordinary_fare(ride: Ride, date: Date, fares: Fares) -> u32? {
-  fare_for(fares.bands_on(ride.operator, date), length_of(ride.hops))
+  fares.scale_on(ride.operator, date).fare(length_of(ride.hops))
 }
 
 pub spec fn has_fares(journey: Journey, fares: Fares) -> Bool {
@@ -37,7 +38,7 @@ pub spec fn amount_for(journey: Journey, passes: [Coverage], fares: Fares) -> In
       ride,
       journey.date,
       passes,
-      fares.bands_on(ride.operator, journey.date),
+      fares.scale_on(ride.operator, journey.date),
     ).amount
   )
 }
@@ -60,9 +61,9 @@ pub proof fn other_tables_set_the_price(
   claim has_fares(journey, after)
   claim amount_for(journey, passes, after) == amount_for(journey, passes, before)
 
-  // Each ride is priced from the same bands, so it comes to the same amount.
+  // Each ride is priced from the same scale, so it comes to the same amount.
   prove every ride in journey.rides {
-    after.bands_on(ride.operator, journey.date) == before.bands_on(ride.operator, journey.date)
+    after.scale_on(ride.operator, journey.date) == before.scale_on(ride.operator, journey.date)
   } by {
     a_table_has_no_other_effect(before, after, operator, first_day, ride.operator, journey.date)
   }
@@ -75,10 +76,15 @@ pub fn price(journey: Journey, passes: [Coverage], fares: Fares) -> Price {
   claim if is_fully_covered(journey, passes) { result.amount == 0 }
   claim if is_fully_uncovered(journey, passes) { result.amount == result.ordinary_fare }
   claim result.rides == journey.rides.map(
-    ride => price_ride(ride, journey.date, passes, fares.bands_on(ride.operator, journey.date))
+    ride => price_ride(ride, journey.date, passes, fares.scale_on(ride.operator, journey.date))
   )
   claim every at, ride in journey.rides {
-    result.rides[at].is_for(ride, journey.date, passes, fares.bands_on(ride.operator, journey.date))
+    result.rides[at].is_for(
+      ride,
+      journey.date,
+      passes,
+      fares.scale_on(ride.operator, journey.date).bands,
+    )
   }
 
   claim every ride in result.rides { ride.is_paid_its_due() }
@@ -97,7 +103,7 @@ pub fn price(journey: Journey, passes: [Coverage], fares: Fares) -> Price {
   claim result.ordinary_fare == result.rides.sum(ride => ride.ordinary_fare)
 
   rides = journey.rides.map(
-    ride => price_ride(ride, journey.date, passes, fares.bands_on(ride.operator, journey.date))
+    ride => price_ride(ride, journey.date, passes, fares.scale_on(ride.operator, journey.date))
   )
   Price {
     ordinary_fare: rides.sum(ride => ride.ordinary_fare),
@@ -154,10 +160,6 @@ pub spec fn are_stretches(
     }
 }
 
-pub spec fn fare_at(bands: [Band], meters: Int) -> u32? {
-  bands.first_where(band => meters <= band.up_to_meters)?.yen
-}
-
 pub spec fn RidePrice.is_paid_its_due(self) -> Bool {
   @amount == amount_due(@uncovered.sum(part => part.fare), @ordinary_fare)
 }
@@ -167,14 +169,14 @@ pub spec fn amount_due(stretches: Int, whole_fare: Int) -> Int {
   min((stretches + 9) / 10 * 10, whole_fare)
 }
 
-fn price_ride(ride: Ride, date: Date, passes: [Coverage], bands: [Band]) -> RidePrice {
-  claim result.is_for(ride, date, passes, bands)
-  claim result.ordinary_fare == fare_for(bands, length_of(ride.hops))
+fn price_ride(ride: Ride, date: Date, passes: [Coverage], scale: Scale) -> RidePrice {
+  claim result.is_for(ride, date, passes, scale.bands)
+  claim result.ordinary_fare == scale.fare(length_of(ride.hops))
   claim result.uncovered.map(part => part.span)
     == uncovered_spans(ride.hops.map(hop => is_covered(hop.section, date, passes)))
   claim every part in result.uncovered {
     hops = ride.hops[part.span.start..part.span.end]
-    part.fare == fare_for(bands, length_of(hops))
+    part.fare == scale.fare(length_of(hops))
   }
 
   claim result.is_paid_its_due()
@@ -183,10 +185,10 @@ fn price_ride(ride: Ride, date: Date, passes: [Coverage], bands: [Band]) -> Ride
     result.amount == result.ordinary_fare
   }
 
-  whole_fare = fare_of(ride.hops, bands)
+  whole_fare = fare_of(ride.hops, scale)
   spans = uncovered_spans(covered_hops(ride.hops, date, passes))
   uncovered =
-    spans.map(span => SpanPrice { span, fare: fare_of(ride.hops[span.start..span.end], bands) })
+    spans.map(span => SpanPrice { span, fare: fare_of(ride.hops[span.start..span.end], scale) })
 
   // These two steps keep the proofs about full cover and no cover from needing a long search.
   prove if ride.hops.all(hop => is_covered(hop.section, date, passes)) { spans.is_empty() }
@@ -217,7 +219,6 @@ pub fn ride_amount(stretches: Int, whole_fare: u32) -> u32 {
   u32(min(rounded_up(stretches), whole_fare))
 }
 
-fn fare_of(hops: [Hop], bands: [Band]) -> u32 {
-  fare_for(bands, length_of(hops))
-    else panic("a ride that has a fare has one for each of its parts")
+fn fare_of(hops: [Hop], scale: Scale) -> u32 {
+  scale.fare(length_of(hops)) else panic("a ride that has a fare has one for each of its parts")
 }

@@ -3,18 +3,17 @@
 part proofs/tally
 
 import ./coverage { is_covered }
-import ./fares { Band }
 import ./journey { Journey, Ride, Trip }
 import ./network { Hop, Network, an_operator_has_a_name, total_meters }
-import ./pricing { RidePrice, SpanPrice, amount_due, are_stretches, fare_at, price, ride_amount }
-import ./scale { Scale, least_yen_for, yen_for }
+import ./pricing { RidePrice, SpanPrice, amount_due, are_stretches, price, ride_amount }
+import ./scale { Band, Scale, fare_at, least_yen_for, no_fares, yen_for }
 import ./statement { Statement }
 import ./tariff { Tariff }
 
 // The path's last ride and last uncovered stretch may still grow, so they're kept as distances.
 pub data Tally {
   operator: Str = "",
-  scale: Scale = Scale.new([], []),
+  scale: read Scale = no_fares,
   yen_for_earlier_rides: Int = 0,
   ride_meters: Size = 0,
   yen_for_earlier_stretches: Int = 0,
@@ -36,7 +35,7 @@ pub fn Tally.after(self, hop: Hop, is_free: Bool, tariff: Tariff) -> Tally? {
 
   next.ride_meters += hop.meters
   if is_free {
-    next.yen_for_earlier_stretches += try next.scale.fare(next.stretch_meters)
+    next.yen_for_earlier_stretches += try next.fare_so_far(next.stretch_meters)
     next.stretch_meters = 0
   } else {
     next.stretch_meters += hop.meters
@@ -49,8 +48,8 @@ pub fn Tally.after(self, hop: Hop, is_free: Bool, tariff: Tariff) -> Tally? {
 pub fn Tally.amount(self) -> Int? {
   claim result == @exact().amount()
 
-  stretches = @yen_for_earlier_stretches + try @scale.fare(@stretch_meters)
-  @yen_for_earlier_rides + ride_amount(stretches, try @scale.fare(@ride_meters))
+  stretches = @yen_for_earlier_stretches + try @fare_so_far(@stretch_meters)
+  @yen_for_earlier_rides + ride_amount(stretches, try @fare_so_far(@ride_meters))
 }
 
 // Returns an amount that no path that goes on from here can be under, or none if none has a fare.
@@ -60,4 +59,11 @@ pub fn Tally.least_amount(self) -> Int? {
 
   stretches = @yen_for_earlier_stretches + try @scale.least_fare(@stretch_meters)
   @yen_for_earlier_rides + ride_amount(stretches, try @scale.least_fare(@ride_meters))
+}
+
+// A ride or a stretch costs nothing until it has some length.
+fn Tally.fare_so_far(self, meters: Size) -> u32? {
+  claim result == yen_for(@scale.bands, meters)
+
+  if meters == 0 { 0 } else { @scale.fare(meters) }
 }

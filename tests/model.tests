@@ -5,11 +5,12 @@ import time { Date }
 import ../commuter { Register }
 import ../rail/account { Change }
 import ../rail/coverage { Pass }
-import ../rail/fares { Band, FareTable }
+import ../rail/fares { FareTable }
 import ../rail/helpers
 import ../rail/journey { Trip }
 import ../rail/network { Direction, Leg, Line, Stop }
 import ../rail/sample
+import ../rail/scale { Band }
 import ../rail/statement { RideStatement, Statement, Stretch }
 
 // There are few of each of these, so that calls often meet.

@@ -48,7 +48,7 @@ pub spec fn Reckoning.ride_for(self, hop: Hop, tariff: Tariff) -> Reckoning? {
   if not tariff.network.has_hop(hop) { return none }
   operator = tariff.network.operator_of(hop)
   if operator == @operator { return self }
-  new_ride(operator, tariff.fares.bands_on(operator, tariff.date), try @amount())
+  new_ride(operator, tariff.fares.scale_on(operator, tariff.date).bands, try @amount())
 }
 
 pub spec fn Reckoning.after(self, hop: Hop, tariff: Tariff) -> Reckoning? {
@@ -76,7 +76,7 @@ pub spec fn Reckoning.least_amount(self) -> Int? {
 // It's the reckoning of a path that has set off, and so has its operator's fares.
 pub spec fn Reckoning.is_under(self, tariff: Tariff) -> Bool {
   @operator.size <= Size.max_items()
-    and @bands == tariff.fares.bands_on(@operator, tariff.date)
+    and @bands == tariff.fares.scale_on(@operator, tariff.date).bands
     and @is_sane()
 }
 
@@ -241,7 +241,8 @@ proof fn a_ride_starts_afresh(
   require ride.is_on(tariff.network), 1 <= count <= ride.hops.size
   decreases count
 
-  spec start = new_ride(ride.operator, tariff.fares.bands_on(ride.operator, tariff.date), amount)
+  spec start =
+    new_ride(ride.operator, tariff.fares.scale_on(ride.operator, tariff.date).bands, amount)
   claim before.after_all(ride.hops[..count], tariff) == start.after_all(ride.hops[..count], tariff)
 
   if count > 1 {
@@ -262,14 +263,14 @@ proof fn a_ride_adds_its_price(
       ride,
       tariff.date,
       tariff.passes,
-      tariff.fares.bands_on(ride.operator, tariff.date),
+      tariff.fares.scale_on(ride.operator, tariff.date).bands,
     )
   claim before.after_all(ride.hops, tariff) is some(next)
     and next.operator == ride.operator
     and next.amount() == amount + priced.amount
 
   parts = priced.uncovered
-  start = new_ride(ride.operator, tariff.fares.bands_on(ride.operator, tariff.date), amount)
+  start = new_ride(ride.operator, tariff.fares.scale_on(ride.operator, tariff.date).bands, amount)
   is_open = parts.last() is some(last) and last.span.end == ride.hops.size
   distances_are_positive(ride.hops, tariff.network)
   if is_open {
@@ -295,7 +296,7 @@ proof fn rides_add_up(rides: [Ride], prices: [RidePrice], tariff: Tariff) {
         ride,
         tariff.date,
         tariff.passes,
-        tariff.fares.bands_on(ride.operator, tariff.date),
+        tariff.fares.scale_on(ride.operator, tariff.date).bands,
       )
   }
 
