@@ -41,7 +41,7 @@ pub fn Ending.before(self, step: Step, is_free: Bool, tariff: Tariff) -> [Ending
   }
 
   operator = tariff.network.operator_of(step.hop)
-  scale = tariff.fares.scale_on(operator, tariff.date)
+  scale = tariff.scale_of(operator)
   var next = if operator == @operator {
     self
   } else {

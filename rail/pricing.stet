@@ -31,16 +31,13 @@ pub fn check_fares(journey: Journey, fares: Fares) fails Problem {
   }
 }
 
-// The amount of a journey's price, in terms that show which fares it depends on.
+// The amount of a journey's price. It names each ride's scale, so that a proof can see that no
+// other table matters.
 pub spec fn amount_for(journey: Journey, passes: [Coverage], fares: Fares) -> Int {
-  journey.rides.sum(
-    ride => price_ride(
-      ride,
-      journey.date,
-      passes,
-      fares.scale_on(ride.operator, journey.date),
-    ).amount
-  )
+  journey.rides.sum(ride => {
+    scale = fares.scale_on(ride.operator, journey.date)
+    price_by_scale(ride, journey.date, passes, scale).amount
+  })
 }
 
 // Whether the operator's table that starts on that day could set any of the journey's fares.
@@ -75,16 +72,9 @@ pub fn price(journey: Journey, passes: [Coverage], fares: Fares) -> Price {
   claim result.amount == amount_for(journey, passes, fares)
   claim if is_fully_covered(journey, passes) { result.amount == 0 }
   claim if is_fully_uncovered(journey, passes) { result.amount == result.ordinary_fare }
-  claim result.rides == journey.rides.map(
-    ride => price_ride(ride, journey.date, passes, fares.scale_on(ride.operator, journey.date))
-  )
+  claim result.rides == journey.rides.map(ride => price_ride(ride, journey.date, passes, fares))
   claim every at, ride in journey.rides {
-    result.rides[at].is_for(
-      ride,
-      journey.date,
-      passes,
-      fares.scale_on(ride.operator, journey.date).bands,
-    )
+    result.rides[at].is_for(ride, journey.date, passes, fares)
   }
 
   claim every ride in result.rides { ride.is_paid_its_due() }
@@ -102,9 +92,7 @@ pub fn price(journey: Journey, passes: [Coverage], fares: Fares) -> Price {
   claim result.amount == result.rides.sum(ride => ride.amount)
   claim result.ordinary_fare == result.rides.sum(ride => ride.ordinary_fare)
 
-  rides = journey.rides.map(
-    ride => price_ride(ride, journey.date, passes, fares.scale_on(ride.operator, journey.date))
-  )
+  rides = journey.rides.map(ride => price_ride(ride, journey.date, passes, fares))
   Price {
     ordinary_fare: rides.sum(ride => ride.ordinary_fare),
     rides,
@@ -125,15 +113,16 @@ pub spec fn is_fully_uncovered(journey: Journey, passes: [Coverage]) -> Bool {
   }
 }
 
-// What `price_ride` claims, in terms that a proof can use without running any of its code.
+// What a ride's price has to be, in terms that a proof can use without running `price_ride`.
 pub spec fn RidePrice.is_for(
   self,
   ride: Ride,
   date: Date,
   passes: [Coverage],
-  bands: [Band],
+  fares: Fares,
 ) -> Bool {
   opaque
+  bands = fares.scale_on(ride.operator, date).bands
   fare_at(bands, total_meters(ride.hops)) == @ordinary_fare
     and @is_paid_its_due()
     and are_stretches(@uncovered, ride.hops, bands, date, passes)
@@ -169,9 +158,15 @@ pub spec fn amount_due(stretches: Int, whole_fare: Int) -> Int {
   min((stretches + 9) / 10 * 10, whole_fare)
 }
 
-fn price_ride(ride: Ride, date: Date, passes: [Coverage], scale: Scale) -> RidePrice {
-  claim result.is_for(ride, date, passes, scale.bands)
+fn price_ride(ride: Ride, date: Date, passes: [Coverage], fares: Fares) -> RidePrice {
+  claim result.is_for(ride, date, passes, fares)
+
+  price_by_scale(ride, date, passes, fares.scale_on(ride.operator, date))
+}
+
+fn price_by_scale(ride: Ride, date: Date, passes: [Coverage], scale: Scale) -> RidePrice {
   claim result.ordinary_fare == scale.fare(length_of(ride.hops))
+  claim are_stretches(result.uncovered, ride.hops, scale.bands, date, passes)
   claim result.uncovered.map(part => part.span)
     == uncovered_spans(ride.hops.map(hop => is_covered(hop.section, date, passes)))
   claim every part in result.uncovered {

@@ -29,8 +29,7 @@ pub fn Tally.after(self, hop: Hop, is_free: Bool, tariff: Tariff) -> Tally? {
   var next = if operator == @operator {
     self
   } else {
-    scale = tariff.fares.scale_on(operator, tariff.date)
-    Tally { operator, scale, yen_for_earlier_rides: try @amount() }
+    Tally { operator, scale: tariff.scale_of(operator), yen_for_earlier_rides: try @amount() }
   }
 
   next.ride_meters += hop.meters

@@ -48,7 +48,7 @@ pub spec fn Reckoning.ride_for(self, hop: Hop, tariff: Tariff) -> Reckoning? {
   if not tariff.network.has_hop(hop) { return none }
   operator = tariff.network.operator_of(hop)
   if operator == @operator { return self }
-  new_ride(operator, tariff.fares.scale_on(operator, tariff.date).bands, try @amount())
+  new_ride(operator, tariff.scale_of(operator).bands, try @amount())
 }
 
 pub spec fn Reckoning.after(self, hop: Hop, tariff: Tariff) -> Reckoning? {
@@ -75,9 +75,7 @@ pub spec fn Reckoning.least_amount(self) -> Int? {
 
 // It's the reckoning of a path that has set off, and so has its operator's fares.
 pub spec fn Reckoning.is_under(self, tariff: Tariff) -> Bool {
-  @operator.size <= Size.max_items()
-    and @bands == tariff.fares.scale_on(@operator, tariff.date).bands
-    and @is_sane()
+  @operator.size <= Size.max_items() and @bands == tariff.scale_of(@operator).bands and @is_sane()
 }
 
 pub spec fn Reckoning.is_sane(self) -> Bool {
@@ -241,8 +239,7 @@ proof fn a_ride_starts_afresh(
   require ride.is_on(tariff.network), 1 <= count <= ride.hops.size
   decreases count
 
-  spec start =
-    new_ride(ride.operator, tariff.fares.scale_on(ride.operator, tariff.date).bands, amount)
+  spec start = new_ride(ride.operator, tariff.scale_of(ride.operator).bands, amount)
   claim before.after_all(ride.hops[..count], tariff) == start.after_all(ride.hops[..count], tariff)
 
   if count > 1 {
@@ -258,19 +255,13 @@ proof fn a_ride_adds_its_price(
   tariff: Tariff,
 ) {
   require before.amount() == amount, before.operator != ride.operator
-  require ride.is_on(tariff.network),
-    priced.is_for(
-      ride,
-      tariff.date,
-      tariff.passes,
-      tariff.fares.scale_on(ride.operator, tariff.date).bands,
-    )
+  require ride.is_on(tariff.network), priced.is_for(ride, tariff.date, tariff.passes, tariff.fares)
   claim before.after_all(ride.hops, tariff) is some(next)
     and next.operator == ride.operator
     and next.amount() == amount + priced.amount
 
   parts = priced.uncovered
-  start = new_ride(ride.operator, tariff.fares.scale_on(ride.operator, tariff.date).bands, amount)
+  start = new_ride(ride.operator, tariff.scale_of(ride.operator).bands, amount)
   is_open = parts.last() is some(last) and last.span.end == ride.hops.size
   distances_are_positive(ride.hops, tariff.network)
   if is_open {
@@ -291,13 +282,7 @@ proof fn a_ride_adds_its_price(
 proof fn rides_add_up(rides: [Ride], prices: [RidePrice], tariff: Tariff) {
   require rides.size == prices.size
   require every at, ride in rides {
-    ride.is_on(tariff.network)
-      and prices[at].is_for(
-        ride,
-        tariff.date,
-        tariff.passes,
-        tariff.fares.scale_on(ride.operator, tariff.date).bands,
-      )
+    ride.is_on(tariff.network) and prices[at].is_for(ride, tariff.date, tariff.passes, tariff.fares)
   }
 
   require every at in 1..rides.size { rides[at - 1].operator != rides[at].operator }
