@@ -14,10 +14,10 @@ import ./rail/journey { Journey, Trip }
 import ./rail/network { Line, Network, SectionId, are_valid_lines, total_meters }
 import ./rail/offer { Offer, are_in_order }
 import ./rail/pricing {
-  amount_for, check_fares, has_fares, is_fully_covered, is_fully_uncovered, may_use_table,
-  other_tables_set_the_price, price,
+  amount_for, check_fares, has_fares, is_fully_covered, is_fully_uncovered, price,
 }
 import ./rail/problem { Problem }
+import ./rail/revision { Revision }
 import ./rail/search { Search }
 import ./rail/statement { Statement }
 import ./rail/tariff { Tariff }
@@ -156,7 +156,8 @@ export fn Register.put_fares(edit self, table: FareTable) -> List<Change> fails 
 
   // A misspelled operator would otherwise look like a fare change that affects nobody.
   if not @network.has_operator(table.operator) { fail :unknown_operator(table.operator) }
-  @replace_fares(@fares.with_table(table), table.operator, table.first_day)
+  revised = @fares.with_table(table)
+  @replace_fares(Revision { operator: table.operator, first_day: table.first_day, fares: revised })
 }
 
 export fn Register.remove_fares(edit self, operator: Str, first_day: Date) -> List<Change>
@@ -171,20 +172,14 @@ export fn Register.remove_fares(edit self, operator: Str, first_day: Date) -> Li
   claim @fares.matches_except(old @fares, operator, first_day)
   claim identical(@accounts, old @accounts)
 
-  @replace_fares(@fares.without_table(operator, first_day), operator, first_day)
+  @replace_fares(Revision { operator, first_day, fares: @fares.without_table(operator, first_day) })
 }
 
-// The new fares only differ in the operator's table that starts on that day.
-fn Register.replace_fares(
-  edit self,
-  take fares: Fares,
-  operator: Str,
-  first_day: Date,
-) -> List<Change> fails Problem {
-  proved require fares.has_no_empty_operator() and fares.matches_except(@fares, operator, first_day)
+fn Register.replace_fares(edit self, take revision: Revision) -> List<Change> fails Problem {
+  proved require revision.is_of(@fares) and revision.fares.has_no_empty_operator()
   claim if fails { identical(self, old self) } else { is_report(result, old self, self) }
-  claim succeeds == can_price_all(@accounts, fares)
-  claim if succeeds { identical(@fares, fares) }
+  claim succeeds == can_price_all(@accounts, revision.fares)
+  claim if succeeds { identical(@fares, revision.fares) }
   claim identical(@accounts, old @accounts)
 
   var changes = List<Change>()
@@ -195,31 +190,14 @@ fn Register.replace_fares(
     // For the employees that are done, no changed claim has been missed.
     invariant every other: Text, id: Text {
       _rest.has(other)
-        or @amount(other, id) == amount_in(@accounts, fares, other, id)
+        or @amount(other, id) == amount_in(@accounts, revision.fares, other, id)
         or any change in changes { change.employee == other and change.claim_id == id }
     }
 
-    // Every caller waits for a revision, so it passes over the employees whom it can't affect.
-    if not account.claims.any((_, journey) => may_use_table(journey, operator, first_day)) {
-      prove every _, journey in account.claims {
-        has_fares(journey, fares)
-          and amount_for(journey, account.passes, fares)
-            == amount_for(journey, account.passes, @fares)
-      } by {
-        other_tables_set_the_price(journey, account.passes, @fares, fares, operator, first_day)
-      }
-
-      continue
-    }
-
-    for id, journey in account.claims {
-      check_fares(journey, fares) catch _ { fail Problem.claim_needs_fare(employee, id) }
-    }
-
-    changes.append(account.changes(employee, @fares, account.passes, fares))
+    changes.append(revision.changes(employee, account, @fares))
   }
 
-  @fares = fares
+  @fares = revision.fares
   sort_changes(edit changes)
   changes
 }

@@ -35,6 +35,29 @@ pub spec fn is_in_order(changes: [Change]) -> Bool {
   }
 }
 
+// The changes name exactly the claims whose amounts would differ, once each and with both amounts.
+pub spec fn Account.are_changes(
+  self,
+  changes: [Change],
+  employee: Str,
+  old_fares: Fares,
+  new_passes: [Coverage],
+  new_fares: Fares,
+) -> Bool {
+  names_no_claim_twice(changes)
+    and (every change in changes {
+      change.employee == employee
+        and change.old_amount != change.new_amount
+        and @claims.get(change.claim_id) is some(journey)
+        and change.old_amount == amount_for(journey, @passes, old_fares)
+        and change.new_amount == amount_for(journey, new_passes, new_fares)
+    })
+    and every id, journey in @claims {
+      amount_for(journey, @passes, old_fares) == amount_for(journey, new_passes, new_fares)
+        or any change in changes { change.claim_id == id }
+    }
+}
+
 // Returns the claims whose amounts would differ under the new passes and fares.
 pub fn Account.changes(
   self,
@@ -43,20 +66,7 @@ pub fn Account.changes(
   new_passes: [Coverage],
   new_fares: Fares,
 ) -> List<Change> {
-  claim every change in result {
-    change.employee == employee
-      and change.old_amount != change.new_amount
-      and @claims.get(change.claim_id) is some(journey)
-      and change.old_amount == amount_for(journey, @passes, old_fares)
-      and change.new_amount == amount_for(journey, new_passes, new_fares)
-  }
-
-  claim every id, journey in @claims {
-    amount_for(journey, @passes, old_fares) == amount_for(journey, new_passes, new_fares)
-      or any change in result { change.claim_id == id }
-  }
-
-  claim names_no_claim_twice(result)
+  claim @are_changes(result, employee, old_fares, new_passes, new_fares)
 
   var changes = List<Change>()
   for claim_id, journey in @claims {

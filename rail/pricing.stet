@@ -2,7 +2,7 @@
 
 import time { Date }
 import ./coverage { Coverage, Span, covered_hops, is_covered, uncovered_spans }
-import ./fares { Fares, a_table_has_no_other_effect }
+import ./fares { Fares }
 import ./journey { Journey, Ride, length_of }
 import ./network { Hop, total_meters }
 import ./problem { Problem }
@@ -38,32 +38,6 @@ pub spec fn amount_for(journey: Journey, passes: [Coverage], fares: Fares) -> In
     scale = fares.scale_on(ride.operator, journey.date)
     price_by_scale(ride, journey.date, passes, scale).amount
   })
-}
-
-// Whether the operator's table that starts on that day could set any of the journey's fares.
-pub fn may_use_table(journey: Journey, operator: Str, first_day: Date) -> Bool {
-  first_day <= journey.date and journey.rides.any(ride => ride.operator == operator)
-}
-
-pub proof fn other_tables_set_the_price(
-  journey: Journey,
-  passes: [Coverage],
-  before: Fares,
-  after: Fares,
-  operator: Str,
-  first_day: Date,
-) {
-  require after.matches_except(before, operator, first_day), has_fares(journey, before)
-  require not may_use_table(journey, operator, first_day)
-  claim has_fares(journey, after)
-  claim amount_for(journey, passes, after) == amount_for(journey, passes, before)
-
-  // Each ride is priced from the same scale, so it comes to the same amount.
-  prove every ride in journey.rides {
-    after.scale_on(ride.operator, journey.date) == before.scale_on(ride.operator, journey.date)
-  } by {
-    a_table_has_no_other_effect(before, after, operator, first_day, ride.operator, journey.date)
-  }
 }
 
 // Call `check_fares` first.
