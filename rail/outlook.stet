@@ -11,26 +11,26 @@ part of walk
 const most_legs_in_an_ending = 2
 
 // For each station, there's an ending that's as good as any that a route of up to `most_yen` has.
-data Outlook { endings: List<List<Ending>>, most_legs: Int, most_yen: Int? }
+data Outlook { endings: List<List<Ending>>, ending_legs: Int, most_yen: Int? }
 
 data Candidate { station: Size, ending: Ending }
 
 // The endings may reach a station twice, so they can be better than any route's, but never worse.
-fn Walk.outlook(self, most_legs: Int, most_yen: Int?) -> Outlook {
+fn Walk.outlook(self, ending_legs: Int, most_yen: Int?) -> Outlook {
   from self
   proved require @is_sound()
   claim @can_rely_on(result)
 
   var outlook = Outlook {
     endings: List.filled(@graph.stations.size, List<Ending>()),
-    most_legs,
+    ending_legs,
     most_yen,
   }
 
   var pending = Deque<Candidate>()
   pending.push_back(Candidate { station: @destination, ending: Ending {} })
   while pending.pop_front() is some(candidate) {
-    invariant outlook.most_legs == most_legs and outlook.most_yen == most_yen
+    invariant outlook.ending_legs == ending_legs and outlook.most_yen == most_yen
     invariant every need: Need {
       if (Ending {}).meets(need) {
         outlook.meets(@destination, need) or is_awaited(pending.items(), @destination, need)
@@ -43,7 +43,7 @@ fn Walk.outlook(self, most_legs: Int, most_yen: Int?) -> Outlook {
       }
     }
 
-    if outlook.add(candidate) { @extend(candidate, outlook, edit pending) }
+    if outlook.add(candidate) { @queue_longer_endings(candidate, outlook, edit pending) }
   }
 
   outlook
@@ -53,7 +53,7 @@ fn Walk.outlook(self, most_legs: Int, most_yen: Int?) -> Outlook {
 fn Outlook.add(edit self, candidate: Candidate) -> Bool {
   from candidate
 
-  claim @most_legs == old @most_legs and @most_yen == old @most_yen
+  claim @ending_legs == old @ending_legs and @most_yen == old @most_yen
   claim every station: Size, need: Need {
     @meets(station, need) == ((old self).meets(station, need) or candidate.meets(station, need))
   }
@@ -68,7 +68,12 @@ fn Outlook.add(edit self, candidate: Candidate) -> Bool {
 }
 
 // Queues the endings that are one step longer than the candidate's.
-fn Walk.extend(self, candidate: Candidate, outlook: Outlook, edit pending: Deque<Candidate>) {
+fn Walk.queue_longer_endings(
+  self,
+  candidate: Candidate,
+  outlook: Outlook,
+  edit pending: Deque<Candidate>,
+) {
   from self, candidate
   proved require @is_sound()
   claim every station: Size, need: Need {
@@ -95,7 +100,7 @@ fn Walk.extend(self, candidate: Candidate, outlook: Outlook, edit pending: Deque
 
     // Without this, a path that sets off the wrong way would seem able to come back.
     if step.from == @start { continue }
-    if candidate.ending.line != step.line and candidate.ending.legs == outlook.most_legs {
+    if candidate.ending.line != step.line and candidate.ending.legs == outlook.ending_legs {
       continue
     }
 
@@ -110,36 +115,36 @@ fn Walk.extend(self, candidate: Candidate, outlook: Outlook, edit pending: Deque
 fn Outlook.can_afford(self, yen: Int) -> Bool { yen <= (@most_yen else yen) }
 
 // Returns a score that no route with that many legs can beat if it changes lines here.
-fn Outlook.best_score(self, progress: Progress, legs: Int) -> Score? {
+fn Outlook.bound_after_change(self, progress: Progress, route_legs: Int) -> Score? {
   proved require progress.tally.exact().is_sane()
   claim every need: Need, offer: Offer {
-    if progress.has_need(need, offer, legs)
+    if progress.has_need(need, offer, route_legs)
         and (@meets(progress.station, need) or not @affords(need.amount)) {
       result is some(best) and best.is_bound_for(offer)
     }
   }
 
   // A route that's too dear to have its ending here costs at least this.
-  var best = @most_yen.map(yen => Score { amount: yen + 1, legs, meters: 0 })
+  var best = @most_yen.map(yen => Score { amount: yen + 1, legs: route_legs, meters: 0 })
   tally = progress.tally
   so_far = tally.amount()
   endings = @endings[progress.station]
   for at, ending in endings {
     invariant every need: Need, offer: Offer {
-      if progress.has_need(need, offer, legs)
+      if progress.has_need(need, offer, route_legs)
           and ((any done in endings[..at] { done.meets(need) }) or not @affords(need.amount)) {
         best is some(score) and score.is_bound_for(offer)
       }
     }
 
-    if progress.legs + ending.legs > legs { continue }
+    if progress.legs_so_far + ending.legs > route_legs { continue }
     amount = if ending.operator == tally.operator {
       ending.least_on_same_ride(tally) else continue
     } else {
       ending.yen_by_itself + (so_far else continue)
     }
 
-    score = Score { amount, legs, meters: progress.meters + ending.meters }
+    score = Score { amount, legs: route_legs, meters: progress.meters + ending.meters }
     best = min(best else score, score)
   }
 

@@ -45,22 +45,26 @@ pub fn best_offers(search: Search, graph: Graph, tariff: Tariff) -> List<Offer> 
     legs_left: graph.legs_to(destination, search.most_legs),
   }
 
+  var shortlist = Shortlist.new(search.most_routes)
+
+  // A route of one leg never changes lines, so the first round needs no endings.
+  var outlook = walk.outlook(ending_legs: 0, most_yen: none)
+
   // Routes with few legs are quick to find, and usually rule out most of the rest.
-  var shortlist = Shortlist.new(search.most_routes), outlook = walk.outlook(0, none)
-  for legs in 1..search.most_legs + 1 {
+  for route_legs in 1..search.most_legs + 1 {
     invariant walk.can_rely_on(outlook)
     invariant every offer: Offer {
-      if search.is_met_by(offer, tariff) and offer.route.size < legs {
+      if search.is_met_by(offer, tariff) and offer.route.size < route_legs {
         shortlist.accounts_for(offer)
       }
     }
 
     // The listed routes all have fewer legs, so only a cheaper one could get onto a full list.
-    if outlook.most_legs < min(legs - 1, most_legs_in_an_ending) {
-      outlook = walk.outlook(legs - 1, shortlist.cutoff().map(worst => worst.amount - 1))
+    if outlook.ending_legs < min(route_legs - 1, most_legs_in_an_ending) {
+      outlook = walk.outlook(route_legs - 1, shortlist.cutoff().map(worst => worst.amount - 1))
     }
 
-    walk.go_on([], Progress { station: walk.start }, legs, outlook, edit shortlist)
+    walk.try_next_legs([], Progress { station: walk.start }, route_legs, outlook, edit shortlist)
   }
 
   shortlist.offers
@@ -80,22 +84,22 @@ data Walk {
 data Progress {
   station: Size,
   line: Size? = none,
-  legs: Int = 0,
+  legs_so_far: Int = 0,
   meters: Int = 0,
   tally: Tally = Tally {},
   path: ProofOnly<List<Hop>> = proof_only([]),
 }
 
 // A leg that could come next, and a score that no route that takes it can beat.
-data Branch { steps: [Step], progress: Progress, best: Score }
+data Branch { steps: [Step], progress: Progress, bound: Score }
 
 // Offers the shortlist every route that could get onto it, of those that have exactly this many
 // legs and start a new one where the path ends.
-fn Walk.go_on(
+fn Walk.try_next_legs(
   self,
   path: [Step],
   before: Progress,
-  legs: Int,
+  route_legs: Int,
   outlook: Outlook,
   edit shortlist: Shortlist,
 ) {
@@ -105,7 +109,7 @@ fn Walk.go_on(
   claim every offer in shortlist.offers { @search.is_met_by(offer, @tariff) }
   claim shortlist.capacity == old shortlist.capacity
   claim every offer: Offer {
-    if (old shortlist).accounts_for(offer) or @ends_a_leg(before.path, offer, legs) {
+    if (old shortlist).accounts_for(offer) or @ends_a_leg(before.path, offer, route_legs) {
       shortlist.accounts_for(offer)
     }
   }
@@ -119,79 +123,83 @@ fn Walk.go_on(
   }
 
   // Until the list is full, no score rules out the many ways to go on from a dead end.
-  if shortlist.cutoff() is none and legs - before.legs > 1 and @is_cut_off(before, is_visited) {
+  if shortlist.cutoff() is none
+      and route_legs - before.legs_so_far > 1
+      and @is_cut_off(before, is_visited) {
     return
   }
 
-  runs = @runs_from(before, is_visited, legs)
+  runs = @runs_from(before, is_visited, route_legs)
   var branches = List<Branch>()
   for at, run in runs {
-    invariant every branch in branches { @is_branch(branch, path, legs) }
+    invariant every branch in branches { @is_branch(branch, path, route_legs) }
     invariant every offer: Offer {
-      if (any done in runs[..at] { @rides_along(done, before.path, offer, legs) }) {
+      if (any done in runs[..at] { @rides_along(done, before.path, offer, route_legs) }) {
         shortlist.accounts_for(offer)
-          or any branch in branches { @ends_a_leg(branch.progress.path, offer, legs) }
+          or any branch in branches { @ends_a_leg(branch.progress.path, offer, route_legs) }
       }
     }
 
-    branches.append(@branches_along(run, proof_only(path), before, legs, outlook, shortlist))
+    branches.append(@branches_along(run, proof_only(path), before, route_legs, outlook, shortlist))
   }
 
   // The order only matters for speed. It's the shortlist's own, so the best routes are found first.
   branches.sort_by(branch => {
     last = branch.steps[branch.steps.size - 1].hop
-    (branch.best, @tariff.network.line_of(last), @tariff.network.end_of(last))
+    (branch.bound, @tariff.network.line_of(last), @tariff.network.end_of(last))
   })
 
   for at, branch in branches {
     invariant every offer in shortlist.offers { @search.is_met_by(offer, @tariff) }
 
     invariant every offer: Offer {
-      if @ends_a_leg(before.path, offer, legs) {
+      if @ends_a_leg(before.path, offer, route_legs) {
         shortlist.accounts_for(offer) or any later in at..branches.size {
-          @ends_a_leg(branches[later].progress.path, offer, legs)
+          @ends_a_leg(branches[later].progress.path, offer, route_legs)
         }
       }
     }
 
-    @follow(branch, path, legs, outlook, edit shortlist)
+    @take_branch(branch, path, route_legs, outlook, edit shortlist)
   }
 }
 
 // Offers the shortlist every route that takes the branch and could get onto it.
-fn Walk.follow(
+fn Walk.take_branch(
   self,
   branch: Branch,
   before: [Step],
-  legs: Int,
+  route_legs: Int,
   outlook: Outlook,
   edit shortlist: Shortlist,
 ) {
   proved require @is_sound() and @can_rely_on(outlook)
-  proved require @is_branch(branch, before, legs)
+  proved require @is_branch(branch, before, route_legs)
   proved require every offer in shortlist.offers { @search.is_met_by(offer, @tariff) }
   claim every offer in shortlist.offers { @search.is_met_by(offer, @tariff) }
   claim shortlist.capacity == old shortlist.capacity
   claim every offer: Offer {
-    if (old shortlist).accounts_for(offer) or @ends_a_leg(branch.progress.path, offer, legs) {
+    if (old shortlist).accounts_for(offer) or @ends_a_leg(branch.progress.path, offer, route_legs) {
       shortlist.accounts_for(offer)
     }
   }
 
-  if shortlist.rules_out(branch.best) { return }
+  if shortlist.rules_out(branch.bound) { return }
   path = before + branch.steps
   prove every offer: Offer {
-    if @ends_a_leg(branch.progress.path, offer, legs) { @starts_route_of(branch.progress, offer) }
+    if @ends_a_leg(branch.progress.path, offer, route_legs) {
+      @starts_route_of(branch.progress, offer)
+    }
   } by {
-    whole_legs_start_the_route(self, branch.progress, offer, legs)
+    whole_legs_start_the_route(self, branch.progress, offer, route_legs)
   }
 
   // Where lines run side by side, thousands of routes may differ only in their names.
-  if shortlist.cutoff() == branch.best and shortlist.wins_tie_with(@route_along(path)) { return }
+  if shortlist.cutoff() == branch.bound and shortlist.wins_tie_with(@route_along(path)) { return }
   if branch.progress.station == @destination {
     @offer(@route_along(path), edit shortlist)
   } else {
-    @go_on(path, branch.progress, legs, outlook, edit shortlist)
+    @try_next_legs(path, branch.progress, route_legs, outlook, edit shortlist)
   }
 }
 
@@ -207,8 +215,8 @@ fn Walk.route_along(self, path: [Step]) -> List<Leg> {
 fn Walk.is_cut_off(self, progress: Progress, is_visited: [Bool]) -> Bool {
   proved require @is_sound() and @agrees_with(progress) and progress.station != @destination
   proved require @are_passed(is_visited, progress.path)
-  claim every offer: Offer, legs: Int {
-    if result { not @leads_to(progress.path, offer, legs) }
+  claim every offer: Offer, route_legs: Int {
+    if result { not @leads_to(progress.path, offer, route_legs) }
   }
 
   var can_arrive = List.filled(is_visited.size, false), pending: List<Size> = [@destination]
@@ -233,53 +241,53 @@ fn Walk.is_cut_off(self, progress: Progress, is_visited: [Bool]) -> Bool {
     }
   }
 
-  prove every offer: Offer, legs: Int { not @leads_to(progress.path, offer, legs) } by {
-    no_offer_is_cut_off(self, progress, can_arrive, is_visited, offer, legs)
+  prove every offer: Offer, route_legs: Int { not @leads_to(progress.path, offer, route_legs) } by {
+    no_offer_is_cut_off(self, progress, can_arrive, is_visited, offer, route_legs)
   }
 
   true
 }
 
 // Returns the steps along each line that the next leg could take, as far as it could go.
-fn Walk.runs_from(self, before: Progress, is_visited: [Bool], legs: Int) -> List<List<Step>> {
+fn Walk.runs_from(self, before: Progress, is_visited: [Bool], route_legs: Int) -> List<List<Step>> {
   proved require @is_sound() and @agrees_with(before) and before.station != @destination
   proved require @are_passed(is_visited, before.path)
-  claim every run in result { @is_run(run) }
+  claim every run in result { @are_in_graph(run) }
   claim every offer: Offer {
-    if @ends_a_leg(before.path, offer, legs) {
-      any run in result { @rides_along(run, before.path, offer, legs) }
+    if @ends_a_leg(before.path, offer, route_legs) {
+      any run in result { @rides_along(run, before.path, offer, route_legs) }
     }
   }
 
   var runs = List<List<Step>>()
   departures = @graph.departures[before.station]
   for first in departures {
-    if @can_board(before, first, legs) { runs.push(@run_from(first, is_visited)) }
+    if @can_board(before, first, route_legs) { runs.push(@run_from(first, is_visited)) }
   }
 
   prove every offer: Offer {
-    if @ends_a_leg(before.path, offer, legs) {
-      any run in runs { @rides_along(run, before.path, offer, legs) }
+    if @ends_a_leg(before.path, offer, route_legs) {
+      any run in runs { @rides_along(run, before.path, offer, route_legs) }
     }
   } by {
-    some_run_is_taken(self, before, runs, is_visited, offer, legs)
+    some_run_is_taken(self, before, runs, is_visited, offer, route_legs)
   }
 
   runs
 }
 
 // Whether the step is on another line, from which the destination is few enough legs away.
-fn Walk.can_board(self, before: Progress, first: Step, legs: Int) -> Bool {
-  before.line != first.line and before.legs + @legs_left[first.line] < legs
+fn Walk.can_board(self, before: Progress, first: Step, route_legs: Int) -> Bool {
+  before.line != first.line and before.legs_so_far + @legs_left[first.line] < route_legs
 }
 
 fn Walk.run_from(self, first: Step, is_visited: [Bool]) -> List<Step> {
   proved require @is_sound() and @graph.steps.has(first)
-  claim @is_run(result) and @is_run_from(result, first, is_visited)
+  claim @are_in_graph(result) and @is_run_from(result, first, is_visited)
 
   var run = List<Step>(), next: Step? = first
   while next is some(step) and not is_visited[step.to] {
-    invariant @is_run(run) and @is_start_of_run(run, first, next)
+    invariant @are_in_graph(run) and @is_start_of_run(run, first, next)
 
     run.push(step)
     next = @step_after(step)
@@ -301,53 +309,54 @@ fn Walk.branches_along(
   run: [Step],
   path: ProofOnly<[Step]>,
   before: Progress,
-  legs: Int,
+  route_legs: Int,
   outlook: Outlook,
   shortlist: Shortlist,
 ) -> List<Branch> {
   from self, run, before
   proved require @is_sound() and @can_rely_on(outlook)
-  proved require @is_reached_by(before, path) and @is_run(run)
-  claim every branch in result { @is_branch(branch, path, legs) }
+  proved require @is_reached_by(before, path) and @are_in_graph(run)
+  claim every branch in result { @is_branch(branch, path, route_legs) }
   claim every offer: Offer {
-    if @rides_along(run, before.path, offer, legs) {
+    if @rides_along(run, before.path, offer, route_legs) {
       shortlist.accounts_for(offer)
-        or any branch in result { @ends_a_leg(branch.progress.path, offer, legs) }
+        or any branch in result { @ends_a_leg(branch.progress.path, offer, route_legs) }
     }
   }
 
   var branches = List<Branch>(), progress = before
   for at, step in run {
     invariant @agrees_with(progress) and progress.path == before.path + hops_in(run[..at])
-    invariant every branch in branches { @is_branch(branch, path, legs) }
+    invariant every branch in branches { @is_branch(branch, path, route_legs) }
     invariant every offer: Offer {
-      if @rides_along(run[..at], before.path, offer, legs) {
+      if @rides_along(run[..at], before.path, offer, route_legs) {
         shortlist.accounts_for(offer)
-          or any branch in branches { @ends_a_leg(branch.progress.path, offer, legs) }
+          or any branch in branches { @ends_a_leg(branch.progress.path, offer, route_legs) }
       }
     }
 
     prove progress.path + [step.hop] == before.path + hops_in(run[..at + 1])
     prove every offer: Offer {
-      if @rides_along(run, before.path, offer, legs) {
-        @rides_along(run[..at], before.path, offer, legs)
-          or @leads_to(progress.path + [step.hop], offer, legs)
+      if @rides_along(run, before.path, offer, route_legs) {
+        @rides_along(run[..at], before.path, offer, route_legs)
+          or @leads_to(progress.path + [step.hop], offer, route_legs)
       }
     } by {
-      a_leg_ends_or_goes_on(self, run, at, before.path, offer, legs)
+      a_leg_ends_or_goes_on(self, run, at, before.path, offer, route_legs)
     }
 
-    progress = @advance(progress, step, legs, shortlist) else break
+    progress = @progress_after(progress, step, route_legs, shortlist) else break
     prove every offer: Offer {
-      if @rides_along(run[..at + 1], before.path, offer, legs) {
-        @rides_along(run[..at], before.path, offer, legs) or @ends_a_leg(progress.path, offer, legs)
+      if @rides_along(run[..at + 1], before.path, offer, route_legs) {
+        @rides_along(run[..at], before.path, offer, route_legs)
+          or @ends_a_leg(progress.path, offer, route_legs)
       }
     }
 
-    best = @best_score(progress, legs, outlook) else continue
-    if shortlist.rules_out(best) { continue }
-    branch = Branch { steps: run[..at + 1], progress, best }
-    prove @is_branch(branch, path, legs)
+    bound = @bound_after_leg(progress, route_legs, outlook) else continue
+    if shortlist.rules_out(bound) { continue }
+    branch = Branch { steps: run[..at + 1], progress, bound }
+    prove @is_branch(branch, path, route_legs)
     branches.push(branch)
   }
 
@@ -355,29 +364,38 @@ fn Walk.branches_along(
 }
 
 // Takes a step, unless no route with that many legs that does so could get onto the shortlist.
-fn Walk.advance(self, before: Progress, step: Step, legs: Int, shortlist: Shortlist) -> Progress? {
+fn Walk.progress_after(
+  self,
+  before: Progress,
+  step: Step,
+  route_legs: Int,
+  shortlist: Shortlist,
+) -> Progress? {
   from self, before
   proved require @is_sound() and @agrees_with(before) and @graph.steps.has(step)
   spec path = before.path + [step.hop]
   claim if result is some(next) { next.path == path and @agrees_with(next) }
   claim every offer: Offer {
-    if result is none and @leads_to(path, offer, legs) { shortlist.accounts_for(offer) }
+    if result is none and @leads_to(path, offer, route_legs) { shortlist.accounts_for(offer) }
   }
 
   prove reckon(path, @tariff) == before.tally.exact().after(step.hop, @tariff)
   prove every offer: Offer {
-    if @leads_to(path, offer, legs) { @is_bounded_by(path, offer, legs) }
+    if @leads_to(path, offer, route_legs) { @is_bounded_by(path, offer, route_legs) }
   } by {
-    a_path_bounds_its_offers(self, path, offer, legs)
+    a_path_bounds_its_offers(self, path, offer, route_legs)
   }
 
   tally = try before.tally.after(step.hop, @covered.has(step.hop.section), @tariff)
   meters = before.meters + step.hop.meters
-  if shortlist.rules_out(Score { amount: try tally.least_amount(), legs, meters }) { return none }
+  if shortlist.rules_out(Score { amount: try tally.least_amount(), legs: route_legs, meters }) {
+    return none
+  }
+
   next = Progress {
     station: step.to,
     line: step.line,
-    legs: before.legs + if before.line == step.line { 0 } else { 1 },
+    legs_so_far: before.legs_so_far + if before.line == step.line { 0 } else { 1 },
     meters,
     tally,
     path: proof_only(path),
@@ -389,48 +407,55 @@ fn Walk.advance(self, before: Progress, step: Step, legs: Int, shortlist: Shortl
 
 // Returns a score that no route with that many legs can beat if one of them ends here, or none if
 // there's no such route.
-fn Walk.best_score(self, progress: Progress, legs: Int, outlook: Outlook) -> Score? {
+fn Walk.bound_after_leg(self, progress: Progress, route_legs: Int, outlook: Outlook) -> Score? {
   proved require @is_sound() and @can_rely_on(outlook)
   proved require @agrees_with(progress) and progress.path.size > 0
   claim every offer: Offer {
-    if @ends_a_leg(progress.path, offer, legs) { result is some(best) and best.is_bound_for(offer) }
+    if @ends_a_leg(progress.path, offer, route_legs) {
+      result is some(best) and best.is_bound_for(offer)
+    }
   }
 
   prove every offer: Offer {
-    if @ends_a_leg(progress.path, offer, legs) {
-      @is_bounded_by(progress.path, offer, legs) and @arrives_or_changes(progress, offer, legs)
+    if @ends_a_leg(progress.path, offer, route_legs) {
+      @is_bounded_by(progress.path, offer, route_legs)
+        and @arrives_or_changes(progress, offer, route_legs)
     }
   } by {
-    a_path_bounds_its_offers(self, progress.path, offer, legs)
-    a_leg_arrives_or_changes(self, progress, offer, legs)
+    a_path_bounds_its_offers(self, progress.path, offer, route_legs)
+    a_leg_arrives_or_changes(self, progress, offer, route_legs)
   }
 
   if progress.station == @destination {
-    if progress.legs < legs { return none }
-    return Score { amount: try progress.tally.amount(), legs, meters: progress.meters }
+    if progress.legs_so_far < route_legs { return none }
+    return Score { amount: try progress.tally.amount(), legs: route_legs, meters: progress.meters }
   }
 
-  if not @graph.departures[progress.station].any(first => @can_board(progress, first, legs)) {
+  if not @graph.departures[progress.station].any(first => @can_board(progress, first, route_legs)) {
     return none
   }
 
-  if legs - progress.legs > outlook.most_legs {
-    return Score { amount: try progress.tally.least_amount(), legs, meters: progress.meters }
+  if route_legs - progress.legs_so_far > outlook.ending_legs {
+    return Score {
+      amount: try progress.tally.least_amount(),
+      legs: route_legs,
+      meters: progress.meters,
+    }
   }
 
   proof a_reckoning_keeps_to_its_tariff(progress.path, @tariff)
   prove every offer: Offer {
-    if @ends_a_leg(progress.path, offer, legs) {
+    if @ends_a_leg(progress.path, offer, route_legs) {
       any need: Need {
-        progress.has_need(need, offer, legs)
+        progress.has_need(need, offer, route_legs)
           and (outlook.meets(progress.station, need) or not outlook.affords(need.amount))
       }
     }
   } by {
-    the_outlook_allows_for_it(self, outlook, progress, offer, legs)
+    the_outlook_allows_for_it(self, outlook, progress, offer, route_legs)
   }
 
-  outlook.best_score(progress, legs)
+  outlook.bound_after_change(progress, route_legs)
 }
 
 // Puts a route to the shortlist if it qualifies. That's checked here from scratch, so a slip in the

@@ -23,7 +23,7 @@ spec fn Walk.works_back(self, outlook: Outlook, step: Step, earlier: Need, later
   @graph.steps.has(step)
     and step.from != @start
     and earlier.leads_to(later, step, @tariff)
-    and earlier.legs <= outlook.most_legs
+    and earlier.legs <= outlook.ending_legs
     and outlook.affords(earlier.amount)
 }
 
@@ -41,10 +41,10 @@ spec fn Walk.can_rely_on(self, outlook: Outlook) -> Bool {
 }
 
 // It's what the offer needs, if it changes lines after this progress.
-spec fn Progress.has_need(self, need: Need, offer: Offer, legs: Int) -> Bool {
-  offer.route.size == legs
+spec fn Progress.has_need(self, need: Need, offer: Offer, route_legs: Int) -> Bool {
+  offer.route.size == route_legs
     and need.so_far == @tally.exact()
-    and need.legs == legs - @legs
+    and need.legs == route_legs - @legs_so_far
     and offer.meters() >= 0
     and need.meters == offer.meters() - @meters
     and need.amount == offer.statement.amount
@@ -58,8 +58,9 @@ spec fn Walk.need_after(self, hops: [Hop], count: Int, amount: Int) -> Need? {
   meters = total_meters(hops) - total_meters(hops[..count])
   next = hops.get(count) else return Need { so_far, line: none, legs: 0, meters, amount }
   if not network.has_hop(next) { return none }
-  legs = network.legs_along(hops).size - network.legs_along(hops[..count + 1]).size + 1
-  Need { so_far, line: try @graph.lines.position(network.line_of(next)), legs, meters, amount }
+  legs_to_go = network.legs_along(hops).size - network.legs_along(hops[..count + 1]).size + 1
+  line = try @graph.lines.position(network.line_of(next))
+  Need { so_far, line, legs: legs_to_go, meters, amount }
 }
 
 proof fn a_step_leads_to_the_next_need(
@@ -109,7 +110,7 @@ proof fn every_need_is_met(
   require walk.graph.stations.position(walk.tariff.network.end_of(hops[count - 1])) == station
   decreases hops.size - count
   claim walk.need_after(hops, count, amount) is some(need)
-    and if need.legs <= outlook.most_legs { outlook.meets(station, need) }
+    and if need.legs <= outlook.ending_legs { outlook.meets(station, need) }
 
   if count == hops.size {
     a_reckoning_keeps_to_its_tariff(hops, walk.tariff)
@@ -124,7 +125,9 @@ proof fn every_need_is_met(
     prove step.from == station and station != walk.start
     if walk.need_after(hops, count, amount) is some(earlier)
         and walk.need_after(hops, count + 1, amount) is some(later) {
-      prove if earlier.legs <= outlook.most_legs { walk.works_back(outlook, step, earlier, later) }
+      prove if earlier.legs <= outlook.ending_legs {
+        walk.works_back(outlook, step, earlier, later)
+      }
     }
   }
 }
@@ -134,29 +137,29 @@ proof fn the_outlook_allows_for_it(
   outlook: Outlook,
   progress: Progress,
   offer: Offer,
-  legs: Int,
+  route_legs: Int,
 ) {
   require walk.is_sound(),
     walk.can_rely_on(outlook),
     walk.agrees_with(progress),
     progress.path.size > 0
-  require walk.ends_a_leg(progress.path, offer, legs), progress.station != walk.destination
-  require legs - progress.legs <= outlook.most_legs
+  require walk.ends_a_leg(progress.path, offer, route_legs), progress.station != walk.destination
+  require route_legs - progress.legs_so_far <= outlook.ending_legs
   claim any need: Need {
-    progress.has_need(need, offer, legs)
+    progress.has_need(need, offer, route_legs)
       and (outlook.meets(progress.station, need) or not outlook.affords(need.amount))
   }
 
   if walk.tariff.network.hops_of(offer.route) is some(hops) {
     an_offer_is_a_path(walk, offer, hops)
-    only_the_whole_arrives(walk, progress, offer, hops, legs)
+    only_the_whole_arrives(walk, progress, offer, hops, route_legs)
     (count, amount) = (progress.path.size, offer.statement.amount)
     prove progress.path[count - 1] == hops[count - 1]
     prove progress.path + [hops[count]] == hops[..count + 1]
-    prove walk.tariff.network.legs_along(hops[..count + 1]).size == progress.legs + 1
+    prove walk.tariff.network.legs_along(hops[..count + 1]).size == progress.legs_so_far + 1
     prove any step in walk.graph.steps { step.hop == hops[count] }
     prove walk.need_after(hops, count, amount) is some(need)
-      and progress.has_need(need, offer, legs)
+      and progress.has_need(need, offer, route_legs)
     if outlook.affords(amount) {
       every_need_is_met(walk, outlook, hops, count, progress.station, amount)
     }

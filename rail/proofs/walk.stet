@@ -19,7 +19,7 @@ spec fn Walk.agrees_with(self, progress: Progress) -> Bool {
   opaque
   network = @tariff.network
   (every hop in progress.path { network.has_hop(hop) })
-    and progress.legs == network.legs_along(progress.path).size
+    and progress.legs_so_far == network.legs_along(progress.path).size
     and progress.meters == total_meters(progress.path)
     and reckon(progress.path, @tariff) == progress.tally.exact()
     and match progress.path.last() {
@@ -31,19 +31,19 @@ spec fn Walk.agrees_with(self, progress: Progress) -> Bool {
 }
 
 // The offer qualifies, has this many legs, and begins with the path.
-spec fn Walk.leads_to(self, path: [Hop], offer: Offer, legs: Int) -> Bool {
+spec fn Walk.leads_to(self, path: [Hop], offer: Offer, route_legs: Int) -> Bool {
   opaque
   @search.is_met_by(offer, @tariff)
-    and offer.route.size == legs
+    and offer.route.size == route_legs
     and @tariff.network.hops_of(offer.route) is some(hops)
     and path.is_prefix_of(hops)
 }
 
 // It leads to the offer, and ends between two of the offer's legs or at one of its ends.
-spec fn Walk.ends_a_leg(self, path: [Hop], offer: Offer, legs: Int) -> Bool {
+spec fn Walk.ends_a_leg(self, path: [Hop], offer: Offer, route_legs: Int) -> Bool {
   opaque
   network = @tariff.network
-  @leads_to(path, offer, legs)
+  @leads_to(path, offer, route_legs)
     and network.hops_of(offer.route) is some(hops)
     and if path.last() is some(last) and hops.get(path.size) is some(next) {
       network.has_hop(last)
@@ -55,25 +55,27 @@ spec fn Walk.ends_a_leg(self, path: [Hop], offer: Offer, legs: Int) -> Bool {
 spec fn hops_in(steps: [Step]) -> [Hop] { steps.map(step => step.hop) }
 
 spec fn Walk.is_reached_by(self, progress: Progress, path: [Step]) -> Bool {
-  @agrees_with(progress) and progress.path == hops_in(path) and @is_run(path)
+  @agrees_with(progress) and progress.path == hops_in(path) and @are_in_graph(path)
 }
 
-spec fn Walk.is_run(self, steps: [Step]) -> Bool {
+spec fn Walk.are_in_graph(self, steps: [Step]) -> Bool {
   every step in steps { @graph.steps.has(step) }
 }
 
 // The branch goes on from the path, and its score is as good as that of any offer that takes it.
-spec fn Walk.is_branch(self, branch: Branch, path: [Step], legs: Int) -> Bool {
+spec fn Walk.is_branch(self, branch: Branch, path: [Step], route_legs: Int) -> Bool {
   opaque
   @is_reached_by(branch.progress, path + branch.steps) and every offer: Offer {
-    if @ends_a_leg(branch.progress.path, offer, legs) { branch.best.is_bound_for(offer) }
+    if @ends_a_leg(branch.progress.path, offer, route_legs) { branch.bound.is_bound_for(offer) }
   }
 }
 
 // One of the offer's legs ends at a station of the run, which goes on from the path.
-spec fn Walk.rides_along(self, run: [Step], path: [Hop], offer: Offer, legs: Int) -> Bool {
+spec fn Walk.rides_along(self, run: [Step], path: [Hop], offer: Offer, route_legs: Int) -> Bool {
   opaque
-  any last in 0..run.size { @ends_a_leg(path + hops_in(run[..last + 1]), offer, legs) }
+  any last in 0..run.size {
+    @ends_a_leg(path + hops_in(run[..last + 1]), offer, route_legs)
+  }
 }
 
 // The run follows a line from its first step, and `next` is the step that would come after it.
@@ -142,17 +144,17 @@ proof fn no_more_legs_are_left(walk: Walk, hops: [Hop], count: Int, step: Step) 
   }
 }
 
-// The distance and amount that `advance` goes by are no worse than the offer's.
-spec fn Walk.is_bounded_by(self, path: [Hop], offer: Offer, legs: Int) -> Bool {
-  offer.route.size == legs
+// The distance and amount that `progress_after` goes by are no worse than the offer's.
+spec fn Walk.is_bounded_by(self, path: [Hop], offer: Offer, route_legs: Int) -> Bool {
+  offer.route.size == route_legs
     and total_meters(path) <= offer.meters()
     and reckon(path, @tariff) is some(reckoning)
     and reckoning.may_come_to(offer.statement.amount)
 }
 
-proof fn a_path_bounds_its_offers(walk: Walk, path: [Hop], offer: Offer, legs: Int) {
-  require walk.is_sound(), walk.leads_to(path, offer, legs)
-  claim walk.is_bounded_by(path, offer, legs)
+proof fn a_path_bounds_its_offers(walk: Walk, path: [Hop], offer: Offer, route_legs: Int) {
+  require walk.is_sound(), walk.leads_to(path, offer, route_legs)
+  claim walk.is_bounded_by(path, offer, route_legs)
 
   if walk.tariff.network.hops_of(offer.route) is some(hops) {
     an_offer_is_a_path(walk, offer, hops)
@@ -170,16 +172,15 @@ proof fn a_part_is_no_longer(hops: [Hop], count: Int) {
 }
 
 // At the destination the path is the whole offer. Anywhere else, the offer boards another line.
-spec fn Walk.arrives_or_changes(self, progress: Progress, offer: Offer, legs: Int) -> Bool {
+spec fn Walk.arrives_or_changes(self, progress: Progress, offer: Offer, route_legs: Int) -> Bool {
   if progress.station == @destination {
-    progress.legs == legs and progress.tally.exact().amount() == offer.statement.amount
+    progress.legs_so_far == route_legs and progress.tally.exact().amount() == offer.statement.amount
   } else {
     @graph.departures.get(progress.station) is some(steps) and any first in steps {
-      before_legs = progress.legs
       progress.line != first.line
         and @legs_left.get(first.line) is some(legs_left)
-        and before_legs + legs_left < legs
-        and @leads_to(progress.path + [first.hop], offer, legs)
+        and progress.legs_so_far + legs_left < route_legs
+        and @leads_to(progress.path + [first.hop], offer, route_legs)
     }
   }
 }
@@ -189,9 +190,11 @@ proof fn only_the_whole_arrives(
   progress: Progress,
   offer: Offer,
   hops: [Hop],
-  legs: Int,
+  route_legs: Int,
 ) {
-  require walk.is_sound(), walk.agrees_with(progress), walk.leads_to(progress.path, offer, legs)
+  require walk.is_sound(),
+    walk.agrees_with(progress),
+    walk.leads_to(progress.path, offer, route_legs)
   require walk.tariff.network.hops_of(offer.route) is some(traced) and traced == hops
   claim progress.path.size <= hops.size and progress.path == hops[..progress.path.size]
   claim (progress.station == walk.destination) == (progress.path.size == hops.size)
@@ -200,23 +203,25 @@ proof fn only_the_whole_arrives(
     or hops[progress.path.size - 1] == progress.path[progress.path.size - 1]
 }
 
-proof fn a_leg_arrives_or_changes(walk: Walk, progress: Progress, offer: Offer, legs: Int) {
-  require walk.is_sound(), walk.agrees_with(progress), walk.ends_a_leg(progress.path, offer, legs)
-  claim walk.arrives_or_changes(progress, offer, legs)
+proof fn a_leg_arrives_or_changes(walk: Walk, progress: Progress, offer: Offer, route_legs: Int) {
+  require walk.is_sound(),
+    walk.agrees_with(progress),
+    walk.ends_a_leg(progress.path, offer, route_legs)
+  claim walk.arrives_or_changes(progress, offer, route_legs)
 
   if walk.tariff.network.hops_of(offer.route) is some(hops) {
     an_offer_is_a_path(walk, offer, hops)
-    only_the_whole_arrives(walk, progress, offer, hops, legs)
+    only_the_whole_arrives(walk, progress, offer, hops, route_legs)
     count = progress.path.size
     if count == hops.size { return }
 
     prove progress.path + [hops[count]] == hops[..count + 1]
-    prove walk.leads_to(progress.path + [hops[count]], offer, legs)
+    prove walk.leads_to(progress.path + [hops[count]], offer, route_legs)
     prove any next in walk.graph.steps { next.hop == hops[count] }
     if walk.graph.steps.first_where(next => next.hop == hops[count]) is some(next) {
       prove next.from == progress.station
       prove progress.line != next.line
-      prove walk.tariff.network.legs_along(hops[..count + 1]).size == progress.legs + 1
+      prove walk.tariff.network.legs_along(hops[..count + 1]).size == progress.legs_so_far + 1
       no_more_legs_are_left(walk, hops, count + 1, next)
     }
   }
@@ -230,13 +235,15 @@ spec fn Walk.starts_route_of(self, progress: Progress, offer: Offer) -> Bool {
     and if progress.station == @destination { route == offer.route }
 }
 
-proof fn whole_legs_start_the_route(walk: Walk, progress: Progress, offer: Offer, legs: Int) {
-  require walk.is_sound(), walk.agrees_with(progress), walk.ends_a_leg(progress.path, offer, legs)
+proof fn whole_legs_start_the_route(walk: Walk, progress: Progress, offer: Offer, route_legs: Int) {
+  require walk.is_sound(),
+    walk.agrees_with(progress),
+    walk.ends_a_leg(progress.path, offer, route_legs)
   claim walk.starts_route_of(progress, offer)
 
   if walk.tariff.network.hops_of(offer.route) is some(hops) {
     an_offer_is_a_path(walk, offer, hops)
-    only_the_whole_arrives(walk, progress, offer, hops, legs)
+    only_the_whole_arrives(walk, progress, offer, hops, route_legs)
     if 0 < progress.path.size < hops.size {
       prove progress.path[progress.path.size - 1] == hops[progress.path.size - 1]
       earlier_legs_stay(hops, progress.path.size, hops.size, walk.tariff.network)
@@ -250,11 +257,11 @@ proof fn a_leg_ends_or_goes_on(
   count: Int,
   path: [Hop],
   offer: Offer,
-  legs: Int,
+  route_legs: Int,
 ) {
-  require 0 <= count < run.size, walk.rides_along(run, path, offer, legs)
-  claim walk.rides_along(run[..count], path, offer, legs)
-    or walk.leads_to(path + hops_in(run[..count + 1]), offer, legs)
+  require 0 <= count < run.size, walk.rides_along(run, path, offer, route_legs)
+  claim walk.rides_along(run[..count], path, offer, route_legs)
+    or walk.leads_to(path + hops_in(run[..count + 1]), offer, route_legs)
 }
 
 proof fn some_run_is_taken(
@@ -263,30 +270,30 @@ proof fn some_run_is_taken(
   runs: [List<Step>],
   is_visited: [Bool],
   offer: Offer,
-  legs: Int,
+  route_legs: Int,
 ) {
   require walk.is_sound(), walk.agrees_with(before), before.station != walk.destination
-  require walk.ends_a_leg(before.path, offer, legs), walk.are_passed(is_visited, before.path)
-  require every run in runs { walk.is_run(run) }
+  require walk.ends_a_leg(before.path, offer, route_legs), walk.are_passed(is_visited, before.path)
+  require every run in runs { walk.are_in_graph(run) }
   require walk.graph.departures.get(before.station) is some(steps) and every first in steps {
-    if walk.can_board(before, first, legs) {
+    if walk.can_board(before, first, route_legs) {
       any run in runs { walk.is_run_from(run, first, is_visited) }
     }
   }
 
-  claim any run in runs { walk.rides_along(run, before.path, offer, legs) }
+  claim any run in runs { walk.rides_along(run, before.path, offer, route_legs) }
 
-  a_leg_arrives_or_changes(walk, before, offer, legs)
+  a_leg_arrives_or_changes(walk, before, offer, route_legs)
   prove every first in walk.graph.departures[before.station] {
     every run in runs {
-      if walk.leads_to(before.path + [first.hop], offer, legs)
+      if walk.leads_to(before.path + [first.hop], offer, route_legs)
           and walk.is_run_from(run, first, is_visited) {
-        walk.rides_along(run, before.path, offer, legs)
+        walk.rides_along(run, before.path, offer, route_legs)
       }
     }
   } by {
-    no_offer_comes_back(walk, before.path, before.path, first, offer, legs)
-    a_leg_keeps_to_its_run(walk, before.path, run, is_visited, 1, offer, legs)
+    no_offer_comes_back(walk, before.path, before.path, first, offer, route_legs)
+    a_leg_keeps_to_its_run(walk, before.path, run, is_visited, 1, offer, route_legs)
   }
 }
 
@@ -297,21 +304,21 @@ proof fn a_leg_keeps_to_its_run(
   is_visited: [Bool],
   count: Int,
   offer: Offer,
-  legs: Int,
+  route_legs: Int,
 ) {
   require walk.is_sound(), walk.are_passed(is_visited, path), 1 <= count <= run.size
-  require walk.is_run(run), walk.is_run_from(run, run[0], is_visited)
-  require walk.leads_to(path + hops_in(run[..count]), offer, legs)
+  require walk.are_in_graph(run), walk.is_run_from(run, run[0], is_visited)
+  require walk.leads_to(path + hops_in(run[..count]), offer, route_legs)
   decreases run.size - count
-  claim walk.rides_along(run, path, offer, legs)
+  claim walk.rides_along(run, path, offer, route_legs)
 
   so_far = path + hops_in(run[..count])
-  if walk.ends_a_leg(so_far, offer, legs) { return }
+  if walk.ends_a_leg(so_far, offer, route_legs) { return }
 
-  a_leg_goes_on_along_its_line(walk, so_far, run[count - 1], offer, legs)
+  a_leg_goes_on_along_its_line(walk, so_far, run[count - 1], offer, route_legs)
   if walk.step_after(run[count - 1]) is some(next) {
-    no_offer_comes_back(walk, path, so_far, next, offer, legs)
-    a_leg_keeps_to_its_run(walk, path, run, is_visited, count + 1, offer, legs)
+    no_offer_comes_back(walk, path, so_far, next, offer, route_legs)
+    a_leg_keeps_to_its_run(walk, path, run, is_visited, count + 1, offer, route_legs)
   }
 }
 
@@ -320,13 +327,13 @@ proof fn a_leg_goes_on_along_its_line(
   path: [Hop],
   last: Step,
   offer: Offer,
-  legs: Int,
+  route_legs: Int,
 ) {
   require walk.is_sound(), walk.graph.steps.has(last), path.last() == last.hop
-  require walk.leads_to(path, offer, legs), not walk.ends_a_leg(path, offer, legs)
+  require walk.leads_to(path, offer, route_legs), not walk.ends_a_leg(path, offer, route_legs)
   claim walk.step_after(last) is some(next)
     and walk.graph.steps.has(next)
-    and walk.leads_to(path + [next.hop], offer, legs)
+    and walk.leads_to(path + [next.hop], offer, route_legs)
 
   network = walk.tariff.network
   if network.hops_of(offer.route) is some(hops) {
@@ -337,7 +344,7 @@ proof fn a_leg_goes_on_along_its_line(
     prove last.to != walk.destination
     a_line_does_not_fork(last.hop, hops[count], network)
     prove hops[count].direction == last.hop.direction
-    prove walk.leads_to(path + [hops[count]], offer, legs)
+    prove walk.leads_to(path + [hops[count]], offer, route_legs)
     if walk.graph.steps.first_where(taken => taken.hop == hops[count]) is some(taken) {
       prove walk.step_after(last) is not none
       if walk.step_after(last) is some(next) {
@@ -354,10 +361,10 @@ proof fn no_offer_comes_back(
   before: [Hop],
   step: Step,
   offer: Offer,
-  legs: Int,
+  route_legs: Int,
 ) {
   require walk.is_sound(), earlier.is_prefix_of(before), walk.graph.steps.has(step)
-  require walk.leads_to(before + [step.hop], offer, legs)
+  require walk.leads_to(before + [step.hop], offer, route_legs)
   claim not walk.has_passed(earlier, step.to)
 
   if walk.tariff.network.hops_of(offer.route) is some(hops) {
@@ -381,7 +388,7 @@ proof fn no_offer_is_cut_off(
   can_arrive: [Bool],
   is_visited: [Bool],
   offer: Offer,
-  legs: Int,
+  route_legs: Int,
 ) {
   require walk.is_sound(), walk.agrees_with(progress), progress.station != walk.destination
   require walk.are_passed(is_visited, progress.path), can_arrive.get(walk.destination) == true
@@ -389,12 +396,12 @@ proof fn no_offer_is_cut_off(
     is_followed_back(step, can_arrive, is_visited, progress.station)
   }
 
-  claim not walk.leads_to(progress.path, offer, legs)
+  claim not walk.leads_to(progress.path, offer, route_legs)
 
-  if walk.leads_to(progress.path, offer, legs)
+  if walk.leads_to(progress.path, offer, route_legs)
       and walk.tariff.network.hops_of(offer.route) is some(hops) {
     an_offer_is_a_path(walk, offer, hops)
-    only_the_whole_arrives(walk, progress, offer, hops, legs)
+    only_the_whole_arrives(walk, progress, offer, hops, route_legs)
     count = progress.path.size
     if walk.graph.steps.first_where(step => step.hop == hops[count]) is some(step) {
       prove step.from == progress.station
