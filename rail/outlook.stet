@@ -1,8 +1,7 @@
 // Works back from the destination, to find the best endings from each station.
 //
-// A path's amount so far says little, since it's low until the path has nearly arrived. Where lines
-// run side by side, that leaves millions of ways to change among them. With the endings, the walk
-// knows what a change can come to before it makes it.
+// With them, the walk knows what a change of line can come to before it makes it. That's the fourth
+// way of turning back in pruning.stet.
 
 part of walk
 
@@ -10,7 +9,8 @@ part of walk
 // until its second change.
 const most_legs_in_an_ending = 2
 
-// For each station, there's an ending that's as good as any that a route of up to `most_yen` has.
+// For each station, there's an ending that's as good as any of up to `ending_legs` legs that a
+// route of up to `most_yen` has.
 data Outlook { endings: List<List<Ending>>, ending_legs: Int, most_yen: Int? }
 
 data Candidate { station: Size, ending: Ending }
@@ -114,7 +114,7 @@ fn Walk.queue_longer_endings(
 
 fn Outlook.can_afford(self, yen: Int) -> Bool { yen <= (@most_yen else yen) }
 
-// Returns a score that no route with that many legs can beat if it changes lines here.
+// Returns a score that no route can beat if it changes lines here.
 fn Outlook.bound_after_change(self, progress: Progress, route_legs: Int) -> Score? {
   proved require progress.tally.exact().is_sane()
   claim every need: Need, offer: Offer {

@@ -1,11 +1,17 @@
 // Finds the routes that cost the company least, given an employee's passes.
 //
 // A route that reaches no station twice is a path through the graph, with a new leg wherever the
-// line changes. The search walks those paths a leg at a time, trying the most promising legs first,
-// and turns back from any that can no longer be among the best, going by the outlook from where it
-// has got to. One that arrives is priced as a quote would price it.
+// line changes. The search has a round for each number of legs, which is that round's `route_legs`.
+// It walks the paths a leg at a time, and keeps the best routes so far on a shortlist:
+// - `try_next_legs` finds the *runs* from the end of a path. A run is the steps along one line, as
+//   far as a leg could go.
+// - `branches_along` makes a *branch* for each station of a run where the leg could end.
+// - `take_branch` takes each, most promising first. It tries the next legs from there, or if it has
+//   arrived, prices the route as a quote would.
+//
+// There are far too many paths to walk them all, and pruning.stet has each way of turning back.
 
-part outlook, proofs/outlook, proofs/walk
+part pruning, outlook, proofs/walk, proofs/pruning, proofs/outlook
 
 import ./coverage { covered_sections, is_covered }
 import ./ending { Ending, Need }
@@ -77,7 +83,7 @@ data Walk {
   covered: List<SectionId>,
   start: Size,
   destination: Size,
-  legs_left: List<Size>,
+  legs_left: List<Size>,  // For each line, the fewest legs that have to follow one on it.
 }
 
 // How far a path has got.
@@ -93,8 +99,8 @@ data Progress {
 // A leg that could come next, and a score that no route that takes it can beat.
 data Branch { steps: [Step], progress: Progress, bound: Score }
 
-// Offers the shortlist every route that could get onto it, of those that have exactly this many
-// legs and start a new one where the path ends.
+// Offers the shortlist every route that could get onto it, of those that have exactly
+// `route_legs` legs and start a new one where the path ends.
 fn Walk.try_next_legs(
   self,
   path: [Step],
@@ -122,13 +128,7 @@ fn Walk.try_next_legs(
     is_visited[step.to] = true
   }
 
-  // Until the list is full, no score rules out the many ways to go on from a dead end.
-  if shortlist.cutoff() is none
-      and route_legs - before.legs_so_far > 1
-      and @is_cut_off(before, is_visited) {
-    return
-  }
-
+  if @is_dead_end(before, is_visited, route_legs, shortlist) { return }
   runs = @runs_from(before, is_visited, route_legs)
   var branches = List<Branch>()
   for at, run in runs {
@@ -184,7 +184,7 @@ fn Walk.take_branch(
     }
   }
 
-  if shortlist.rules_out(branch.bound) { return }
+  if @is_outranked(branch, before, proof_only(route_legs), shortlist) { return }
   path = before + branch.steps
   prove every offer: Offer {
     if @ends_a_leg(branch.progress.path, offer, route_legs) {
@@ -194,8 +194,6 @@ fn Walk.take_branch(
     whole_legs_start_the_route(self, branch.progress, offer, route_legs)
   }
 
-  // Where lines run side by side, thousands of routes may differ only in their names.
-  if shortlist.cutoff() == branch.bound and shortlist.wins_tie_with(@route_along(path)) { return }
   if branch.progress.station == @destination {
     @offer(@route_along(path), edit shortlist)
   } else {
@@ -209,43 +207,6 @@ fn Walk.route_along(self, path: [Step]) -> List<Leg> {
   }
 
   @tariff.network.route_along(path.map(step => step.hop))
-}
-
-// Whether every way on to the destination would reach a station again.
-fn Walk.is_cut_off(self, progress: Progress, is_visited: [Bool]) -> Bool {
-  proved require @is_sound() and @agrees_with(progress) and progress.station != @destination
-  proved require @are_passed(is_visited, progress.path)
-  claim every offer: Offer, route_legs: Int {
-    if result { not @leads_to(progress.path, offer, route_legs) }
-  }
-
-  var can_arrive = List.filled(is_visited.size, false), pending: List<Size> = [@destination]
-  can_arrive[@destination] = true
-  while pending.pop() is some(station) {
-    invariant every step in @graph.steps {
-      pending.has(step.to) or is_followed_back(step, can_arrive, is_visited, progress.station)
-    }
-
-    arrivals = @graph.arrivals[station]
-    for at, step in arrivals {
-      invariant every other in @graph.steps {
-        pending.has(other.to)
-          or (other.to == station and arrivals[at..].has(other))
-          or is_followed_back(other, can_arrive, is_visited, progress.station)
-      }
-
-      if step.from == progress.station { return false }
-      if is_visited[step.from] or can_arrive[step.from] { continue }
-      can_arrive[step.from] = true
-      pending.push(step.from)
-    }
-  }
-
-  prove every offer: Offer, route_legs: Int { not @leads_to(progress.path, offer, route_legs) } by {
-    no_offer_is_cut_off(self, progress, can_arrive, is_visited, offer, route_legs)
-  }
-
-  true
 }
 
 // Returns the steps along each line that the next leg could take, as far as it could go.
@@ -274,11 +235,6 @@ fn Walk.runs_from(self, before: Progress, is_visited: [Bool], route_legs: Int) -
   }
 
   runs
-}
-
-// Whether the step is on another line, from which the destination is few enough legs away.
-fn Walk.can_board(self, before: Progress, first: Step, route_legs: Int) -> Bool {
-  before.line != first.line and before.legs_so_far + @legs_left[first.line] < route_legs
 }
 
 fn Walk.run_from(self, first: Step, is_visited: [Bool]) -> List<Step> {
@@ -345,7 +301,8 @@ fn Walk.branches_along(
       a_leg_ends_or_goes_on(self, run, at, before.path, offer, route_legs)
     }
 
-    progress = @progress_after(progress, step, route_legs, shortlist) else break
+    progress = @progress_after(progress, step) else break
+    if @is_already_too_dear(progress, route_legs, shortlist) { break }
     prove every offer: Offer {
       if @rides_along(run[..at + 1], before.path, offer, route_legs) {
         @rides_along(run[..at], before.path, offer, route_legs)
@@ -363,99 +320,35 @@ fn Walk.branches_along(
   branches
 }
 
-// Takes a step, unless no route with that many legs that does so could get onto the shortlist.
-fn Walk.progress_after(
-  self,
-  before: Progress,
-  step: Step,
-  route_legs: Int,
-  shortlist: Shortlist,
-) -> Progress? {
+// Takes a step. Returns none if a ride would then have no fare, however the path went on.
+fn Walk.progress_after(self, before: Progress, step: Step) -> Progress? {
   from self, before
   proved require @is_sound() and @agrees_with(before) and @graph.steps.has(step)
   spec path = before.path + [step.hop]
   claim if result is some(next) { next.path == path and @agrees_with(next) }
-  claim every offer: Offer {
-    if result is none and @leads_to(path, offer, route_legs) { shortlist.accounts_for(offer) }
+  claim every offer: Offer, route_legs: Int {
+    if result is none { not @leads_to(path, offer, route_legs) }
   }
 
   prove reckon(path, @tariff) == before.tally.exact().after(step.hop, @tariff)
-  prove every offer: Offer {
+  prove every offer: Offer, route_legs: Int {
     if @leads_to(path, offer, route_legs) { @is_bounded_by(path, offer, route_legs) }
   } by {
     a_path_bounds_its_offers(self, path, offer, route_legs)
   }
 
   tally = try before.tally.after(step.hop, @covered.has(step.hop.section), @tariff)
-  meters = before.meters + step.hop.meters
-  if shortlist.rules_out(Score { amount: try tally.least_amount(), legs: route_legs, meters }) {
-    return none
-  }
-
   next = Progress {
     station: step.to,
     line: step.line,
     legs_so_far: before.legs_so_far + if before.line == step.line { 0 } else { 1 },
-    meters,
+    meters: before.meters + step.hop.meters,
     tally,
     path: proof_only(path),
   }
 
   prove @agrees_with(next)
   next
-}
-
-// Returns a score that no route with that many legs can beat if one of them ends here, or none if
-// there's no such route.
-fn Walk.bound_after_leg(self, progress: Progress, route_legs: Int, outlook: Outlook) -> Score? {
-  proved require @is_sound() and @can_rely_on(outlook)
-  proved require @agrees_with(progress) and progress.path.size > 0
-  claim every offer: Offer {
-    if @ends_a_leg(progress.path, offer, route_legs) {
-      result is some(best) and best.is_bound_for(offer)
-    }
-  }
-
-  prove every offer: Offer {
-    if @ends_a_leg(progress.path, offer, route_legs) {
-      @is_bounded_by(progress.path, offer, route_legs)
-        and @arrives_or_changes(progress, offer, route_legs)
-    }
-  } by {
-    a_path_bounds_its_offers(self, progress.path, offer, route_legs)
-    a_leg_arrives_or_changes(self, progress, offer, route_legs)
-  }
-
-  if progress.station == @destination {
-    if progress.legs_so_far < route_legs { return none }
-    return Score { amount: try progress.tally.amount(), legs: route_legs, meters: progress.meters }
-  }
-
-  if not @graph.departures[progress.station].any(first => @can_board(progress, first, route_legs)) {
-    return none
-  }
-
-  if route_legs - progress.legs_so_far > outlook.ending_legs {
-    return Score {
-      amount: try progress.tally.least_amount(),
-      legs: route_legs,
-      meters: progress.meters,
-    }
-  }
-
-  proof a_reckoning_keeps_to_its_tariff(progress.path, @tariff)
-  prove every offer: Offer {
-    if @ends_a_leg(progress.path, offer, route_legs) {
-      any need: Need {
-        progress.has_need(need, offer, route_legs)
-          and (outlook.meets(progress.station, need) or not outlook.affords(need.amount))
-      }
-    }
-  } by {
-    the_outlook_allows_for_it(self, outlook, progress, offer, route_legs)
-  }
-
-  outlook.bound_after_change(progress, route_legs)
 }
 
 // Puts a route to the shortlist if it qualifies. That's checked here from scratch, so a slip in the
