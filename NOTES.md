@@ -23,7 +23,6 @@
 11. An audit lists exactly the claims that have a cheaper qualifying route.
 
 ## Other rules
-- The network is fixed for the life of a register.
 - Lines meet only at stations with exactly the same name. Names and ids are compared byte for byte.
 - The two halves of a loop that has only two stations are different track.
 - A leg on a line that isn't a loop may give its direction, and is refused if that's the wrong one.
@@ -34,19 +33,11 @@
 - A pass may end anywhere, even where it began, and an employee's passes may overlap.
 - An employee needs no registering, and one whom the register doesn't know has no passes. The ids of
   passes and claims only have to be unique for one employee.
-- Filing, replacing or removing a claim reports no changes.
 - Distances are whole meters. A stop's position, a band's limit and a fare each fit in 32 bits, and
   a date's year is from 0 to 9999.
 - A station that's only on avoided lines is still known, so a search for it gives an empty list.
 - A line to avoid that doesn't exist is refused as `UnknownLine`, as a leg on it would be. The limits
   on legs and on routes share the reason `LimitOutOfRange`, and the message says which it was.
-- An audit's limit on legs and its lines to avoid only apply to the routes that it offers. A claim
-  that has more legs, or that uses such a line, is audited like any other.
-- A search takes well under a second in a city with up to five lines at an average interchange, and
-  where up to five lines run side by side for 50 stations. For 100 stations it takes under a second.
-  README.md lists the kinds that are slower.
-- Bands that no ride reaches hardly slow a search or an audit, unless one is cheaper than an earlier
-  band. Old passes hardly slow them either, or a fare revision.
 - If memory runs out while a refusal is put into words, Go still gets the refusal and its reason, with
   a stock message, and the register stays open.
 - An open register keeps the memory of removed claims and passes to use again. Closing it frees all

@@ -1,23 +1,33 @@
 # Commuter pass coverage register
 
-A library for a Go expense system. It deducts the stretches that an employee's rail passes cover
-from a business trip, and when a pass or a fare changes, it returns the affected claims with their
-old and new amounts. It also finds an employee's cheapest routes, and the claims that missed them.
-It's written in Stet, and hosts/go is the Go package that calls it.
+Many Japanese companies buy each employee a *commuter pass*, which allows free travel along one fixed
+rail route between two dates. When a business trip runs along part of that route, the employee pays
+nothing for that part. So the company deducts it, and only reimburses the rest of the trip.
 
-## Build it and run the demo
-You need Go 1.24 or later, and a C compiler for cgo.
+This library works out that amount for an expense system that's written in Go. You give it a rail
+network, fare tables and passes, and file a *claim* for each trip. If a pass or a fare changes later,
+it tells you which claims are affected, with their old and new amounts. It can also search for an
+employee's cheapest routes, and audit their claims for trips that could have cost less.
+
+The library is written in Stet, and hosts/go is the Go package that calls it.
+
+## Build it and price a trip
+You need `stet`, Go 1.24 or later, and a C compiler for cgo. From this folder, these commands build
+the library and run a demo:
 
 ```sh
 stet release commuter.stet --lib c -o hosts/go/lib
 cd hosts/go
 go run ./cmd/demo
-go test ./...
 ```
 
-To use it from your own module, run
-`go mod edit -require commuter@v0.0.0 -replace commuter=PATH/hosts/go`. If you vendor your modules,
-run `go mod vendor` after each build of the library.
+To use it from your own Go module, run
+`go mod edit -require commuter@v0.0.0 -replace commuter=PATH/hosts/go` there, where PATH is this
+folder. If you vendor your modules, run `go mod vendor` after each build of the library.
+
+The program below files a claim for Sato's trip of 5 km, which costs ¥190. It then adds a pass that
+covers the first 2 km, so the claim falls to ¥150, which is the fare for the other 3 km. Save it as
+main.go in your module, and run it with `go run .`.
 
 ```go
 package main
@@ -60,49 +70,23 @@ func check(err error) {
 }
 ```
 
-| Call | What it does |
-|-|-|
-| `New`, `Close` | Start a register for a network, and free it |
-| `PutFares`, `RemoveFares` | Add, replace or remove an operator's dated table, and return the changed claims |
-| `PutPass`, `RemovePass` | Add, replace or remove a pass, and return the changed claims |
-| `Quote` | Price a trip, with its uncovered stretches |
-| `PutClaim`, `Statement`, `RemoveClaim` | File or correct a claim, see what it's worth now, or withdraw it |
-| `Search` | Find an employee's best routes between two stations, each with its statement |
-| `Audit` | List an employee's claims that had a cheaper route |
-
-A call that breaks a rule returns a `*Refusal`, which has a reason and a message. Goroutines may
-share a register. It saves nothing, so at start-up put the fares, then the passes, and then the
-claims. An old amount is the one just before that call, whatever has been paid. Reports that
-go to different goroutines can be handled out of order, so settle by adding `NewAmount - OldAmount`,
-and not by saving `NewAmount`. A claim whose amount stays the same isn't reported, even if its
-stretches change, so call `Statement` when you show them.
-
-**Give each period of a pass its own id,** so a card's number won't do. The register can't tell a
-renewal from a correction. If May's pass is put under April's id, it replaces April's, and the trips
-that April's covered become payable. **Give each claim its own id too.** Filing under an id that the
-employee has already used replaces that claim, and nothing reports it.
-
-A pass or a claim needs an employee and an id. A quote, a search or an audit needs an employee, and a
-line needs a name, an operator and a name for each station. If one is empty, the reason is `EmptyName`
-and the message says which. That comes before any other refusal, but after `ErrInvalid`. Nothing is
-trimmed, so a space is a name. Anywhere else, an empty name is refused as any unknown one is.
-
-`ErrStopped` means that the library ran out of memory or met a bug. After a `Quote`, `Statement`,
-`Search` or `Audit` the register is still open. After any other call it's closed and its memory is
-freed, so you can build it again.
-
 ## How a trip is priced
-- A route is a list of legs, each on one line. A leg on a loop line gives its direction.
-- A *ride* is an unbroken part of a trip with one operator, across any of its lines. Its ordinary
-  fare is for its whole distance, from that operator's latest table on the trip's date.
+- A route is a list of *legs*, each on one line. A leg on a loop line gives its direction.
+- A *ride* is an unbroken part of a trip with one operator, across any of its lines. Its *ordinary
+  fare* is what it would cost without a pass. That's the fare for its whole distance, from the
+  operator's latest table that has started by the trip's date.
+- A fare table is a list of *bands*, each of which gives the fare for up to some distance.
+- A pass covers the track of its own route in both directions, from its first day through its last.
+  It doesn't cover another line between the same stations.
+- Each uncovered *stretch* of a ride is priced by its own distance. The ride is paid the sum of those
+  fares, rounded as below, or its ordinary fare if that's less. So a second pass that cuts a stretch
+  in two may raise a claim, within that limit.
+- A trip's amount is the total of its rides. Its *statement* shows each ride and uncovered stretch.
+- A trip is refused if a ride has no fare for its date or its distance. That's so even if the ride is
+  fully covered, since its pass may later be removed.
 - A trip is refused if one ride reaches a station twice, counting its first and last stations.
   Different rides may share stations and track, even with the same operator, so a trip may end where
   it began. Track that's traveled twice is covered both times or priced both times.
-- A pass covers the track of its own route in both directions, from its first day through its last.
-- Each uncovered stretch of a ride is priced by its own distance. The ride is paid the sum of those
-  fares, rounded as below, or its ordinary fare if that's less. So a second pass that cuts a stretch
-  in two may raise a claim, within that limit.
-- Each ride needs a fare even if it's fully covered, since its pass may later be removed.
 
 ### Rounding
 An employee who rides beyond a pass settles at a machine that rounds up to ¥10. So if passes cover
@@ -118,9 +102,36 @@ for the ride, and not for each stretch or for the trip. It stops at the ride's o
 | None of it | ¥208 | ¥208 | ¥208 |
 | All of it | None | ¥208 | ¥0 |
 
-A trip's amount is the total of its rides. Quotes, statements, reports, searches and audits all use
-the rounded amount, so a fare that goes from ¥142 to ¥149 in the first row isn't reported. A statement
-still shows each stretch's fare and each ordinary fare as the table has it.
+Quotes, statements, reports, searches and audits all use the rounded amount, so a fare that goes from
+¥142 to ¥149 in the first row isn't reported. A statement still shows each stretch's fare and each
+ordinary fare as the table has it.
+
+## Keeping the register
+| Call | What it does |
+|-|-|
+| `New`, `Close` | They start a register for a network, which can't change afterward, and free it. |
+| `PutFares`, `RemoveFares` | They add, replace or remove an operator's dated table, and report the changed claims. |
+| `PutPass`, `RemovePass` | They add, replace or remove a pass, and report the changed claims. |
+| `Quote` | It gives a trip's statement, without filing a claim. |
+| `PutClaim`, `RemoveClaim` | They file, correct or withdraw a claim, and report no changes. |
+| `Statement` | It says what a claim is worth now. |
+| `Search` | It finds an employee's best routes between two stations, each with its statement. |
+| `Audit` | It lists an employee's claims that had a cheaper route. |
+
+The register saves nothing, so at start-up put the fares, then the passes, and then the claims. A
+change of fares is refused if it would leave a filed claim without a fare.
+
+In a report, a claim's old amount is the one just before that call, whatever has been paid. Goroutines
+may share a register, and reports that go to different goroutines can be handled out of order. So
+settle by adding `NewAmount - OldAmount`, and not by saving `NewAmount`. A claim whose amount stays the
+same isn't reported, even if its stretches change, so call `Statement` when you show them.
+
+**Give each period of a pass its own id,** so a card's number won't do. The register can't tell a
+renewal from a correction. If May's pass is put under April's id, it replaces April's, and the trips
+that April's covered become payable.
+
+**Give each claim its own id too.** Filing under an id that the employee has already used replaces
+that claim, and nothing reports it.
 
 ## Searches and audits
 A search takes an employee, a date, two stations, the most legs (1 to 4), the most routes (1 to 20)
@@ -138,20 +149,24 @@ returned has a direction. If no route qualifies, the list is empty.
 An audit takes an employee, a first and a last day, the most legs and any lines to avoid. For each
 claim on those days, it searches between the claim's first and last stations, on its date. It lists
 the claim if the best route costs strictly less than the claim is worth now, in order of id. A claim
-that ends where it began is never listed, and all claims are still paid as filed.
+that ends where it began is never listed, and all claims are still paid as filed. The limit on legs
+and the lines to avoid only apply to the routes that are offered, so a claim that has more legs, or
+that uses such a line, is audited like any other.
 
-An audit has three limits that it doesn't warn of:
+**An audit has three limits that it doesn't warn of:**
 - It lists nothing for a misspelled employee, just as for one whose claims are all in order.
 - It can't offer a line whose operator has no fares on the claim's date, so it lists nothing if that
   line is the only cheaper way.
 - It compares only a claim's first and last stations. So the route that it offers may skip the place
   that the employee had to visit.
 
-Searches and audits are refused with `UnknownStation`, `DestinationIsStart`, `UnknownLine`,
-`LimitOutOfRange` or `AuditEndsBeforeStart`. Both only read, so they run beside quotes, and a change
-waits for them.
+Searches and audits only read the register, so they run beside quotes, and a change waits for them.
 
 ### How long they take
+A search takes well under a second in a city with up to five lines at an average interchange, and
+where up to five lines run side by side for 50 stations. For 100 stations it takes under a second.
+The exceptions are at the end of this section.
+
 These are searches for 4 legs and 20 routes on 100 lines and 1,500 stations, of which 300 are
 interchanges (hosts/go/city_test.go). Each time is the average of 20, with the slowest in brackets.
 
@@ -161,8 +176,11 @@ interchanges (hosts/go/city_test.go). Each time is the average of 20, with the s
 | 5 | 4 ms (11 ms) | 3 ms (7 ms) | 40 ms (0.13 s) |
 | 10 | 12 ms (24 ms) | 10 ms (27 ms) | 8.5 s (23 s), measured by hand |
 
-An audit makes one search for each claim. With 5 lines at an interchange, 500 claims take 0.6 s. A
-table with a band for every km up to 3,000 km takes about as long as its first 120 bands do.
+An audit makes one search for each claim. With 5 lines at an interchange, 500 claims take 0.6 s.
+
+Old passes hardly slow a search or an audit. Nor do bands that no ride reaches, unless one is cheaper
+than an earlier band. So a table with a band for every km up to 3,000 km takes about as long as its
+first 120 bands do.
 
 A *corridor* is a run of stations that several lines share. Along five lines of 50 stations, a search
 from end to end takes about 10 ms, even with a pass or a second operator, and an audit of ten claims
@@ -172,7 +190,8 @@ on average for 50 stations, and 5 ms for 100. The slowest of 12,000 on 100 stati
 
 A search works out the least that a route could cost from each station on, and turns back from a path
 that can't beat the routes already found. **Some searches are still slow,** mostly where that least
-is below what any route costs. These were measured by hand, from end to end of five lines:
+is below what any route costs. The densest city with falling fares, above, is one kind. The others
+are corridors, which were measured by hand from end to end of five lines:
 
 | Corridor | Time |
 |-|-|
@@ -183,10 +202,29 @@ is below what any route costs. These were measured by hand, from end to end of f
 Such a search stays exact and is never cut short. An audit takes that long for each such claim. A
 change waits for it, and other calls then wait behind the change.
 
+## Errors
+A call can return one of four errors.
+- `ErrInvalid` means that an argument can't be read at all. It has an impossible date, an unknown
+  direction, or text that isn't UTF-8. Nothing was changed.
+- A `*Refusal` means that the call broke one of the register's rules, and nothing was changed. It has
+  a message for people, and a reason for code to test. hosts/go/errors.go lists the reasons.
+- `ErrStopped` means that the library ran out of memory or met a bug. After a `Quote`, `Statement`,
+  `Search` or `Audit` the register is still open. After any other call it's closed and its memory is
+  freed, so you can build it again.
+- `ErrClosed` means that the register has been closed.
+
+A pass or a claim needs an employee and an id. A quote, a search or an audit needs an employee, and a
+line needs a name, an operator and a name for each station. If one is empty, the reason is `EmptyName`
+and the message says which. That comes before any other refusal, but after `ErrInvalid`. Nothing is
+trimmed, so a space is a name. Anywhere else, an empty name is refused as any unknown one is.
+
+A search or an audit may also be refused with `UnknownStation`, `DestinationIsStart`, `UnknownLine`,
+`LimitOutOfRange` or `AuditEndsBeforeStart`.
+
 ## What's proved
-These hold whenever the Stet library answers a call. It isn't proved that it always answers, or how
-soon, and the Go package around it is only tested. A *section* is the track between two neighboring
-stops of one line.
+`stet prove` shows that the rules below are true for every input. They hold whenever the Stet library
+answers a call. It isn't proved that it always answers, or how soon, and the Go package around it is
+only tested. A *section* is the track between two neighboring stops of one line.
 - **Routes.** No two lines share a section. A route has exactly the sections that its legs pass over,
   leg by leg and the given way around a loop, and is as long as its stops' positions say.
 - **Passes.** A section is free exactly when the traveler has a pass that's valid on that date, and
@@ -230,16 +268,18 @@ stations (`start_of`, `end_of`), and give a search its employee, date and passes
 `tariff_for`). The tests below check them against models that have their own code.
 
 ## What's only tested
-- Each refusal's message, and which reason it gives if that isn't `EmptyName`.
-- How long searches and audits take, and only on the networks that were measured above.
-- The Go package, including its checks of dates and text, with several goroutines at once. In its
-  largest test, 10,000 employees file 500,000 claims in about 4 s and 220 MB. A pass change then
-  takes 50 µs, and a fare change that affects a fifth of the employees 0.2 s.
-- How long a fare revision takes with old passes. For 500,000 claims, next year's tables for 30
-  operators take 0.2 s in all, whether each employee has one pass or 60. A revision that changes
+`stet test --scripts` runs all of the tests, including the Go package's and the example above.
+- Each refusal's message is only tested, and so is its reason if that isn't `EmptyName`.
+- The times of searches and audits are only tested, and only on the networks that were measured above.
+- The Go package is only tested, including its checks of dates and text, and its use by several
+  goroutines at once. In its largest test, 10,000 employees file 500,000 claims in about 4 s and
+  220 MB. A pass change then takes 50 µs, and a fare change that affects a fifth of the employees
+  takes 0.2 s.
+- A test shows that old passes hardly slow a change of fares. For 500,000 claims, next year's tables
+  for 30 operators take 0.2 s in all, whether each employee has one pass or 60. A table that changes
   claims takes about a quarter longer with 60 (hosts/go/old_passes_test.go).
-- `ErrStopped`, and that it leaks nothing, by failing each of a call's allocations in turn
-  (hosts/go/internal/lowmemory).
+- A test fails each of a call's allocations in turn, and checks that the call returns `ErrStopped` and
+  leaks nothing (hosts/go/internal/lowmemory).
 
 tests/model.tests also compares whole statements, reports and which calls are refused with a slow
 model, on generated histories and generated networks. tests/search_model.tests does the same for
