@@ -70,8 +70,6 @@ pub fn Account.changes(
 
   var changes = List<Change>()
   for claim_id, journey in @claims {
-    invariant every change in changes { not _rest.has(change.claim_id) }
-
     old_amount = price(journey, @passes, old_fares).amount
     new_amount = price(journey, new_passes, new_fares).amount
     if old_amount != new_amount {

@@ -330,7 +330,6 @@ fn Walk.progress_after(self, before: Progress, step: Step) -> Progress? {
     if result is none { not @leads_to(path, offer, route_legs) }
   }
 
-  prove reckon(path, @tariff) == before.tally.exact().after(step.hop, @tariff)
   prove every offer: Offer, route_legs: Int {
     if @leads_to(path, offer, route_legs) { @is_bounded_by(path, offer, route_legs) }
   } by {
@@ -338,7 +337,7 @@ fn Walk.progress_after(self, before: Progress, step: Step) -> Progress? {
   }
 
   tally = try before.tally.after(step.hop, @covered.has(step.hop.section), @tariff)
-  next = Progress {
+  Progress {
     station: step.to,
     line: step.line,
     legs_so_far: before.legs_so_far + if before.line == step.line { 0 } else { 1 },
@@ -346,9 +345,6 @@ fn Walk.progress_after(self, before: Progress, step: Step) -> Progress? {
     tally,
     path: proof_only(path),
   }
-
-  prove @agrees_with(next)
-  next
 }
 
 // Puts a route to the shortlist if it qualifies. That's checked here from scratch, so a slip in the

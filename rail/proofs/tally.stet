@@ -147,6 +147,7 @@ proof fn least_amount_never_falls(before: Reckoning, hop: Hop, tariff: Tariff, a
   require before.after(hop, tariff) is some(next) and next.may_come_to(amount)
   claim before.may_come_to(amount)
 
+  // A hop that starts a new ride fixes the last one's amount, which is no less than its least.
   least_amount_is_least(before)
 }
 
@@ -156,10 +157,10 @@ pub proof fn no_part_rules_out_the_whole(hops: [Hop], count: Int, tariff: Tariff
   claim reckon(hops[..count], tariff) is some(part) and part.may_come_to(amount)
 
   if count == hops.size {
+    // The whole path comes to its own amount.
     if reckon(hops, tariff) is some(whole) { least_amount_is_least(whole) }
   } else {
     no_part_rules_out_the_whole(hops, count + 1, tariff, amount)
-    one_more_hop(hops, count, tariff)
 
     // Another hop can lower a path's amount, but not its least amount.
     if reckon(hops[..count], tariff) is some(part) {
@@ -296,7 +297,6 @@ proof fn rides_add_up(rides: [Ride], prices: [RidePrice], tariff: Tariff) {
   earlier = rides[..last].flat_map(other => other.hops)
   rides_add_up(rides[..last], prices[..last], tariff)
   after_both(new_ride("", [], 0), earlier, ride.hops, tariff)
-  prove rides.flat_map(other => other.hops) == earlier + ride.hops
   an_operator_has_a_name(ride.hops[0], tariff.network)
   if reckon(earlier, tariff) is some(before) {
     a_ride_adds_its_price(

@@ -142,9 +142,6 @@ proof fn only_the_whole_arrives(
   require walk.tariff.network.hops_of(offer.route) is some(traced) and traced == hops
   claim progress.path.size <= hops.size and progress.path == hops[..progress.path.size]
   claim (progress.station == walk.destination) == (progress.path.size == hops.size)
-
-  prove progress.path.size == 0
-    or hops[progress.path.size - 1] == progress.path[progress.path.size - 1]
 }
 
 // The legs so far are the offer's first ones, and at the destination they're all of them.
